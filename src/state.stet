@@ -1,0 +1,27 @@
+// The stored data, and the rules that every change to it follows.
+import server/saved_state { Tx }
+import server/store
+import ./rope { Rope }
+
+const id_characters = ascii_set("abcdefghijklmnopqrstuvwxyz0123456789-")
+
+// The crew's own name for a rope, which goes in paths.
+pub type RopeId = Text
+  where 1 <= it.size <= 64 and it.bytes.all(byte => id_characters.has(byte)),
+    "must be 1 to 64 lower-case letters, digits and hyphens"
+
+pub type State { pub ropes: store.Table<Text, Rope> = store.Table() }
+
+pub State is store.Tables
+
+pub const database = saved_state.Database<State>.new()
+
+pub State is saved_state.Stored {
+  fn rules(before: State, after: State, edit tx: Tx) {
+    State { ropes } = after
+
+    none_lost = ropes.all_changes(before.ropes, (_, _, now) => now is not none)
+    kept_ropes = tx.keeps_rule("a rope is never forgotten", none_lost)
+    proved require kept_ropes
+  }
+}

@@ -1,0 +1,13 @@
+// The quantities that the crew sends and reads.
+//
+// Inside the program, a length is a count of pieces of rope. A piece is 0.1 m, which is also the
+// last place of a `Metres`, so converting either way is exact.
+
+pub type Metres = Decimal(1)
+
+// A place along a rope. No logging rope comes near 10 km.
+pub type Distance = Metres where 0 <= it <= 10_000
+pub type Length = Metres where 0 < it <= 10_000
+
+pub fn pieces_in(length: Metres) -> Int { length.units }
+pub fn metres(pieces: Int) -> Metres { Metres.units(pieces) }
