@@ -4,14 +4,14 @@
 import cores
 import settings
 import system
-import server/auth
 import server/config
 import server/http
 import server/saved_state
+import ./access
 import ./rope_routes
 import ./state { database }
 
-fn add_routes(edit router: http.Router<()>) {
+fn add_routes(edit router: http.Router<Text>) {
   rope_routes.add_routes(edit router)
   router.health("/healthz", () => true)
 }
@@ -21,7 +21,13 @@ fn main() {
   system.private_file_modes()  // so that this machine's other users can't read what it saves
   host = settings.host("HOST") else "127.0.0.1"
   port = settings.port("PORT") else 8080
-  http_config = http.Config { max_body: 65_536 }
+  http_config = http.Config {
+    max_body: 65_536,
+    staff_role: access.foreman_role,
+    logged_params: ["id"],
+  }
+
+  tokens = access.read_tokens()
 
   // Check the settings first, since opening the data may upgrade it, and that can't be undone.
   http_config.validate(host)
@@ -31,7 +37,7 @@ fn main() {
         host,
         port,
         http_config,
-        auth.no_sign_in,
+        request => tokens.sign_in(request),
         http.coded_errors,
         add_routes,
         store: database.upkeep(),
