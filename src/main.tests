@@ -1,5 +1,6 @@
 // These tests run the real server on a simulated network, disk and clock.
-import server/scenarios { TestClient, anonymous, as_user, kill, start }
+import tasks
+import server/scenarios { Reply, TestClient, anonymous, as_user, kill, start }
 
 with scenarios
 
@@ -17,6 +18,16 @@ fn bearer(name: Str, token: Str) -> TestClient {
 
 fn foreman() -> TestClient { bearer("hemi", foreman_token) }
 fn winch() -> TestClient { bearer("yarder", winch_token) }
+
+fn register() {
+  expect foreman().post("/ropes", `{"id":"main","length_m":100}`).status() == 201
+}
+
+fn cut(end: Str, length: Str) -> Reply {
+  foreman().post("/ropes/main/cuts", "\{\"end\":\"{end}\",\"length_m\":{length}}")
+}
+
+fn reverse_rope() -> Reply { foreman().post("/ropes/main/reversals", "\{}") }
 
 test "a rope survives a crash, and its id can't be used again" {
   with_server(() => {
@@ -43,7 +54,7 @@ test "a rope needs a plain id, and a length in tenths of a metre" {
 
 test "only a foreman changes a rope" {
   with_server(() => {
-    for path in ["/ropes"] {
+    for path in ["/ropes", "/ropes/main/cuts", "/ropes/main/reversals"] {
       expect winch().post(path, "\{}").status() == 403
       expect anonymous().post(path, "\{}").status() == 401
     }
@@ -52,11 +63,43 @@ test "only a foreman changes a rope" {
 
 test "only the crew reads" {
   with_server(() => {
-    _ = foreman().post("/ropes", `{"id":"main","length_m":100}`)
+    register()
     for path in ["/ropes", "/ropes/main"] {
       expect winch().get(path).status() == 200
       expect anonymous().get(path).status() == 401
       expect bearer("stranger", "a-token-that-nobody-has").get(path).status() == 401
     }
+  })
+}
+
+test "remaining and removed lengths add up exactly" {
+  with_server(() => {
+    register()
+    expect cut("working", "0.1").status() == 201
+    expect reverse_rope().text_at("working_end") == "b"
+    expect cut("drum", "0.2").json_at("removed_m") == "0.3"
+    expect cut("working", "99.7").text_at("error") == "nothing_left"
+    expect cut("working", "0").status() == 400
+    expect foreman().get("/ropes/main").json_at("remaining_m") == "99.7"
+  })
+}
+
+test "when two cuts want the same rope, only one is made" {
+  with_server(() => {
+    register()
+    statuses = simulate(only: [], () => tasks.map_index(2, _ => cut("working", "60").status()))
+    expect statuses.sorted() == [201, 409]
+    expect foreman().get("/ropes/main").json_at("remaining_m") == "40.0"
+  })
+}
+
+test "whatever fails, a retry doesn't cut the rope twice" {
+  with_server(() => {
+    register()
+    keyed = foreman().with_header("idempotency-key", "cut-1")
+    body = `{"end":"working","length_m":10}`
+    _ = simulate(() => keyed.post("/ropes/main/cuts", body))
+    expect keyed.post("/ropes/main/cuts", body).status() == 201
+    expect foreman().get("/ropes/main").json_at("remaining_m") == "90.0"
   })
 }

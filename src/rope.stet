@@ -1,20 +1,65 @@
-// One physical rope, as a row of pieces. A piece's index is its *mark*: how far it was from end A
-// when the rope was new.
+// One physical rope, as a row of pieces in the order of their marks. Cuts and reversals only change
+// its lay. They never move or drop a piece, so whatever is known of a piece stays with it.
 import server/store
+import ./lay { Lay, Side, Span }
 
 pub type Wear = Int where it >= 0
 
 pub data Piece { wear: Wear = 0 }
 
-pub type Rope { pub readonly pieces: List<Piece> }
+pub type Rope {
+  pub readonly pieces: List<Piece>,
+  pub readonly lay: Lay,
+  pub readonly offcuts: List<Span> = [],
+}
+  claim @lay.kept.to <= @pieces.size
+  claim every offcut in @offcuts { offcut.to <= @pieces.size }
+
+  // What's left and what was cut off add up to the original.
+  claim @lay.kept.to - @lay.kept.from + @offcuts.sum(cut => cut.to - cut.from) == @pieces.size
 
 pub Rope is store.Row
 
 pub fn Rope.new(length: Int) -> Rope {
   require length > 0
 
-  claim result.pieces.size == length
+  claim result.pieces.size == length and result.lay.length() == length
   claim every piece in result.pieces { piece.wear == 0 }
 
-  Rope { pieces: List.filled(length, Piece {}) }
+  Rope {
+    pieces: List.filled(length, Piece {}),
+    lay: Lay { kept: Span { from: 0, to: length }, working_end: :a },
+  }
+}
+
+pub fn Rope.removed_length(self) -> Int {
+  claim @lay.length() + result == @pieces.size
+
+  @offcuts.sum(cut => cut.to - cut.from)
+}
+
+pub data NothingLeft {}
+
+pub fn Rope.cut(edit self, side: Side, length: Int) {
+  require length > 0
+
+  claim fails == (length >= (old @lay).length())
+  claim if fails { self == old self }
+  claim @pieces == old @pieces
+  claim if succeeds {
+    (lay, offcut) = (old @lay).split(side, length)
+    @lay == lay and @offcuts == old @offcuts + [offcut]
+  }
+
+  if length >= @lay.length() { fail NothingLeft {} }
+  (lay, offcut) = @lay.split(side, length)
+  @lay = lay
+  @offcuts.push(offcut)
+}
+
+pub fn Rope.reverse(edit self) {
+  claim @lay == (old @lay).reversed()
+  claim @pieces == old @pieces and @offcuts == old @offcuts
+
+  @lay = @lay.reversed()
 }

@@ -6,7 +6,8 @@ import server/verbs { Verbs }
 import ./access { Crew, Foreman }
 import ./rope { Rope }
 import ./state { database, RopeId }
-import ./units { Length, Metres, metres, pieces_in }
+import ./units { Length, pieces_in }
+import ./views { Summary, summary }
 
 pub fn add_routes(edit router: http.Router<Text>) {
   router.read("GET /ropes", list)
@@ -14,22 +15,18 @@ pub fn add_routes(edit router: http.Router<Text>) {
   router.write("POST /ropes", register)
 }
 
-data RopeView is Json { id: Text, original_m: Metres }
-
-fn view(id: Str, rope: Rope) -> RopeView { RopeView { id, original_m: metres(rope.pieces.size) } }
-
 data Wanted is http.Query { from: Text = "" }
-data Ropes is Json { ropes: List<RopeView>, next: Text? }
+data Ropes is Json { ropes: List<Summary>, next: Text? }
 
 fn list(_: Crew, request: Request, wanted: Wanted) -> Ropes {
   database.read(request, state => {
-    page = state.ropes.all().page(wanted.from, 100, (id, rope) => some(view(id, rope)))
+    page = state.ropes.all().page(wanted.from, 100, (id, rope) => some(summary(id, rope)))
     Ropes { ropes: page.items, next: page.next }
   })
 }
 
-fn show(_: Crew, request: Request, id: Str) -> RopeView {
-  database.read(request, state => view(id, error.found(state.ropes.get(id))))
+fn show(_: Crew, request: Request, id: Str) -> Summary {
+  database.read(request, state => summary(id, error.found(state.ropes.get(id))))
 }
 
 data NewRope is Json { id: RopeId, length_m: Length }
@@ -39,6 +36,6 @@ fn register(caller: Foreman, request: Request, new: NewRope) -> Response {
     if state.ropes.has(new.id) { fail error.conflict("A rope has that id.", code: "id_taken") }
     rope = Rope(pieces_in(new.length_m))
     state.ropes.insert(new.id, rope)
-    Created(view(new.id, rope)).respond()
+    Created(summary(new.id, rope)).respond()
   })
 }

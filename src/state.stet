@@ -20,8 +20,19 @@ pub State is saved_state.Stored {
   fn rules(before: State, after: State, edit tx: Tx) {
     State { ropes } = after
 
-    none_lost = ropes.all_changes(before.ropes, (_, _, now) => now is not none)
-    kept_ropes = tx.keeps_rule("a rope is never forgotten", none_lost)
+    all_follow = ropes.all_changes(before.ropes, (_, old_rope, new_rope) => {
+      was = old_rope else return true
+      new_rope is some(now) and may_follow(was, now)
+    })
+
+    kept_ropes = tx.keeps_rule("a rope only ever gets shorter and more worn", all_follow)
     proved require kept_ropes
   }
+}
+
+fn may_follow(was: Rope, now: Rope) -> Bool {
+  now.pieces.size == was.pieces.size
+    and was.lay.kept.from <= now.lay.kept.from
+    and now.lay.kept.to <= was.lay.kept.to
+    and every mark, piece in was.pieces { now.pieces[mark].wear >= piece.wear }
 }

@@ -1,0 +1,69 @@
+// How a rope lies on the winch, which ties together the two ways of naming a piece of it.
+//
+// - Its *mark* is how far it was from end A when the rope was new. That never changes.
+// - Its *distance* is how far it is from the working end, which is the one away from the drum. The
+//   crew and the winch measure that, and it changes with cuts and reversals.
+
+pub type End = a | b
+
+// An end of the rope as the crew sees it.
+pub type Side = working | drum
+
+// The pieces from `from` up to, but not including, `to`.
+pub data Span { from: Int, to: Int } where 0 <= from < to
+
+pub fn Span.length(self) -> Int { @to - @from }
+pub fn Span.has(self, at: Int) -> Bool { @from <= at < @to }
+
+// `kept` has the marks that haven't been cut off.
+pub data Lay { kept: Span, working_end: End }
+
+pub fn Lay.length(self) -> Int { @kept.length() }
+
+pub fn Lay.mark_at(self, distance: Int) -> Int {
+  require 0 <= distance < @length()
+
+  claim @kept.has(result)
+
+  match @working_end {
+    :a => @kept.from + distance
+    :b => @kept.to - 1 - distance
+  }
+}
+
+pub fn Lay.reversed(self) -> Lay {
+  claim result.kept == @kept
+
+  // Each piece is now as far from the working end as it was from the drum end.
+  claim every distance in 0..@length() {
+    result.mark_at(distance) == @mark_at(@length() - 1 - distance)
+  }
+
+  Lay { kept: @kept, working_end: if @working_end is :a { :b } else { :a } }
+}
+
+// Returns the lay after a cut, and the marks that were cut off.
+pub fn Lay.split(self, side: Side, length: Int) -> (Lay, Span) {
+  require 0 < length < @length()
+
+  claim result.1.length() == length and result.0.length() == @length() - length
+
+  // Each piece ends up in just one of the two.
+  claim every mark: Int {
+    @kept.has(mark) == (result.0.kept.has(mark) or result.1.has(mark))
+      and not (result.0.kept.has(mark) and result.1.has(mark))
+  }
+
+  // A cut at the working end brings each piece that much nearer. One at the drum moves none.
+  claim every distance in 0..@length() - length {
+    result.0.mark_at(distance) == @mark_at(distance + if side is :working { length } else { 0 })
+  }
+
+  Span { from, to } = @kept
+  is_at_end_a = (side is :working) == (@working_end is :a)
+  if is_at_end_a {
+    (Lay { ..self, kept: Span { from: from + length, to } }, Span { from, to: from + length })
+  } else {
+    (Lay { ..self, kept: Span { from, to: to - length } }, Span { from: to - length, to })
+  }
+}
