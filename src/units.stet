@@ -11,3 +11,9 @@ pub type Length = Metres where 0 < it <= 10_000
 
 pub fn pieces_in(length: Metres) -> Int { length.units }
 pub fn metres(pieces: Int) -> Metres { Metres.units(pieces) }
+
+// A load cell can read a little below zero when the rope is slack.
+pub type Kilonewtons = Decimal(3)
+pub type Tension = Kilonewtons where -10_000 <= it <= 10_000
+
+pub type Millimetres = Int where 1 <= it <= 10_000
