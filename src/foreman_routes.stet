@@ -1,39 +1,60 @@
-// The routes by which the foreman says what was done to a rope.
-import error
+// The routes by which the foreman says what was done to a rope. Each replies with its summary.
 import json { Json }
 import server/http { Request, Response }
 import server/verbs { Verbs }
 import ./access { Foreman }
+import ./entries { Cut, Event, Layout }
 import ./lay { Side }
-import ./rope { NothingLeft, Rope }
-import ./state { database }
-import ./units { Length, pieces_in }
+import ./logbook { Stamp }
+import ./rigging { Pulleys, Rigging, WearLimit, WearRows, WearTable }
+import ./state { database, RopeId }
+import ./units { Length }
 import ./views
 
 pub fn add_routes(edit router: http.Router<Text>) {
+  router.write("POST /ropes", install)
+  router.write("POST /ropes/:id/layouts", set_layout)
+  router.write("POST /ropes/:id/wear-tables", set_wear_table)
   router.write("POST /ropes/:id/cuts", cut)
   router.write("POST /ropes/:id/reversals", reverse_rope)
+}
+
+data NewRope is Json { id: RopeId, length_m: Length, pulleys: Pulleys, wear_table: WearTable }
+
+fn install(caller: Foreman, request: Request, new: NewRope) -> Response {
+  database.write(request, caller, (state, tx) => {
+    rigging = Rigging { pulleys: new.pulleys, wear_table: new.wear_table }
+    stamp = Stamp { by: tx.user_id, now: tx.now }
+    logbook.install(edit state, new.id, stamp, new.length_m, rigging)
+    http.json_of(201, views.summary(new.id, logbook.find_rope(state, new.id)))
+  })
+}
+
+fn enter(caller: Foreman, request: Request, id: Str, event: Event) -> Response {
+  database.write(request, caller, (state, tx) => {
+    logbook.enter(edit state, id, Stamp { by: tx.user_id, now: tx.now }, event)
+    http.json_of(201, views.summary(id, logbook.find_rope(state, id)))
+  })
+}
+
+data NewLayout is Json { pulleys: Pulleys }
+
+fn set_layout(caller: Foreman, request: Request, id: Str, new: NewLayout) -> Response {
+  enter(caller, request, id, :layout(Layout { pulleys: new.pulleys }))
+}
+
+data NewWearTable is Json { rows: WearRows, discard_at: WearLimit }
+
+fn set_wear_table(caller: Foreman, request: Request, id: Str, new: NewWearTable) -> Response {
+  enter(caller, request, id, :wear_table(WearTable { rows: new.rows, discard_at: new.discard_at }))
 }
 
 data NewCut is Json { end: Side, length_m: Length }
 
 fn cut(caller: Foreman, request: Request, id: Str, new: NewCut) -> Response {
-  database.write(request, caller, (state, _) => {
-    var rope = error.found(state.ropes.get(id))
-    rope.cut(new.end, pieces_in(new.length_m)) catch NothingLeft {} {
-      fail error.conflict("A cut has to leave some rope.", code: "nothing_left")
-    }
-
-    state.ropes.put(id, rope)
-    http.json_of(201, views.summary(id, rope))
-  })
+  enter(caller, request, id, :cut(Cut { end: new.end, length_m: new.length_m }))
 }
 
 fn reverse_rope(caller: Foreman, request: Request, id: Str) -> Response {
-  database.write(request, caller, (state, _) => {
-    var rope = error.found(state.ropes.get(id))
-    rope.reverse()
-    state.ropes.put(id, rope)
-    http.json_of(201, views.summary(id, rope))
-  })
+  enter(caller, request, id, :reversal)
 }

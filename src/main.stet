@@ -9,11 +9,11 @@ import server/http
 import server/saved_state
 import ./access
 import ./foreman_routes
-import ./rope_routes
+import ./report_routes
 import ./state { database }
 
 fn add_routes(edit router: http.Router<Text>) {
-  rope_routes.add_routes(edit router)
+  report_routes.add_routes(edit router)
   foreman_routes.add_routes(edit router)
   router.health("/healthz", () => true)
 }

@@ -1,6 +1,7 @@
 // The stored data, and the rules that every change to it follows.
 import server/saved_state { Tx }
 import server/store
+import ./entries { Entry }
 import ./rope { Rope }
 
 const id_characters = ascii_set("abcdefghijklmnopqrstuvwxyz0123456789-")
@@ -10,7 +11,12 @@ pub type RopeId = Text
   where 1 <= it.size <= 64 and it.bytes.all(byte => id_characters.has(byte)),
     "must be 1 to 64 lower-case letters, digits and hyphens"
 
-pub type State { pub ropes: store.Table<Text, Rope> = store.Table() }
+pub type State {
+  pub ropes: store.Table<Text, Rope> = store.Table(),
+
+  // By rope, time and number. The number keeps entries with the same time in order.
+  pub entries: store.Table<(Text, Moment, Int), Entry> = store.Table(),
+}
 
 pub State is store.Tables
 
@@ -18,7 +24,7 @@ pub const database = saved_state.Database<State>.new()
 
 pub State is saved_state.Stored {
   fn rules(before: State, after: State, edit tx: Tx) {
-    State { ropes } = after
+    State { ropes, entries } = after
 
     all_follow = ropes.all_changes(before.ropes, (_, old_rope, new_rope) => {
       was = old_rope else return true
@@ -27,6 +33,10 @@ pub State is saved_state.Stored {
 
     kept_ropes = tx.keeps_rule("a rope only ever gets shorter and more worn", all_follow)
     proved require kept_ropes
+
+    only_added = entries.all_old_rows(before.entries, _ => false)
+    kept_entries = tx.keeps_rule("a logbook is only added to", only_added)
+    proved require kept_entries
   }
 }
 

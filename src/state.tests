@@ -1,13 +1,19 @@
 // The routes never break a rule in `State.rules`, so these tests do, to show that each one refuses.
 
+fn is_allowed(before: State, make_edit: fn(edit State)) -> Bool {
+  var after = copy before, tx = saved_state.fake_tx("hemi", Moment.epoch())
+  make_edit(edit after)
+  saved_state.run_rules(before, after, edit tx)
+  tx.broken_rule is none
+}
+
 // Returns whether the rules let a stored rope be replaced by this one, or removed.
 fn may_become(was: Rope, now: Rope?) -> Bool {
   var before = State {}
   before.ropes.insert("main", was)
-  var after = copy before, tx = saved_state.fake_tx("hemi", Moment.epoch())
-  if now is some(rope) { after.ropes.put("main", rope) } else { after.ropes.remove("main") }
-  saved_state.run_rules(before, after, edit tx)
-  tx.broken_rule is none
+  is_allowed(before, state => {
+    if now is some(rope) { state.ropes.put("main", rope) } else { state.ropes.remove("main") }
+  })
 }
 
 test "a rope keeps its original length, and isn't forgotten" {
@@ -20,4 +26,16 @@ test "rope that was cut off doesn't come back" {
   trimmed.cut(each(:working, :drum), 1)
   expect may_become(Rope(5), trimmed)
   expect not may_become(trimmed, Rope(5))
+}
+
+test "a logbook is only added to" (entry: Entry) {
+  var before = State {}
+  first = ("main", Moment.epoch(), 0)
+  before.entries.insert(first, entry)
+  expect is_allowed(before, state => state.entries.insert(("main", Moment.epoch(), 1), entry))
+  expect not is_allowed(before, state => state.entries.remove(first))
+  expect not is_allowed(before, state => state.entries.put(first, Entry {
+    ..entry,
+    by: entry.by + "x",
+  }))
 }

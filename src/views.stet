@@ -1,6 +1,8 @@
 // What replies say of a rope, in metres.
+import format { Flat }
 import json { Json }
 import ./lay { End }
+import ./rigging { Pulley, Rigging, WearTable }
 import ./rope { Rope }
 import ./units { Metres, metres }
 
@@ -23,5 +25,15 @@ pub fn summary(id: Str, rope: Rope) -> Summary {
     remaining_m: metres(rope.lay.length()),
     removed_m: metres(rope.removed_length()),
     working_end: rope.lay.working_end,
+  }
+}
+
+pub data Details is Json { summary: Flat<Summary>, pulleys: List<Pulley>, wear_table: WearTable }
+
+pub fn details(id: Str, rope: Rope, rigging: Rigging) -> Details {
+  Details {
+    summary: Flat(summary(id, rope)),
+    pulleys: rigging.pulleys,
+    wear_table: rigging.wear_table,
   }
 }

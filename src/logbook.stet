@@ -1,0 +1,60 @@
+// Each change to the stored data. A rope's logbook has the foreman's entries in order of time.
+import error
+import ./entries { Entry, Event, Setup }
+import ./rigging { Rigging }
+import ./rope { NothingLeft, Rope }
+import ./state { State }
+import ./units { Length, pieces_in }
+
+// Who makes an entry, and the time by the server's clock.
+pub data Stamp { by: Text, now: Moment }
+
+pub fn find_rope(state: State, id: Str) -> Rope { error.found(state.ropes.get(id)) }
+
+// Returns the time of a rope's last entry, and the setup since then.
+fn last_entry(state: State, id: Str) -> (Moment, Setup) {
+  for row in state.entries.all().under(id).reversed() { return (row.key().1, row.value().setup) }
+  panic("a rope's logbook begins when it's installed")
+}
+
+pub fn current_setup(state: State, id: Str) -> Setup { last_entry(state, id).1 }
+
+fn add_entry(edit state: State, id: Str, at: Moment, take entry: Entry) {
+  if not entry.setup.rigging.has_row_for_each_pulley() {
+    fail error.conflict("A pulley is larger than every row of the wear table.", code: "no_wear_row")
+  }
+
+  state.entries.insert((id, at, state.entries.count_under(id)), entry)
+}
+
+pub fn install(edit state: State, id: Str, stamp: Stamp, length: Length, rigging: Rigging) {
+  if state.ropes.has(id) { fail error.conflict("A rope has that id.", code: "id_taken") }
+  rope = Rope(pieces_in(length))
+  setup = Setup { lay: rope.lay, rigging }
+  add_entry(edit state, id, stamp.now, Entry { by: stamp.by, event: :installed, setup })
+  state.ropes.insert(id, rope)
+}
+
+// Enters something that was done to a rope after it was installed.
+pub fn enter(edit state: State, id: Str, stamp: Stamp, event: Event) {
+  require event is not :installed
+
+  var rope = find_rope(state, id)
+  (last_at, last_setup) = last_entry(state, id)
+  at = max(stamp.now, last_at)  // The entries stay in order if the clock is set back.
+
+  var rigging = copy last_setup.rigging
+  match event {
+    :installed => panic("that's ruled out above")
+    :layout(layout) => rigging.pulleys = layout.pulleys
+    :wear_table(wear_table) => rigging.wear_table = wear_table
+    :cut(cut) => rope.cut(cut.end, pieces_in(cut.length_m)) catch NothingLeft {} {
+      fail error.conflict("A cut has to leave some rope.", code: "nothing_left")
+    }
+    :reversal => rope.reverse()
+  }
+
+  setup = Setup { lay: rope.lay, rigging }
+  add_entry(edit state, id, at, Entry { by: stamp.by, event, setup })
+  state.ropes.put(id, rope)
+}

@@ -1,0 +1,50 @@
+// The routes that only read.
+import error
+import json { Json }
+import server/http { Request }
+import server/verbs { Verbs }
+import ./access { Crew }
+import ./entries { Event }
+import ./logbook { current_setup, find_rope }
+import ./state { database }
+import ./views { Details, Summary }
+
+pub fn add_routes(edit router: http.Router<Text>) {
+  router.read("GET /ropes", list)
+  router.read("GET /ropes/:id", show)
+  router.read("GET /ropes/:id/log", show_log)
+}
+
+const page_size = 100
+
+data Cursor is http.Query { from: Text = "" }
+data Ropes is Json { ropes: List<Summary>, next: Text? }
+
+fn list(_: Crew, request: Request, cursor: Cursor) -> Ropes {
+  database.read(request, state => {
+    page =
+      state.ropes.all().page(cursor.from, page_size, (id, rope) => some(views.summary(id, rope)))
+    Ropes { ropes: page.items, next: page.next }
+  })
+}
+
+fn show(_: Crew, request: Request, id: Str) -> Details {
+  database.read(request, state => {
+    rope = find_rope(state, id)
+    views.details(id, rope, current_setup(state, id).rigging)
+  })
+}
+
+data LoggedEvent { at: Moment, by: Text, event: Event }
+data LogPage is Json { entries: List<LoggedEvent>, next: Text? }
+
+fn show_log(_: Crew, request: Request, id: Str, cursor: Cursor) -> LogPage {
+  database.read(request, state => {
+    if not state.ropes.has(id) { fail error.not_found() }
+    page = state.entries.all().under(id).page(cursor.from, page_size, ((_, at, _), entry) => {
+      some(LoggedEvent { at, by: entry.by, event: entry.event })
+    })
+
+    LogPage { entries: page.items, next: page.next }
+  })
+}
