@@ -1,7 +1,8 @@
 // What a rope's logbook holds.
 import json { Json }
 import ./lay { Lay, Side }
-import ./rigging { Pulleys, Rigging, WearTable }
+import ./rigging { Pulleys, Rigging, Run, WearTable }
+import ./rope { Wear }
 import ./units { Length }
 
 pub data Layout { pulleys: Pulleys }
@@ -12,6 +13,26 @@ pub Event is Json { tag = :member("type") }
 
 // All that decides which pieces a haul wears, and by how much.
 pub data Setup { lay: Lay, rigging: Rigging }
+
+// Returns the wear that these runs put on each piece, by mark, of a rope that had `original`
+// pieces.
+pub fn Setup.wear_from(self, runs: [Run], original: Size) -> List<Wear> {
+  require @lay.kept.to <= original, runs.all(run => run.longer <= @lay.length())
+
+  claim result.size == original
+  claim every distance in 0..@lay.length() {
+    result[@lay.mark_at(distance)] == @rigging.wear_at(runs, distance)
+  }
+
+  claim every mark, wear in result { @lay.kept.has(mark) or wear == 0 }
+
+  along = @rigging.wear_along(runs, @lay.length())
+  List.filled_by(original, mark => if @lay.kept.has(mark) {
+    along[@lay.distance_of(mark)]
+  } else {
+    0
+  })
+}
 
 // `setup` is in force from this entry until the next.
 pub data Entry { by: Text, event: Event, setup: Setup }

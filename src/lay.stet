@@ -31,6 +31,29 @@ pub fn Lay.mark_at(self, distance: Int) -> Int {
   }
 }
 
+pub fn Lay.distance_of(self, mark: Int) -> Int {
+  require @kept.has(mark)
+
+  claim 0 <= result < @length() and @mark_at(result) == mark
+
+  match @working_end {
+    :a => mark - @kept.from
+    :b => @kept.to - 1 - mark
+  }
+}
+
+// Returns the marks of the pieces at these distances.
+pub fn Lay.marks_of(self, distances: Span) -> Span {
+  require distances.to <= @length()
+
+  claim result.length() == distances.length()
+  claim @kept.from <= result.from and result.to <= @kept.to
+  claim every distance in 0..@length() { result.has(@mark_at(distance)) == distances.has(distance) }
+
+  (first, last) = (@mark_at(distances.from), @mark_at(distances.to - 1))
+  Span { from: min(first, last), to: max(first, last) + 1 }
+}
+
 pub fn Lay.reversed(self) -> Lay {
   claim result.kept == @kept
 

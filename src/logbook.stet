@@ -1,6 +1,7 @@
 // Each change to the stored data. A rope's logbook has the foreman's entries in order of time.
 import error
 import ./entries { Entry, Event, Setup }
+import ./haul { Haul }
 import ./rigging { Rigging }
 import ./rope { NothingLeft, Rope }
 import ./state { State }
@@ -18,6 +19,21 @@ fn last_entry(state: State, id: Str) -> (Moment, Setup) {
 }
 
 pub fn current_setup(state: State, id: Str) -> Setup { last_entry(state, id).1 }
+
+// Returns none if the rope wasn't yet installed. An entry is in force from its own moment.
+fn setup_at(state: State, id: Str, at: Moment) -> Setup? {
+  for row in state.entries.all().under(id).through((id, at)).reversed() { return row.value().setup }
+  none
+}
+
+// How far a caller's clock may be ahead of the server's.
+const clock_allowance = 5m
+
+fn refuse_future(at: Moment, now: Moment) {
+  if at > now + clock_allowance {
+    fail error.conflict("That time is in the future.", code: "in_future")
+  }
+}
 
 fn add_entry(edit state: State, id: Str, at: Moment, take entry: Entry) {
   if not entry.setup.rigging.has_row_for_each_pulley() {
@@ -57,4 +73,28 @@ pub fn enter(edit state: State, id: Str, stamp: Stamp, event: Event) {
   setup = Setup { lay: rope.lay, rigging }
   add_entry(edit state, id, at, Entry { by: stamp.by, event, setup })
   state.ropes.put(id, rope)
+}
+
+pub type Outcome = added | already_added
+
+// A haul may arrive long after it was made, so it goes by the setup of its own time.
+pub fn add_haul(edit state: State, id: Str, started: Moment, haul: Haul, now: Moment) -> Outcome {
+  var rope = find_rope(state, id)
+  if state.hauls.get((id, started)) is some(earlier) {
+    if earlier == haul { return :already_added }
+    fail error.conflict("Another haul started at that time.", code: "haul_differs")
+  }
+
+  refuse_future(started, now)
+  setup = setup_at(state, id, started)
+    else fail error.conflict("The rope wasn't yet installed.", code: "before_installation")
+
+  if not haul.fits(setup.lay.length()) {
+    fail error.conflict("The haul pays out more rope than there was.", code: "rope_too_short")
+  }
+
+  rope.add_wear(setup.wear_from(haul.runs(), rope.pieces.size))
+  state.ropes.put(id, rope)
+  state.hauls.insert((id, started), haul)
+  :added
 }

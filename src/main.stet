@@ -7,14 +7,17 @@ import system
 import server/config
 import server/http
 import server/saved_state
+import server/saved_state_disk
 import ./access
 import ./foreman_routes
 import ./report_routes
 import ./state { database }
+import ./winch_routes
 
 fn add_routes(edit router: http.Router<Text>) {
   report_routes.add_routes(edit router)
   foreman_routes.add_routes(edit router)
+  winch_routes.add_routes(edit router)
   router.health("/healthz", () => true)
 }
 
@@ -33,7 +36,7 @@ fn main() {
 
   // Check the settings first, since opening the data may upgrade it, and that can't be undone.
   http_config.validate(host)
-  with saved_state.Store = database.open() {
+  with saved_state.Store = saved_state_disk.open(database) {
     cores.each(config.core_count(port), _ => {
       http.serve(
         host,

@@ -1,6 +1,6 @@
 // These tests run the real server on a simulated network, disk and clock.
 import tasks
-import server/scenarios { Reply, TestClient, anonymous, as_user, kill, start }
+import server/scenarios { Reply, TestClient, anonymous, as_user, kill, start, wait }
 
 with scenarios
 
@@ -39,6 +39,40 @@ fn cut(end: Str, length: Str) -> Reply {
 
 fn reverse_rope() -> Reply { foreman().post("/ropes/main/reversals", "\{}") }
 
+// The winch pulls the rope in from one paid-out length to another.
+fn haul_at(started: Moment, from: Int, to: Int, tension: Int = 50) -> Reply {
+  readings = [from, to].map(out => "\{\"paid_out_m\":{out},\"tension_kn\":{tension}}").join(",")
+  winch().post("/ropes/main/hauls", "\{\"started_at\":\"{started}\",\"readings\":[{readings}]}")
+}
+
+// Lets a minute pass on each side, so that nothing else has the time that's returned.
+fn quiet_moment() -> Moment {
+  wait(1m)
+  now = Clock.now()
+  wait(1m)
+  now
+}
+
+fn haul(from: Int, to: Int, tension: Int = 50) {
+  expect haul_at(quiet_moment(), from, to, tension).status() == 201
+}
+
+// Writes each item of a reply's list as "FROM-TO", and then "=VALUE" for each of these fields.
+fn listed(reply: Reply, list: Str, fields: [Str] = []) -> Text {
+  items = List.filled_by(reply.int_at("{list}.size"), at => {
+    from = reply.json_at("{list}.{at}.from_m")
+    to = reply.json_at("{list}.{at}.to_m")
+    values = fields.map(field => "=" + reply.json_at("{list}.{at}.{field}"))
+    "{from.trim_suffix(".0")}-{to.trim_suffix(".0")}{values.join("")}"
+  })
+
+  items.join(" ")
+}
+
+fn wear() -> Text {
+  listed(foreman().get("/ropes/main/wear"), "stretches", ["wear"])
+}
+
 test "a rope survives a crash, and its id can't be used again" {
   with_server(() => {
     expect post_rope("main", "100.5").json_at("original_m") == "100.5"
@@ -74,7 +108,7 @@ test "only a foreman changes a rope" {
 test "only the crew reads" {
   with_server(() => {
     register()
-    for path in ["/ropes", "/ropes/main", "/ropes/main/log"] {
+    for path in ["/ropes", "/ropes/main", "/ropes/main/log", "/ropes/main/wear"] {
       expect winch().get(path).status() == 200
       expect anonymous().get(path).status() == 401
       expect bearer("stranger", "a-token-that-nobody-has").get(path).status() == 401
@@ -143,5 +177,79 @@ test "the log has what was done, in order, and nothing that was refused" {
     expect log.json_at("entries.1.event") == `{"type":"cut","end":"drum","length_m":5.0}`
     expect log.text_at("entries.2.event.type") == "reversal"
     expect foreman().get("/ropes/other/log").status() == 404
+  })
+}
+
+test "wear stays with its piece of rope through cuts and reversals" {
+  with_server(() => {
+    register()
+    haul(50, 30)
+    expect wear() == "0-20=0 20-40=1 40-100=0"
+    _ = cut("working", "5")
+    expect wear() == "0-15=0 15-35=1 35-95=0"
+    haul(50, 30, tension: 100)
+    expect wear() == "0-15=0 15-20=1 20-35=5 35-40=4 40-95=0"
+    _ = reverse_rope()
+    expect wear() == "0-55=0 55-60=4 60-75=5 75-80=1 80-95=0"
+    _ = cut("drum", "18")
+    expect wear() == "0-55=0 55-60=4 60-75=5 75-77=1"
+    marks = foreman().get("/ropes/main/wear").json_at("stretches.3.marks")
+    expect marks == `{"from_m":23.0,"to_m":25.0}`
+  })
+}
+
+test "a haul that arrives late goes by the rope and the pulleys of its own time" {
+  with_server(() => {
+    register()
+    started = quiet_moment()
+    _ = cut("working", "30")
+    _ = reverse_rope()
+    _ = foreman().post("/ropes/main/layouts", `{"pulleys":[]}`)
+    expect haul_at(started, 90, 30).status() == 201
+    expect wear() == "0-20=0 20-70=1"
+  })
+}
+
+test "a haul that's sent again counts once, even weeks later" {
+  with_server(() => {
+    register()
+    started = quiet_moment()
+    expect haul_at(started, 50, 30).status() == 201
+    wait(24h * 20)
+    expect haul_at(started, 50, 30).status() == 200
+    expect haul_at(started, 50, 20).text_at("error") == "haul_differs"
+    expect wear() == "0-20=0 20-40=1 40-100=0"
+  })
+}
+
+test "a haul that can't have happened is refused" {
+  with_server(() => {
+    expect haul_at(Clock.now(), 50, 30).status() == 404
+    early = quiet_moment()
+    register()
+    expect haul_at(early, 50, 30).text_at("error") == "before_installation"
+    expect haul_at(Clock.now() + 6m, 50, 30).text_at("error") == "in_future"
+    expect haul_at(quiet_moment(), 101, 30).text_at("error") == "rope_too_short"
+    expect haul_at(quiet_moment(), 50, -1).status() == 400
+    expect anonymous().post("/ropes/main/hauls", "\{}").status() == 401
+    expect wear() == "0-100=0"
+    expect haul_at(Clock.now() + 4m, 100, 0).status() == 201
+    expect wear() == "0-90=1 90-100=0"
+  })
+}
+
+test "whatever fails, an acknowledged haul is kept, and a retry doesn't count it twice" {
+  with_server(() => {
+    register()
+    times = [quiet_moment(), quiet_moment()]
+
+    // The third request repeats the first, at the same time.
+    replies = simulate(() => tasks.map_index(3, i => haul_at(times[i % 2], 50, 30)))
+    for i, reply in replies {
+      status = haul_at(times[i % 2], 50, 30).status()
+      if reply.end is :status(200 | 201) { expect status == 200 }
+    }
+
+    expect wear() == "0-20=0 20-40=2 40-100=0"
   })
 }

@@ -7,12 +7,13 @@ import ./access { Crew }
 import ./entries { Event }
 import ./logbook { current_setup, find_rope }
 import ./state { database }
-import ./views { Details, Summary }
+import ./views { Details, Summary, WearMap }
 
 pub fn add_routes(edit router: http.Router<Text>) {
   router.read("GET /ropes", list)
   router.read("GET /ropes/:id", show)
   router.read("GET /ropes/:id/log", show_log)
+  router.read("GET /ropes/:id/wear", show_wear)
 }
 
 const page_size = 100
@@ -47,4 +48,8 @@ fn show_log(_: Crew, request: Request, id: Str, cursor: Cursor) -> LogPage {
 
     LogPage { entries: page.items, next: page.next }
   })
+}
+
+fn show_wear(_: Crew, request: Request, id: Str) -> WearMap {
+  database.read(request, state => views.wear_map(find_rope(state, id)))
 }

@@ -38,6 +38,26 @@ pub fn Rope.removed_length(self) -> Int {
   @offcuts.sum(cut => cut.to - cut.from)
 }
 
+// Returns the pieces that are left, from the working end to the drum.
+pub fn Rope.laid_out(self) -> List<Piece> {
+  claim result.size == @lay.length()
+  claim every distance, piece in result { piece == @pieces[@lay.mark_at(distance)] }
+
+  List.filled_by(@lay.length(), distance => @pieces[@lay.mark_at(distance)])
+}
+
+// `added` is by mark.
+pub fn Rope.add_wear(edit self, added: [Wear]) {
+  require added.size == @pieces.size
+
+  claim @lay == old @lay and @offcuts == old @offcuts and @pieces.size == old @pieces.size
+  claim every mark, was in old @pieces {
+    @pieces[mark] == Piece { ..was, wear: was.wear + added[mark] }
+  }
+
+  for mark, wear in added { @pieces[mark].wear += wear }
+}
+
 pub data NothingLeft {}
 
 pub fn Rope.cut(edit self, side: Side, length: Int) {

@@ -2,6 +2,7 @@
 import server/saved_state { Tx }
 import server/store
 import ./entries { Entry }
+import ./haul { Haul }
 import ./rope { Rope }
 
 const id_characters = ascii_set("abcdefghijklmnopqrstuvwxyz0123456789-")
@@ -16,6 +17,9 @@ pub type State {
 
   // By rope, time and number. The number keeps entries with the same time in order.
   pub entries: store.Table<(Text, Moment, Int), Entry> = store.Table(),
+
+  // By rope and starting time, which is all that tells one haul from another.
+  pub hauls: store.Table<(Text, Moment), Haul, store.OnDisk> = store.Table(),
 }
 
 pub State is store.Tables
@@ -24,7 +28,7 @@ pub const database = saved_state.Database<State>.new()
 
 pub State is saved_state.Stored {
   fn rules(before: State, after: State, edit tx: Tx) {
-    State { ropes, entries } = after
+    State { ropes, entries, hauls } = after
 
     all_follow = ropes.all_changes(before.ropes, (_, old_rope, new_rope) => {
       was = old_rope else return true
@@ -35,8 +39,10 @@ pub State is saved_state.Stored {
     proved require kept_ropes
 
     only_added = entries.all_old_rows(before.entries, _ => false)
-    kept_entries = tx.keeps_rule("a logbook is only added to", only_added)
-    proved require kept_entries
+      and hauls.all_old_rows(before.hauls, _ => false)
+
+    kept_history = tx.keeps_rule("entries and hauls are only added to", only_added)
+    proved require kept_history
   }
 }
 

@@ -39,3 +39,15 @@ test "a logbook is only added to" (entry: Entry) {
     by: entry.by + "x",
   }))
 }
+
+test "wear never goes down" {
+  var worn = Rope(3)
+  worn.add_wear([0, 0, 1])
+  expect may_become(Rope(3), worn) and not may_become(worn, Rope(3))
+}
+
+test "a haul is never removed" (haul: Haul) {
+  var before = State {}
+  before.hauls.insert(("main", Moment.epoch()), haul)
+  expect not is_allowed(before, state => state.hauls.remove(("main", Moment.epoch())))
+}

@@ -1,9 +1,9 @@
 // What replies say of a rope, in metres.
 import format { Flat }
 import json { Json }
-import ./lay { End }
+import ./lay { End, Lay, Span }
 import ./rigging { Pulley, Rigging, WearTable }
-import ./rope { Rope }
+import ./rope { Rope, Wear }
 import ./units { Metres, metres }
 
 pub data Summary is Json {
@@ -36,4 +36,31 @@ pub fn details(id: Str, rope: Rope, rigging: Rigging) -> Details {
     pulleys: rigging.pulleys,
     wear_table: rigging.wear_table,
   }
+}
+
+pub data Range { from_m: Metres, to_m: Metres }
+
+fn range(span: Span) -> Range { Range { from_m: metres(span.from), to_m: metres(span.to) } }
+
+// Where to find a stretch from the working end, and which marks it has.
+pub data Place { from_m: Metres, to_m: Metres, marks: Range }
+
+fn place(lay: Lay, distances: Span) -> Place {
+  Range { from_m, to_m } = range(distances)
+  Place { from_m, to_m, marks: range(lay.marks_of(distances)) }
+}
+
+pub data EvenStretch { place: Flat<Place>, wear: Wear }
+pub data WearMap is Json { stretches: List<EvenStretch> }
+
+// Covers all that's left of the rope, in stretches of equal wear.
+pub fn wear_map(rope: Rope) -> WearMap {
+  var stretches = List<EvenStretch>(), from = 0
+  for alike in rope.laid_out().chunks_by(piece => piece.wear) {
+    distances = Span { from, to: from + alike.size }
+    stretches.push(EvenStretch { place: Flat(place(rope.lay, distances)), wear: alike[0].wear })
+    from = distances.to
+  }
+
+  WearMap { stretches }
 }

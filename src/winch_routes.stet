@@ -1,0 +1,25 @@
+// The route by which a winch posts its hauls.
+import json { Json }
+import server/http { Request, Response }
+import server/verbs { Verbs }
+import ./access { Crew }
+import ./haul { Haul, Readings }
+import ./logbook
+import ./state { database }
+
+pub fn add_routes(edit router: http.Router<Text>) {
+  options = http.Options { max_body: 2_000_000 }
+  router.with(options, group => group.write("POST /ropes/:id/hauls", add_haul))
+}
+
+data NewHaul is Json { started_at: Moment, readings: Readings }
+data Receipt is Json { started_at: Moment, readings: Int }
+
+fn add_haul(caller: Crew, request: Request, id: Str, new: NewHaul) -> Response {
+  database.write(request, caller, (state, tx) => {
+    haul = Haul { readings: new.readings }
+    outcome = logbook.add_haul(edit state, id, new.started_at, haul, tx.now)
+    status: u16 = if outcome is :added { 201 } else { 200 }
+    http.json_of(status, Receipt { started_at: new.started_at, readings: new.readings.size })
+  })
+}
