@@ -2,13 +2,26 @@
 import json { Json }
 import ./lay { Lay, Side }
 import ./rigging { Pulleys, Rigging, Run, WearTable }
-import ./rope { Wear }
-import ./units { Length }
+import ./rope { Verdict, Wear }
+import ./units { Distance, Length }
 
 pub data Layout { pulleys: Pulleys }
 pub data Cut { end: Side, length_m: Length }
 
-pub type Event = installed | layout(Layout) | wear_table(WearTable) | cut(Cut) | reversal
+pub type Note = Text where it.size <= 4_000
+
+// The stretch is measured from the working end.
+pub data Inspection { from_m: Distance, to_m: Distance, verdict: Verdict, note: Note }
+  where from_m < to_m
+
+pub type Event =
+  | installed
+  | layout(Layout)
+  | wear_table(WearTable)
+  | cut(Cut)
+  | reversal
+  | inspection(Inspection)
+
 pub Event is Json { tag = :member("type") }
 
 // All that decides which pieces a haul wears, and by how much.

@@ -1,14 +1,16 @@
 // The routes by which the foreman says what was done to a rope. Each replies with its summary.
+import error
 import json { Json }
 import server/http { Request, Response }
 import server/verbs { Verbs }
 import ./access { Foreman }
-import ./entries { Cut, Event, Layout }
+import ./entries { Cut, Event, Inspection, Layout, Note }
 import ./lay { Side }
 import ./logbook { Stamp }
 import ./rigging { Pulleys, Rigging, WearLimit, WearRows, WearTable }
+import ./rope { Verdict }
 import ./state { database, RopeId }
-import ./units { Length }
+import ./units { Distance, Length }
 import ./views
 
 pub fn add_routes(edit router: http.Router<Text>) {
@@ -17,6 +19,7 @@ pub fn add_routes(edit router: http.Router<Text>) {
   router.write("POST /ropes/:id/wear-tables", set_wear_table)
   router.write("POST /ropes/:id/cuts", cut)
   router.write("POST /ropes/:id/reversals", reverse_rope)
+  router.write("POST /ropes/:id/inspections", inspect)
 }
 
 data NewRope is Json { id: RopeId, length_m: Length, pulleys: Pulleys, wear_table: WearTable }
@@ -57,4 +60,12 @@ fn cut(caller: Foreman, request: Request, id: Str, new: NewCut) -> Response {
 
 fn reverse_rope(caller: Foreman, request: Request, id: Str) -> Response {
   enter(caller, request, id, :reversal)
+}
+
+data NewInspection is Json { from_m: Distance, to_m: Distance, verdict: Verdict, note: Note = "" }
+
+fn inspect(caller: Foreman, request: Request, id: Str, new: NewInspection) -> Response {
+  NewInspection { from_m, to_m, verdict, note } = new
+  if from_m >= to_m { fail error.bad_request("to_m must be more than from_m.") }
+  enter(caller, request, id, :inspection(Inspection { from_m, to_m, verdict, note }))
 }

@@ -1,7 +1,8 @@
 // Each change to the stored data. A rope's logbook has the foreman's entries in order of time.
 import error
-import ./entries { Entry, Event, Setup }
+import ./entries { Entry, Event, Inspection, Setup }
 import ./haul { Haul }
+import ./lay { Span }
 import ./rigging { Rigging }
 import ./rope { NothingLeft, Rope }
 import ./state { State }
@@ -68,11 +69,21 @@ pub fn enter(edit state: State, id: Str, stamp: Stamp, event: Event) {
       fail error.conflict("A cut has to leave some rope.", code: "nothing_left")
     }
     :reversal => rope.reverse()
+    :inspection(inspection) => inspect(edit rope, inspection)
   }
 
   setup = Setup { lay: rope.lay, rigging }
   add_entry(edit state, id, at, Entry { by: stamp.by, event, setup })
   state.ropes.put(id, rope)
+}
+
+fn inspect(edit rope: Rope, inspection: Inspection) {
+  distances = Span { from: pieces_in(inspection.from_m), to: pieces_in(inspection.to_m) }
+  if distances.to > rope.lay.length() {
+    fail error.conflict("The stretch goes past the end of the rope.", code: "rope_too_short")
+  }
+
+  rope.inspect(rope.lay.marks_of(distances), inspection.verdict)
 }
 
 pub type Outcome = added | already_added

@@ -1,6 +1,7 @@
 // These tests run the real server on a simulated network, disk and clock.
+import json
 import tasks
-import server/scenarios { Reply, TestClient, anonymous, as_user, kill, start, wait }
+import server/scenarios { Reply, TestClient, anonymous, as_user, kill, power_loss, start, wait }
 
 with scenarios
 
@@ -73,6 +74,13 @@ fn wear() -> Text {
   listed(foreman().get("/ropes/main/wear"), "stretches", ["wear"])
 }
 
+fn inspect(from: Int, to: Int, verdict: Str) -> Reply {
+  body = json.object().put("from_m", from).put("to_m", to).put("verdict", verdict)
+  foreman().post("/ropes/main/inspections", body.finish())
+}
+
+fn flagged() -> Text { listed(foreman().get("/ropes/main"), "flagged") }
+
 test "a rope survives a crash, and its id can't be used again" {
   with_server(() => {
     expect post_rope("main", "100.5").json_at("original_m") == "100.5"
@@ -97,7 +105,7 @@ test "a rope needs a plain id, and a length in tenths of a metre" {
 
 test "only a foreman changes a rope" {
   with_server(() => {
-    entries = ["layouts", "wear-tables", "cuts", "reversals"]
+    entries = ["layouts", "wear-tables", "cuts", "reversals", "inspections"]
     for path in ["/ropes"] + entries.map(kind => "/ropes/main/{kind}") {
       expect winch().post(path, "\{}").status() == 403
       expect anonymous().post(path, "\{}").status() == 401
@@ -251,5 +259,39 @@ test "whatever fails, an acknowledged haul is kept, and a retry doesn't count it
     }
 
     expect wear() == "0-20=0 20-40=2 40-100=0"
+  })
+}
+
+test "a stretch that failed stays flagged, with no wear, after a pass, a reversal and a cut" {
+  with_server(() => {
+    register()
+    expect inspect(10, 20, "failed").status() == 201
+    expect inspect(0, 100, "passed").status() == 201
+    expect flagged() == "10-20"
+    _ = reverse_rope()
+    _ = inspect(0, 1, "failed")
+    expect flagged() == "0-1 80-90"
+    _ = cut("drum", "15")
+    _ = cut("drum", "5")
+    _ = cut("drum", "2")
+    power_loss()
+    start([])
+    expect flagged() == "0-1"
+    expect listed(foreman().get("/ropes/main/wear"), "flagged") == "0-1"
+
+    rope = foreman().get("/ropes/main")
+    expect rope.json_at("offcuts.1")
+      == `{"marks":{"from_m":15.0,"to_m":20.0},"length_m":5.0,"peak_wear":0,"flagged":true}`
+    expect rope.json_at("offcuts.2.flagged") == "false"
+  })
+}
+
+test "an inspection has to be of rope that's there" {
+  with_server(() => {
+    register()
+    expect inspect(20, 20, "failed").status() == 400
+    expect inspect(20, 10, "failed").status() == 400
+    expect inspect(90, 101, "failed").text_at("error") == "rope_too_short"
+    expect flagged() == ""
   })
 }

@@ -5,7 +5,8 @@ import ./lay { Lay, Side, Span }
 
 pub type Wear = Int where it >= 0
 
-pub data Piece { wear: Wear = 0 }
+// `since_inspection` is the part of `wear` that nobody has looked at yet.
+pub data Piece { wear: Wear = 0, since_inspection: Wear = 0, has_failed: Bool = false }
 
 pub type Rope {
   pub readonly pieces: List<Piece>,
@@ -24,7 +25,7 @@ pub fn Rope.new(length: Int) -> Rope {
   require length > 0
 
   claim result.pieces.size == length and result.lay.length() == length
-  claim every piece in result.pieces { piece.wear == 0 }
+  claim every piece in result.pieces { piece == Piece {} }
 
   Rope {
     pieces: List.filled(length, Piece {}),
@@ -52,10 +53,35 @@ pub fn Rope.add_wear(edit self, added: [Wear]) {
 
   claim @lay == old @lay and @offcuts == old @offcuts and @pieces.size == old @pieces.size
   claim every mark, was in old @pieces {
-    @pieces[mark] == Piece { ..was, wear: was.wear + added[mark] }
+    now = @pieces[mark]
+    now.wear == was.wear + added[mark]
+      and now.since_inspection == was.since_inspection + added[mark]
+      and now.has_failed == was.has_failed
   }
 
-  for mark, wear in added { @pieces[mark].wear += wear }
+  for mark, wear in added {
+    @pieces[mark].wear += wear
+    @pieces[mark].since_inspection += wear
+  }
+}
+
+pub type Verdict = passed | failed
+
+pub fn Rope.inspect(edit self, marks: Span, verdict: Verdict) {
+  require marks.to <= @pieces.size
+
+  claim @lay == old @lay and @offcuts == old @offcuts and @pieces.size == old @pieces.size
+  claim every mark, was in old @pieces {
+    now = @pieces[mark]
+    now.wear == was.wear
+      and now.since_inspection == (if marks.has(mark) { 0 } else { was.since_inspection })
+      and now.has_failed == (was.has_failed or (marks.has(mark) and verdict is :failed))
+  }
+
+  for mark in marks.from..marks.to {
+    @pieces[mark].since_inspection = 0
+    if verdict is :failed { @pieces[mark].has_failed = true }
+  }
 }
 
 pub data NothingLeft {}

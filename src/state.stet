@@ -35,7 +35,7 @@ pub State is saved_state.Stored {
       new_rope is some(now) and may_follow(was, now)
     })
 
-    kept_ropes = tx.keeps_rule("a rope only ever gets shorter and more worn", all_follow)
+    kept_ropes = tx.keeps_rule("a rope never regains length, or loses wear or a flag", all_follow)
     proved require kept_ropes
 
     only_added = entries.all_old_rows(before.entries, _ => false)
@@ -50,5 +50,7 @@ fn may_follow(was: Rope, now: Rope) -> Bool {
   now.pieces.size == was.pieces.size
     and was.lay.kept.from <= now.lay.kept.from
     and now.lay.kept.to <= was.lay.kept.to
-    and every mark, piece in was.pieces { now.pieces[mark].wear >= piece.wear }
+    and every mark, piece in was.pieces {
+      now.pieces[mark].wear >= piece.wear and (now.pieces[mark].has_failed or not piece.has_failed)
+    }
 }

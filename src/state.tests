@@ -1,4 +1,5 @@
 // The routes never break a rule in `State.rules`, so these tests do, to show that each one refuses.
+import ./lay { Span }
 
 fn is_allowed(before: State, make_edit: fn(edit State)) -> Bool {
   var after = copy before, tx = saved_state.fake_tx("hemi", Moment.epoch())
@@ -44,6 +45,12 @@ test "wear never goes down" {
   var worn = Rope(3)
   worn.add_wear([0, 0, 1])
   expect may_become(Rope(3), worn) and not may_become(worn, Rope(3))
+}
+
+test "a flag is never cleared" {
+  var flagged = Rope(3)
+  flagged.inspect(Span { from: 2, to: 3 }, :failed)
+  expect may_become(Rope(3), flagged) and not may_become(flagged, Rope(3))
 }
 
 test "a haul is never removed" (haul: Haul) {

@@ -4,6 +4,7 @@ import json { Json }
 import ./lay { End, Lay, Span }
 import ./rigging { Pulley, Rigging, WearTable }
 import ./rope { Rope, Wear }
+import ./survey
 import ./units { Metres, metres }
 
 pub data Summary is Json {
@@ -28,16 +29,6 @@ pub fn summary(id: Str, rope: Rope) -> Summary {
   }
 }
 
-pub data Details is Json { summary: Flat<Summary>, pulleys: List<Pulley>, wear_table: WearTable }
-
-pub fn details(id: Str, rope: Rope, rigging: Rigging) -> Details {
-  Details {
-    summary: Flat(summary(id, rope)),
-    pulleys: rigging.pulleys,
-    wear_table: rigging.wear_table,
-  }
-}
-
 pub data Range { from_m: Metres, to_m: Metres }
 
 fn range(span: Span) -> Range { Range { from_m: metres(span.from), to_m: metres(span.to) } }
@@ -50,8 +41,47 @@ fn place(lay: Lay, distances: Span) -> Place {
   Place { from_m, to_m, marks: range(lay.marks_of(distances)) }
 }
 
+fn flagged(rope: Rope) -> List<Place> {
+  claim every distance in 0..rope.lay.length() {
+    rope.pieces[rope.lay.mark_at(distance)].has_failed
+      == result.any(stretch => stretch.from_m.units <= distance < stretch.to_m.units)
+  }
+
+  survey.failed_stretches(rope.laid_out()).map(stretch => place(rope.lay, stretch))
+}
+
+pub data Offcut { marks: Range, length_m: Metres, peak_wear: Wear, flagged: Bool }
+
+fn offcut(rope: Rope, marks: Span) -> Offcut {
+  pieces = rope.pieces[marks.from..marks.to]
+  Offcut {
+    marks: range(marks),
+    length_m: metres(marks.length()),
+    peak_wear: survey.peak(pieces, piece => piece.wear),
+    flagged: pieces.any(piece => piece.has_failed),
+  }
+}
+
+pub data Details is Json {
+  summary: Flat<Summary>,
+  flagged: List<Place>,
+  offcuts: List<Offcut>,
+  pulleys: List<Pulley>,
+  wear_table: WearTable,
+}
+
+pub fn details(id: Str, rope: Rope, rigging: Rigging) -> Details {
+  Details {
+    summary: Flat(summary(id, rope)),
+    flagged: flagged(rope),
+    offcuts: rope.offcuts.map(marks => offcut(rope, marks)),
+    pulleys: rigging.pulleys,
+    wear_table: rigging.wear_table,
+  }
+}
+
 pub data EvenStretch { place: Flat<Place>, wear: Wear }
-pub data WearMap is Json { stretches: List<EvenStretch> }
+pub data WearMap is Json { flagged: List<Place>, stretches: List<EvenStretch> }
 
 // Covers all that's left of the rope, in stretches of equal wear.
 pub fn wear_map(rope: Rope) -> WearMap {
@@ -62,5 +92,5 @@ pub fn wear_map(rope: Rope) -> WearMap {
     from = distances.to
   }
 
-  WearMap { stretches }
+  WearMap { flagged: flagged(rope), stretches }
 }
