@@ -1,4 +1,5 @@
 // The routes by which the foreman says what was done to a rope. Each replies with its summary.
+// A body's `at` says when it was done, if that wasn't just now.
 import error
 import json { Json }
 import server/http { Request, Response }
@@ -22,50 +23,67 @@ pub fn add_routes(edit router: http.Router<Text>) {
   router.write("POST /ropes/:id/inspections", inspect)
 }
 
-data NewRope is Json { id: RopeId, length_m: Length, pulleys: Pulleys, wear_table: WearTable }
+data NewRope is Json {
+  id: RopeId,
+  length_m: Length,
+  pulleys: Pulleys,
+  wear_table: WearTable,
+  at: Moment?,
+}
 
 fn install(caller: Foreman, request: Request, new: NewRope) -> Response {
   database.write(request, caller, (state, tx) => {
     rigging = Rigging { pulleys: new.pulleys, wear_table: new.wear_table }
-    stamp = Stamp { by: tx.user_id, now: tx.now }
+    stamp = Stamp { by: tx.user_id, at: new.at, now: tx.now }
     logbook.install(edit state, new.id, stamp, new.length_m, rigging)
     http.json_of(201, views.summary(new.id, logbook.find_rope(state, new.id)))
   })
 }
 
-fn enter(caller: Foreman, request: Request, id: Str, event: Event) -> Response {
+fn enter(caller: Foreman, request: Request, id: Str, at: Moment?, event: Event) -> Response {
   database.write(request, caller, (state, tx) => {
-    logbook.enter(edit state, id, Stamp { by: tx.user_id, now: tx.now }, event)
+    logbook.enter(edit state, id, Stamp { by: tx.user_id, at, now: tx.now }, event)
     http.json_of(201, views.summary(id, logbook.find_rope(state, id)))
   })
 }
 
-data NewLayout is Json { pulleys: Pulleys }
+data NewLayout is Json { pulleys: Pulleys, at: Moment? }
 
 fn set_layout(caller: Foreman, request: Request, id: Str, new: NewLayout) -> Response {
-  enter(caller, request, id, :layout(Layout { pulleys: new.pulleys }))
+  enter(caller, request, id, new.at, :layout(Layout { pulleys: new.pulleys }))
 }
 
-data NewWearTable is Json { rows: WearRows, discard_at: WearLimit }
+data NewWearTable is Json { rows: WearRows, discard_at: WearLimit, at: Moment? }
 
 fn set_wear_table(caller: Foreman, request: Request, id: Str, new: NewWearTable) -> Response {
-  enter(caller, request, id, :wear_table(WearTable { rows: new.rows, discard_at: new.discard_at }))
+  enter(caller, request, id, new.at, :wear_table(WearTable {
+    rows: new.rows,
+    discard_at: new.discard_at,
+  }))
 }
 
-data NewCut is Json { end: Side, length_m: Length }
+data NewCut is Json { end: Side, length_m: Length, at: Moment? }
 
 fn cut(caller: Foreman, request: Request, id: Str, new: NewCut) -> Response {
-  enter(caller, request, id, :cut(Cut { end: new.end, length_m: new.length_m }))
+  enter(caller, request, id, new.at, :cut(Cut { end: new.end, length_m: new.length_m }))
 }
 
-fn reverse_rope(caller: Foreman, request: Request, id: Str) -> Response {
-  enter(caller, request, id, :reversal)
+data NewReversal is Json { at: Moment? }
+
+fn reverse_rope(caller: Foreman, request: Request, id: Str, new: NewReversal) -> Response {
+  enter(caller, request, id, new.at, :reversal)
 }
 
-data NewInspection is Json { from_m: Distance, to_m: Distance, verdict: Verdict, note: Note = "" }
+data NewInspection is Json {
+  from_m: Distance,
+  to_m: Distance,
+  verdict: Verdict,
+  note: Note = "",
+  at: Moment?,
+}
 
 fn inspect(caller: Foreman, request: Request, id: Str, new: NewInspection) -> Response {
-  NewInspection { from_m, to_m, verdict, note } = new
+  NewInspection { from_m, to_m, verdict, note, at } = new
   if from_m >= to_m { fail error.bad_request("to_m must be more than from_m.") }
-  enter(caller, request, id, :inspection(Inspection { from_m, to_m, verdict, note }))
+  enter(caller, request, id, at, :inspection(Inspection { from_m, to_m, verdict, note }))
 }

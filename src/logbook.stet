@@ -3,13 +3,13 @@ import error
 import ./entries { Entry, Event, Inspection, Setup }
 import ./haul { Haul }
 import ./lay { Span }
-import ./rigging { Rigging }
-import ./rope { NothingLeft, Rope }
+import ./rigging { Rigging, Run }
+import ./rope { NothingLeft, Rope, Wear }
 import ./state { State }
 import ./units { Length, pieces_in }
 
-// Who makes an entry, and the time by the server's clock.
-pub data Stamp { by: Text, now: Moment }
+// Who makes an entry, when they say that it happened, and the time by the server's clock.
+pub data Stamp { by: Text, at: Moment?, now: Moment }
 
 pub fn find_rope(state: State, id: Str) -> Rope { error.found(state.ropes.get(id)) }
 
@@ -46,9 +46,11 @@ fn add_entry(edit state: State, id: Str, at: Moment, take entry: Entry) {
 
 pub fn install(edit state: State, id: Str, stamp: Stamp, length: Length, rigging: Rigging) {
   if state.ropes.has(id) { fail error.conflict("A rope has that id.", code: "id_taken") }
+  at = stamp.at else stamp.now
+  refuse_future(at, stamp.now)
   rope = Rope(pieces_in(length))
   setup = Setup { lay: rope.lay, rigging }
-  add_entry(edit state, id, stamp.now, Entry { by: stamp.by, event: :installed, setup })
+  add_entry(edit state, id, at, Entry { by: stamp.by, event: :installed, setup })
   state.ropes.insert(id, rope)
 }
 
@@ -58,7 +60,15 @@ pub fn enter(edit state: State, id: Str, stamp: Stamp, event: Event) {
 
   var rope = find_rope(state, id)
   (last_at, last_setup) = last_entry(state, id)
-  at = max(stamp.now, last_at)  // The entries stay in order if the clock is set back.
+  at = time_of_entry(stamp, last_at)
+  if stamp.at is not none
+      and state.entries.all().under((id, at)).values().any(entry => entry.event == event) {
+    fail error.conflict("That was already entered for that time.", code: "already_entered")
+  }
+
+  // The winch may have posted these first. The last setup was in force for them all until now.
+  later_runs = runs_since(state, id, at)
+  counted = last_setup.wear_from(later_runs, rope.pieces.size)
 
   var rigging = copy last_setup.rigging
   match event {
@@ -69,21 +79,71 @@ pub fn enter(edit state: State, id: Str, stamp: Stamp, event: Event) {
       fail error.conflict("A cut has to leave some rope.", code: "nothing_left")
     }
     :reversal => rope.reverse()
-    :inspection(inspection) => inspect(edit rope, inspection)
+    :inspection(inspection) => inspect(edit rope, inspection, counted)
   }
 
   setup = Setup { lay: rope.lay, rigging }
+  if setup != last_setup { count_again(edit rope, setup, later_runs, counted) }
   add_entry(edit state, id, at, Entry { by: stamp.by, event, setup })
   state.ropes.put(id, rope)
 }
 
-fn inspect(edit rope: Rope, inspection: Inspection) {
+// An entry is measured on the rope as the one before left it, so none can go in between two others.
+fn time_of_entry(stamp: Stamp, last_at: Moment) -> Moment {
+  claim if succeeds { result >= last_at }
+
+  at = stamp.at else return max(stamp.now, last_at)  // The clock may have been set back.
+  refuse_future(at, stamp.now)
+  if at < last_at {
+    fail error.conflict("The log already has a later entry.", code: "out_of_order")
+  }
+
+  at
+}
+
+// Other writers wait while hauls are counted again. At one reading a second, this is over 50 hours.
+const max_later_runs = 200_000
+
+fn runs_since(state: State, id: Str, at: Moment) -> List<Run> {
+  var runs = List<Run>()
+  for row in state.hauls.all().under(id).from((id, at)) {
+    runs.append(row.value().runs())
+    if runs.size > max_later_runs {
+      fail error.conflict("Too many hauls have been posted since that time.", code: "too_late")
+    }
+  }
+
+  runs
+}
+
+// These runs put `counted` on the rope, but were really made under `setup`. Wear can't be taken
+// back, so each piece is left with the greater of what it was given and what it was due.
+fn count_again(edit rope: Rope, setup: Setup, runs: [Run], counted: [Wear]) {
+  require counted.size == rope.pieces.size, setup.lay.kept.to <= rope.pieces.size
+
+  claim if succeeds {
+    every distance in 0..setup.lay.length() {
+      mark = setup.lay.mark_at(distance)
+      rope.pieces[mark].wear - (old rope).pieces[mark].wear + counted[mark]
+        == max(counted[mark], setup.rigging.wear_at(runs, distance))
+    }
+  }
+
+  if not runs.all(run => run.longer <= setup.lay.length()) {
+    fail error.conflict("A later haul paid out more than that leaves.", code: "rope_too_short")
+  }
+
+  due = setup.wear_from(runs, rope.pieces.size)
+  rope.add_wear(List.filled_by(due.size, mark => max(due[mark] - counted[mark], 0)))
+}
+
+fn inspect(edit rope: Rope, inspection: Inspection, later_wear: [Wear]) {
   distances = Span { from: pieces_in(inspection.from_m), to: pieces_in(inspection.to_m) }
   if distances.to > rope.lay.length() {
     fail error.conflict("The stretch goes past the end of the rope.", code: "rope_too_short")
   }
 
-  rope.inspect(rope.lay.marks_of(distances), inspection.verdict)
+  rope.inspect(rope.lay.marks_of(distances), inspection.verdict, later_wear)
 }
 
 pub type Outcome = added | already_added

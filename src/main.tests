@@ -295,3 +295,69 @@ test "an inspection has to be of rope that's there" {
     expect flagged() == ""
   })
 }
+
+// Posts an entry as having happened at that time. Each of `fields` ends with a comma.
+fn enter_at(at: Moment, kind: Str, fields: Str = "") -> Reply {
+  foreman().post("/ropes/main/{kind}", "\{{fields}\"at\":\"{at}\"}")
+}
+
+test "a cut that's entered late puts later hauls on the right pieces, and takes no wear back" {
+  with_server(() => {
+    register()
+    haul(20, 10)
+    cut_time = quiet_moment()
+    haul(50, 30)
+    expect wear() == "0-10=1 10-20=0 20-40=1 40-100=0"
+    expect enter_at(cut_time, "cuts", `"end":"working","length_m":5,`).status() == 201
+    expect wear() == "0-5=1 5-15=0 15-40=1 40-95=0"
+  })
+}
+
+test "a haul at the very time of an entry comes after it, whichever is posted first" {
+  with_server(() => {
+    register()
+    at = quiet_moment()
+    expect haul_at(at, 50, 30).status() == 201
+    expect enter_at(at, "reversals").status() == 201
+    expect wear() == "0-20=0 20-40=1 40-60=0 60-80=1 80-100=0"
+
+    next = quiet_moment()
+    expect enter_at(next, "reversals").status() == 201
+    expect haul_at(next, 20, 10).status() == 201
+    expect wear() == "0-10=1 10-20=0 20-40=1 40-60=0 60-80=1 80-100=0"
+  })
+}
+
+test "when a haul and the reversal before it are posted together, the right pieces wear" {
+  with_server(() => {
+    register()
+    (reversed, started) = (quiet_moment(), quiet_moment())
+    statuses = simulate(only: [], () => tasks.map_index(2, i => {
+      if i == 0 {
+        haul_at(started, 50, 30).status()
+      } else {
+        enter_at(reversed, "reversals").status()
+      }
+    }))
+
+    // If the haul went first, the other end keeps what it was given.
+    expect statuses == [201, 201]
+    expect wear() is "0-20=0 20-40=1 40-100=0" | "0-20=0 20-40=1 40-60=0 60-80=1 80-100=0"
+  })
+}
+
+test "an entry is refused if its time can't be right, or it's a repeat" {
+  with_server(() => {
+    register()
+    (early, late) = (quiet_moment(), quiet_moment())
+    haul(90, 30)
+    expect enter_at(late, "reversals").status() == 201
+    expect enter_at(late, "reversals").text_at("error") == "already_entered"
+    expect enter_at(early, "reversals").text_at("error") == "out_of_order"
+    expect enter_at(Clock.now() + 6m, "reversals").text_at("error") == "in_future"
+    expect enter_at(late, "cuts", `"end":"drum","length_m":10.1,`).text_at("error")
+      == "rope_too_short"
+    expect enter_at(late, "cuts", `"end":"drum","length_m":10,`).status() == 201
+    expect foreman().get("/ropes/main/log").int_at("entries.size") == 3
+  })
+}

@@ -67,19 +67,20 @@ pub fn Rope.add_wear(edit self, added: [Wear]) {
 
 pub type Verdict = passed | failed
 
-pub fn Rope.inspect(edit self, marks: Span, verdict: Verdict) {
-  require marks.to <= @pieces.size
+// `later` is by mark, and has the wear that's already counted but came after the inspection.
+pub fn Rope.inspect(edit self, marks: Span, verdict: Verdict, later: [Wear]) {
+  require marks.to <= @pieces.size, later.size == @pieces.size
 
   claim @lay == old @lay and @offcuts == old @offcuts and @pieces.size == old @pieces.size
   claim every mark, was in old @pieces {
     now = @pieces[mark]
     now.wear == was.wear
-      and now.since_inspection == (if marks.has(mark) { 0 } else { was.since_inspection })
+      and now.since_inspection == (if marks.has(mark) { later[mark] } else { was.since_inspection })
       and now.has_failed == (was.has_failed or (marks.has(mark) and verdict is :failed))
   }
 
   for mark in marks.from..marks.to {
-    @pieces[mark].since_inspection = 0
+    @pieces[mark].since_inspection = later[mark]
     if verdict is :failed { @pieces[mark].has_failed = true }
   }
 }

@@ -49,7 +49,7 @@ test "wear never goes down" {
 
 test "a flag is never cleared" {
   var flagged = Rope(3)
-  flagged.inspect(Span { from: 2, to: 3 }, :failed)
+  flagged.inspect(Span { from: 2, to: 3 }, :failed, [0, 0, 0])
   expect may_become(Rope(3), flagged) and not may_become(flagged, Rope(3))
 }
 
