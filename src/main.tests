@@ -116,7 +116,8 @@ test "only a foreman changes a rope" {
 test "only the crew reads" {
   with_server(() => {
     register()
-    for path in ["/ropes", "/ropes/main", "/ropes/main/log", "/ropes/main/wear"] {
+    reports = ["log", "wear", "worst", "next-inspections"]
+    for path in ["/ropes", "/ropes/main"] + reports.map(report => "/ropes/main/{report}") {
       expect winch().get(path).status() == 200
       expect anonymous().get(path).status() == 401
       expect bearer("stranger", "a-token-that-nobody-has").get(path).status() == 401
@@ -359,5 +360,61 @@ test "an entry is refused if its time can't be right, or it's a repeat" {
       == "rope_too_short"
     expect enter_at(late, "cuts", `"end":"drum","length_m":10,`).status() == 201
     expect foreman().get("/ropes/main/log").int_at("entries.size") == 3
+  })
+}
+
+fn worst(query: Str = "") -> Text {
+  listed(foreman().get("/ropes/main/worst?{query}"), "stretches", [
+    "peak_wear", "worn_out", "flagged",
+  ])
+}
+
+test "the worst stretches are those that failed, and then the most worn" {
+  with_server(() => {
+    register()
+    expect worst() == ""
+    for _ in 0..24 { haul(45, 43, tension: 100) }
+    haul(50, 30)
+    expect worst() == "30-40=97=false=false 20-30=1=false=false"
+    for _ in 0..3 { haul(44, 43) }
+    _ = inspect(71, 72, "failed")
+    _ = inspect(98, 99, "failed")
+    expect worst("section_m=50") == "50-100=0=false=true 0-50=100=true=false"
+
+    shortest = foreman().get("/ropes/main/worst?count=1")
+    expect listed(shortest, "stretches") == "70-80" and listed(shortest, "flagged") == "71-72 98-99"
+    expect foreman().get("/ropes/main/worst").json_at("stretches.2.peak_at_m") == "33.0"
+    expect foreman().get("/ropes/main/worst?section_m=0").status() == 400
+  })
+}
+
+fn next_inspections() -> Text {
+  listed(foreman().get("/ropes/main/next-inspections"), "stretches", ["since_inspection"])
+}
+
+test "the next place to inspect has worn the most since it was looked at" {
+  with_server(() => {
+    register()
+    haul(40, 30, tension: 100)
+    haul(70, 60)
+    expect next_inspections() == "20-30=4 50-60=1"
+    _ = inspect(20, 29, "passed")
+    expect next_inspections() == "20-30=4 50-60=1"
+    _ = inspect(29, 30, "passed")
+    expect next_inspections() == "50-60=1"
+    haul(40, 30)
+    _ = reverse_rope()
+    expect next_inspections() == "70-80=1 40-50=1"
+  })
+}
+
+test "an inspection that's entered late doesn't cover the hauls that came after it" {
+  with_server(() => {
+    register()
+    haul(40, 30, tension: 100)
+    inspected = quiet_moment()
+    haul(40, 30)
+    _ = enter_at(inspected, "inspections", `"from_m":0,"to_m":100,"verdict":"passed",`)
+    expect next_inspections() == "20-30=1"
   })
 }

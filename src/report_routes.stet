@@ -7,13 +7,17 @@ import ./access { Crew }
 import ./entries { Event }
 import ./logbook { current_setup, find_rope }
 import ./state { database }
-import ./views { Details, Summary, WearMap }
+import ./survey { Section }
+import ./units { Length, pieces_in }
+import ./views { Details, Ranking, Scope, Summary, WearMap }
 
 pub fn add_routes(edit router: http.Router<Text>) {
   router.read("GET /ropes", list)
   router.read("GET /ropes/:id", show)
   router.read("GET /ropes/:id/log", show_log)
   router.read("GET /ropes/:id/wear", show_wear)
+  router.read("GET /ropes/:id/worst", show_worst)
+  router.read("GET /ropes/:id/next-inspections", show_next_inspections)
 }
 
 const page_size = 100
@@ -52,4 +56,32 @@ fn show_log(_: Crew, request: Request, id: Str, cursor: Cursor) -> LogPage {
 
 fn show_wear(_: Crew, request: Request, id: Str) -> WearMap {
   database.read(request, state => views.wear_map(find_rope(state, id)))
+}
+
+type Count = Int where 1 <= it <= 1_000
+
+const usual_section: Length = 10
+const usual_count = 5
+
+data Wanted is http.Query { section_m: Length = usual_section, count: Count = usual_count }
+
+fn show_ranking(
+  request: Request,
+  id: Str,
+  wanted: Wanted,
+  rank: fn([Section]) -> List<Section>,
+) -> Ranking {
+  scope = Scope { section_length: pieces_in(wanted.section_m), count: wanted.count }
+  database.read(request, state => {
+    rope = find_rope(state, id)
+    views.ranking(rope, current_setup(state, id).rigging.wear_table, scope, rank)
+  })
+}
+
+fn show_worst(_: Crew, request: Request, id: Str, wanted: Wanted) -> Ranking {
+  show_ranking(request, id, wanted, survey.worst)
+}
+
+fn show_next_inspections(_: Crew, request: Request, id: Str, wanted: Wanted) -> Ranking {
+  show_ranking(request, id, wanted, survey.to_inspect)
 }

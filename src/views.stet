@@ -4,7 +4,7 @@ import json { Json }
 import ./lay { End, Lay, Span }
 import ./rigging { Pulley, Rigging, WearTable }
 import ./rope { Rope, Wear }
-import ./survey
+import ./survey { Section }
 import ./units { Metres, metres }
 
 pub data Summary is Json {
@@ -93,4 +93,38 @@ pub fn wear_map(rope: Rope) -> WearMap {
   }
 
   WearMap { flagged: flagged(rope), stretches }
+}
+
+// How long a report's sections are, in pieces, and the most that it lists.
+pub data Scope { section_length: Int, count: Size } where section_length > 0
+
+pub data RankedStretch {
+  place: Flat<Place>,
+  peak_wear: Wear,
+  peak_at_m: Metres,
+  since_inspection: Wear,
+  worn_out: Bool,
+  flagged: Bool,
+}
+
+// `flagged` is complete, however few `stretches` were asked for.
+pub data Ranking is Json { flagged: List<Place>, stretches: List<RankedStretch> }
+
+pub fn ranking(
+  rope: Rope,
+  wear_table: WearTable,
+  scope: Scope,
+  rank: fn([Section]) -> List<Section>,
+) -> Ranking {
+  ranked = rank(survey.sections(rope.laid_out(), scope.section_length))
+  stretches = ranked.first_items(scope.count).map(section => RankedStretch {
+    place: Flat(place(rope.lay, section.distances)),
+    peak_wear: section.peak_wear,
+    peak_at_m: metres(section.peak_at),
+    since_inspection: section.since_inspection,
+    worn_out: section.peak_wear >= wear_table.discard_at,
+    flagged: section.has_failed,
+  })
+
+  Ranking { flagged: flagged(rope), stretches }
 }
