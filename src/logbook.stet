@@ -27,6 +27,10 @@ fn setup_at(state: State, id: Str, at: Moment) -> Setup? {
   none
 }
 
+pub fn latest_hauls(state: State, id: Str, count: Int) -> List<Haul> {
+  state.hauls.all().under(id).reversed().limit(count).values()
+}
+
 // How far a caller's clock may be ahead of the server's.
 const clock_allowance = 5m
 

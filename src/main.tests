@@ -116,7 +116,7 @@ test "only a foreman changes a rope" {
 test "only the crew reads" {
   with_server(() => {
     register()
-    reports = ["log", "wear", "worst", "next-inspections"]
+    reports = ["log", "wear", "worst", "next-inspections", "what-if"]
     for path in ["/ropes", "/ropes/main"] + reports.map(report => "/ropes/main/{report}") {
       expect winch().get(path).status() == 200
       expect anonymous().get(path).status() == 401
@@ -416,5 +416,46 @@ test "an inspection that's entered late doesn't cover the hauls that came after 
     haul(40, 30)
     _ = enter_at(inspected, "inspections", `"from_m":0,"to_m":100,"verdict":"passed",`)
     expect next_inspections() == "20-30=1"
+  })
+}
+
+fn what_if(query: Str) -> Reply { foreman().get("/ropes/main/what-if?{query}") }
+
+test "a what-if shows where the wear would lie and fall, and changes nothing" {
+  with_server(() => {
+    register()
+    expect what_if("").json_at("as_is.hauls_left") == "null"
+    for _ in 0..5 { haul(40, 30, tension: 100) }
+
+    reply = what_if("trim_working_m=10&hauls=2")
+    expect reply.int_at("hauls_replayed") == 2
+    expect listed(reply, "as_is.worst", ["peak_wear"]) == "20-30=20"
+    expect listed(reply, "as_is.busiest", ["peak_wear", "added_wear"]) == "20-30=20=8"
+    expect reply.int_at("as_is.hauls_left") == 20
+    expect listed(reply, "changed.worst", ["peak_wear"]) == "10-20=20"
+    expect listed(reply, "changed.busiest", ["peak_wear", "added_wear"]) == "20-30=0=8"
+    expect reply.int_at("changed.hauls_left") == 25
+
+    expect listed(what_if("reversed=true"), "changed.worst") == "70-80"
+    expect what_if("reversed=true&trim_drum_m=50").int_at("changed.hauls_left") == 20
+    expect wear() == "0-20=0 20-30=20 30-100=0"
+    expect foreman().get("/ropes/main/log").int_at("entries.size") == 1
+  })
+}
+
+test "a what-if says when a trim leaves a failed stretch, or too little rope" {
+  with_server(() => {
+    register()
+    haul(90, 80)
+    haul(40, 30)
+    _ = inspect(10, 20, "failed")
+    expect listed(what_if("trim_working_m=19.9"), "changed.flagged") == "0-0.1"
+    expect what_if("trim_working_m=19.9").int_at("changed.hauls_left") == 0
+
+    reply = what_if("trim_working_m=20")
+    expect listed(reply, "changed.flagged") == "" and reply.int_at("changed.hauls_left") == 100
+    expect reply.int_at("as_is.hauls_out_of_reach") == 0
+    expect reply.int_at("changed.hauls_out_of_reach") == 1
+    expect what_if("trim_working_m=60&trim_drum_m=40").text_at("error") == "nothing_left"
   })
 }

@@ -5,11 +5,13 @@ import server/http { Request }
 import server/verbs { Verbs }
 import ./access { Crew }
 import ./entries { Event }
-import ./logbook { current_setup, find_rope }
+import ./forecast { Plan }
+import ./logbook { current_setup, find_rope, latest_hauls }
+import ./rope { NothingLeft }
 import ./state { database }
 import ./survey { Section }
-import ./units { Length, pieces_in }
-import ./views { Details, Ranking, Scope, Summary, WearMap }
+import ./units { Distance, Length, pieces_in }
+import ./views { Details, Outlook, Ranking, Scope, Summary, WearMap }
 
 pub fn add_routes(edit router: http.Router<Text>) {
   router.read("GET /ropes", list)
@@ -18,6 +20,7 @@ pub fn add_routes(edit router: http.Router<Text>) {
   router.read("GET /ropes/:id/wear", show_wear)
   router.read("GET /ropes/:id/worst", show_worst)
   router.read("GET /ropes/:id/next-inspections", show_next_inspections)
+  router.read("GET /ropes/:id/what-if", show_what_if)
 }
 
 const page_size = 100
@@ -84,4 +87,41 @@ fn show_worst(_: Crew, request: Request, id: Str, wanted: Wanted) -> Ranking {
 
 fn show_next_inspections(_: Crew, request: Request, id: Str, wanted: Wanted) -> Ranking {
   show_ranking(request, id, wanted, survey.to_inspect)
+}
+
+type HaulCount = Int where 1 <= it <= 50
+
+data Question is http.Query {
+  trim_working_m: Distance = 0,
+  trim_drum_m: Distance = 0,
+  reversed: Bool = false,
+  hauls: HaulCount = 20,
+  section_m: Length = usual_section,
+  count: Count = usual_count,
+}
+
+data WhatIf is Json { hauls_replayed: Int, as_is: Outlook, changed: Outlook }
+
+fn show_what_if(_: Crew, request: Request, id: Str, question: Question) -> WhatIf {
+  scope = Scope { section_length: pieces_in(question.section_m), count: question.count }
+  plan = Plan {
+    trim_working: pieces_in(question.trim_working_m),
+    trim_drum: pieces_in(question.trim_drum_m),
+    reverses: question.reversed,
+  }
+
+  database.read(request, state => {
+    rope = find_rope(state, id)
+    changed = plan.applied_to(rope) catch NothingLeft {} {
+      fail error.conflict("A trim has to leave some rope.", code: "nothing_left")
+    }
+
+    rigging = current_setup(state, id).rigging
+    hauls = latest_hauls(state, id, question.hauls)
+    WhatIf {
+      hauls_replayed: hauls.size,
+      as_is: views.outlook(rope, rigging, hauls, scope),
+      changed: views.outlook(changed, rigging, hauls, scope),
+    }
+  })
 }

@@ -1,6 +1,8 @@
 // What replies say of a rope, in metres.
 import format { Flat }
 import json { Json }
+import ./forecast
+import ./haul { Haul }
 import ./lay { End, Lay, Span }
 import ./rigging { Pulley, Rigging, WearTable }
 import ./rope { Rope, Wear }
@@ -127,4 +129,50 @@ pub fn ranking(
   })
 
   Ranking { flagged: flagged(rope), stretches }
+}
+
+// `peak_wear` is what the stretch has now, and `added_wear` the most that the hauls add to a piece.
+pub data BusyStretch { place: Flat<Place>, peak_wear: Wear, added_wear: Int }
+
+fn busiest(rope: Rope, added: [Int], scope: Scope) -> List<BusyStretch> {
+  var stretches = List<BusyStretch>()
+  for Section { distances, peak_wear, .. } in survey.sections(
+    rope.laid_out(),
+    scope.section_length,
+  ) {
+    added_wear = added[distances.from..distances.to].max() else panic("a section isn't empty")
+    if added_wear == 0 { continue }
+    stretches.push(BusyStretch { place: Flat(place(rope.lay, distances)), peak_wear, added_wear })
+  }
+
+  stretches.sort_by(stretch => (-stretch.added_wear, -stretch.peak_wear))
+  stretches.truncate(scope.count)
+  stretches
+}
+
+pub data Outlook {
+  remaining_m: Metres,
+  working_end: End,
+  hauls_left: Int?,
+  hauls_out_of_reach: Int,
+  flagged: List<Place>,
+  worst: List<RankedStretch>,
+  busiest: List<BusyStretch>,
+}
+
+pub Outlook is Json { writes_null = true }
+
+// Describes a rope, and how it would wear if these hauls were made again.
+pub fn outlook(rope: Rope, rigging: Rigging, hauls: [Haul], scope: Scope) -> Outlook {
+  replayed = forecast.replay(rope, rigging, hauls)
+  worst = ranking(rope, rigging.wear_table, scope, survey.worst)
+  Outlook {
+    remaining_m: metres(rope.lay.length()),
+    working_end: rope.lay.working_end,
+    hauls_left: replayed.hauls_left,
+    hauls_out_of_reach: replayed.hauls_out_of_reach,
+    flagged: worst.flagged,
+    worst: worst.stretches,
+    busiest: busiest(rope, replayed.added, scope),
+  }
 }

@@ -1,0 +1,59 @@
+// What would happen to a rope if the crew went on hauling as it has been.
+import ./haul { Haul }
+import ./rigging { Rigging, WearLimit }
+import ./rope { Piece, Rope }
+
+// Lengths to trim from the ends as they are now, in pieces, and whether to reverse the rope then.
+pub data Plan { trim_working: Size, trim_drum: Size, reverses: Bool }
+
+pub fn Plan.applied_to(self, take rope: Rope) -> Rope {
+  claim fails == (@trim_working + @trim_drum >= rope.lay.length())
+  claim if succeeds {
+    result.pieces == rope.pieces
+      and result.lay.length() == rope.lay.length() - @trim_working - @trim_drum
+  }
+
+  var changed = rope
+  if @trim_working > 0 { changed.cut(:working, @trim_working) }
+  if @trim_drum > 0 { changed.cut(:drum, @trim_drum) }
+  if @reverses { changed.reverse() }
+  changed
+}
+
+// `added` is the wear from the hauls that the rope is long enough for, by distance.
+pub data Forecast { added: List<Int>, hauls_out_of_reach: Int, hauls_left: Int? }
+
+pub fn replay(rope: Rope, rigging: Rigging, hauls: [Haul]) -> Forecast {
+  length = rope.lay.length()
+  in_reach = hauls.filter(haul => haul.fits(length))
+  added = rigging.wear_along(in_reach.flat_map(haul => haul.runs()), length)
+  left = hauls_left(rope.laid_out(), added, in_reach.size, rigging.wear_table.discard_at)
+  Forecast { added, hauls_out_of_reach: hauls.size - in_reach.size, hauls_left: left }
+}
+
+// Returns how many more hauls the rope can take, if every `hauls` of them wear it by `added`.
+// That's none if they don't wear it at all.
+fn hauls_left(pieces: [Piece], added: [Int], hauls: Size, limit: WearLimit) -> Int? {
+  require added.size == pieces.size
+
+  // The crew is never told to go on with a rope that has failed or is worn out.
+  claim if pieces.any(piece => piece.has_failed or piece.wear >= limit) { result == 0 }
+  claim if result is none {
+    every wear in added { wear <= 0 }
+  }
+
+  // Nor is it promised a haul that would take some piece past the limit.
+  claim if result is some(left) and left > 0 {
+    every at, piece in pieces { left * added[at] <= (limit - piece.wear) * hauls }
+  }
+
+  if pieces.any(piece => piece.has_failed or piece.wear >= limit) { return 0 }
+  var fewest: Int? = none
+  for at, piece in pieces {
+    if added[at] <= 0 { continue }
+    left = (limit - piece.wear) * hauls / added[at]
+    fewest = min(fewest else left, left)
+  }
+
+  fewest
+}
