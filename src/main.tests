@@ -1,6 +1,8 @@
 // These tests run the real server on a simulated network, disk and clock.
 import json
 import tasks
+import server/access_test { Customer }
+import server/request_search
 import server/scenarios { Reply, TestClient, anonymous, as_user, kill, power_loss, start, wait }
 
 with scenarios
@@ -458,4 +460,20 @@ test "a what-if says when a trim leaves a failed stretch, or too little rope" {
     expect reply.int_at("changed.hauls_out_of_reach") == 1
     expect what_if("trim_working_m=60&trim_drum_m=40").text_at("error") == "nothing_left"
   })
+}
+
+// There's one crew, so every customer of the search is the same people.
+fn set_up_crew(_name: Str) -> Customer {
+  _ = post_rope("main", "100")
+  _ = haul_at(quiet_moment(), 50, 30)
+  _ = inspect(10, 20, "failed")
+  _ = cut("working", "15")
+  _ = foreman().post("/ropes/main/layouts", "\{\"pulleys\":{fairlead}}")
+  _ = foreman().post("/ropes/main/wear-tables", crew_table)
+  _ = reverse_rope()
+  Customer { people: [foreman(), winch()] }
+}
+
+test "no sequence of requests breaks a rule or causes a panic" (seed: request_search.Seed) {
+  request_search.run(with_server, seed, set_up_crew)
 }

@@ -1,0 +1,197 @@
+// Compares the logbook with a model that handles the rope as the crew does. It's a list that's
+// really cut and turned round, and is wound past the pulleys one piece at a time.
+import ./entries { Cut, Layout }
+import ./haul { FineMetres, Reading }
+import ./lay { Side }
+import ./rigging { Pulley, WearRow, WearTable }
+import ./rope { Verdict }
+import ./units { Kilonewtons, metres }
+
+const new_length = 16
+
+type Spot = Int where 0 <= it <= new_length
+type Short = Int where 1 <= it <= 4
+type Factor = Int where 1 <= it <= 3
+
+table Load | kn: Int | cost: Int {
+  slack    | 5       | 0
+  working  | 20      | 1
+  heavy    | 150     | 4
+}
+
+data Block { out: Spot, is_small: Bool }
+data Sample { out: Spot, load: Load }
+
+type Step =
+  | haul(Sample, Sample, Sample)
+  | cut(Side, Short)
+  | reversal
+  | layout(Block, Block)
+  | wear_table(Factor)
+  | inspection(Spot, Short, Verdict)
+
+data Strand { mark: Int, wear: Int = 0, unseen: Int = 0, has_failed: Bool = false }
+
+// `strands` begins at the working end. A small block wears the rope twice as fast as a large one.
+type Model {
+  strands: List<Strand> = List.filled_by(new_length, mark => Strand { mark }),
+  removed: Int = 0,
+  blocks: List<Block> = [Block { out: 2, is_small: false }],
+  factor: Int = 1,
+}
+
+fn Model.wind(edit self, from: Sample, to: Sample) {
+  cost = max(from.load.cost, to.load.cost) * @factor
+  var out: Int = from.out
+  while out != to.out {
+    next = if out < to.out { out + 1 } else { out - 1 }
+    for index, edit strand in @strands {
+      for block in @blocks {
+        if (out - index > block.out) == (next - index > block.out) { continue }
+        wear = if block.is_small { 2 * cost } else { cost }
+        strand.wear += wear
+        strand.unseen += wear
+      }
+    }
+
+    out = next
+  }
+}
+
+// Returns false if the step can't be done to this rope.
+fn Model.take_step(edit self, step: Step) -> Bool {
+  match step {
+    :haul(a, b, c) => {
+      if [a, b, c].any(sample => sample.out > @strands.size) { return false }
+      @wind(a, b)
+      @wind(b, c)
+    }
+    :cut(side, length) => {
+      if length >= @strands.size { return false }
+      for _ in 0..length {
+        _ = @strands.remove(if side is :working { 0 } else { @strands.size - 1 })
+      }
+
+      @removed += length
+    }
+    :reversal => @strands.reverse()
+    :layout(a, b) => @blocks = [a, b]
+    :wear_table(factor) => @factor = factor
+    :inspection(from, length, verdict) => {
+      if from + length > @strands.size { return false }
+      for at in from..from + length {
+        @strands[at].unseen = 0
+        if verdict is :failed { @strands[at].has_failed = true }
+      }
+    }
+  }
+
+  true
+}
+
+fn pulley(block: Block) -> Pulley {
+  diameter_mm = if block.is_small { 200 } else { 500 }
+  Pulley { name: "block", from_drum_m: metres(block.out), diameter_mm }
+}
+
+fn wear_table(factor: Factor) -> WearTable {
+  rows = [Load.working, Load.heavy].flat_map(load => [
+    WearRow { pulleys_up_to_mm: 500, from_kn: Kilonewtons(load.kn), wear: load.cost * factor },
+    WearRow { pulleys_up_to_mm: 200, from_kn: Kilonewtons(load.kn), wear: 2 * load.cost * factor },
+  ])
+
+  WearTable { rows, discard_at: 100 }
+}
+
+fn reading(sample: Sample) -> Reading {
+  Reading {
+    paid_out_m: FineMetres.units(sample.out * 100),
+    tension_kn: Kilonewtons(sample.load.kn),
+  }
+}
+
+const evening = Moment.epoch() + 1000h
+
+fn installed() -> State {
+  var state = State {}
+  rigging = Rigging { pulleys: Model {}.blocks.map(pulley), wear_table: wear_table(1) }
+  stamp = Stamp { by: "hemi", at: Moment.epoch(), now: evening }
+  install(edit state, "main", stamp, metres(new_length), rigging)
+  state
+}
+
+// Posts a step as having happened in that minute.
+fn post(edit state: State, minute: Int, step: Step) {
+  at = Moment.epoch() + 1m * minute
+  event: Event = match step {
+    :haul(a, b, c) => {
+      _ = add_haul(edit state, "main", at, Haul { readings: [a, b, c].map(reading) }, evening)
+      return
+    }
+    :cut(end, length) => :cut(Cut { end, length_m: metres(length) })
+    :reversal => :reversal
+    :layout(a, b) => :layout(Layout { pulleys: [a, b].map(pulley) })
+    :wear_table(factor) => :wear_table(wear_table(factor))
+    :inspection(from, length, verdict) => :inspection(Inspection {
+      from_m: metres(from),
+      to_m: metres(from + length),
+      verdict,
+      note: "",
+    })
+  }
+
+  enter(edit state, "main", Stamp { by: "hemi", at, now: evening }, event)
+}
+
+fn strands(state: State) -> List<Strand> {
+  rope = find_rope(state, "main")
+  pieces = rope.laid_out()
+  List.filled_by(pieces.size, at => Strand {
+    mark: rope.lay.mark_at(at),
+    wear: pieces[at].wear,
+    unseen: pieces[at].since_inspection,
+    has_failed: pieces[at].has_failed,
+  })
+}
+
+test "steps that are posted in order agree with the model" (steps: List<Step>) {
+  var state = installed(), model = Model {}
+  for minute, step in steps {
+    if model.take_step(step) {
+      post(edit state, minute, step)
+    } else {
+      expect post(edit state, minute, step) fails error.Error { status: 409, .. }
+    }
+
+    expect strands(state) == model.strands
+    expect find_rope(state, "main").removed_length() == model.removed
+  }
+}
+
+// Each step that's marked late waits until the end, and a late entry holds up those behind it.
+test "however late things are posted, no wear is missed" (steps: List<(Step, Bool)>) {
+  var state = installed(), model = Model {}, waiting = List<(Int, Step)>(), is_log_behind = false
+  for minute, (step, is_late) in steps {
+    if not model.take_step(step) { continue }
+    if step is not :haul(_, _, _) and (is_late or is_log_behind) {
+      is_log_behind = true
+      waiting.push((minute, step))
+    } else if is_late {
+      waiting.push((minute, step))
+    } else {
+      post(edit state, minute, step)
+    }
+  }
+
+  for (minute, step) in waiting { post(edit state, minute, step) }
+
+  found = strands(state)
+  expect found.size == model.strands.size
+  for at, real in model.strands {
+    expect found[at].mark == real.mark and found[at].has_failed == real.has_failed
+    expect found[at].wear >= real.wear and found[at].unseen >= real.unseen
+
+    // Only a late entry can leave a piece with more than its due.
+    if not is_log_behind { expect found[at].wear == real.wear }
+  }
+}
