@@ -50,6 +50,26 @@ pub proof fn harsher_bends_cost_no_less(
   claim wear_table.bend_wear(small, heavy) >= wear_table.bend_wear(large, light)
 }
 
+// Returns the row with the highest tension that this one reaches. The same rows apply at both.
+fn WearTable.band_of(self, tension: Tension) -> Int? {
+  claim if result is some(band) {
+    0 <= band < @rows.size and every row in @rows {
+      (tension >= row.from_kn) == (@rows[band].from_kn >= row.from_kn)
+    }
+  } else {
+    every row in @rows { tension < row.from_kn }
+  }
+
+  var highest: Int? = none
+  for at, row in @rows {
+    if tension < row.from_kn { continue }
+    if highest is some(band) and @rows[band].from_kn >= row.from_kn { continue }
+    highest = at
+  }
+
+  highest
+}
+
 pub data Rigging { pulleys: Pulleys, wear_table: WearTable }
 
 // A pulley that's larger than every row would seem to wear nothing at any load.
@@ -87,6 +107,11 @@ pub fn Rigging.wear_along(self, runs: [Run], length: Size) -> List<Int> {
   claim result.size == length
   claim every distance, wear in result { wear == @wear_at(runs, distance) }
 
+  // By band and pulley. Searching the table for every bend would be most of the work.
+  costs = @wear_table.rows.map(row => {
+    @pulleys.map(pulley => @wear_table.bend_wear(pulley.diameter_mm, row.from_kn))
+  })
+
   // Each entry is how much more a piece wears than the one before it, so a long run costs no more
   // to record than a short one.
   var rises = List.filled(length + 1, 0)
@@ -96,14 +121,18 @@ pub fn Rigging.wear_along(self, runs: [Run], length: Size) -> List<Int> {
       rises[..distance + 1].sum() == @wear_at(runs[..done], distance)
     }
 
-    @add_run(edit rises, run)
+    band = @wear_table.band_of(run.tension) else continue
+    @add_run(edit rises, run, costs[band])
   }
 
   running_totals(rises[..length])
 }
 
-fn Rigging.add_run(self, edit rises: List<Int>, run: Run) {
-  require run.longer < rises.size
+fn Rigging.add_run(self, edit rises: List<Int>, run: Run, costs: [BendWear]) {
+  require run.longer < rises.size, costs.size == @pulleys.size
+  proved require every at, pulley in @pulleys {
+    costs[at] == @wear_table.bend_wear(pulley.diameter_mm, run.tension)
+  }
 
   claim rises.size == old rises.size
   claim every distance in 0..rises.size {
@@ -122,9 +151,8 @@ fn Rigging.add_run(self, edit rises: List<Int>, run: Run) {
     // Nothing passes a pulley until the working end has reached it.
     out = pulley.from_drum_m.units
     if run.longer <= out { continue }
-    wear = @wear_table.bend_wear(pulley.diameter_mm, run.tension)
-    rises[max(run.shorter - out, 0)] += wear
-    rises[run.longer - out] -= wear
+    rises[max(run.shorter - out, 0)] += costs[done]
+    rises[run.longer - out] -= costs[done]
   }
 }
 
