@@ -1,0 +1,95 @@
+#!/usr/bin/env python3
+"""Puts the largest rope, rigging and hauls through each route of the built server, and kills it."""
+import datetime
+import json
+import os
+import subprocess
+import time
+import urllib.error
+import urllib.request
+
+FOREMAN, WINCH = "the-token-of-the-foreman", "the-token-of-the-winch"
+BEGAN = datetime.datetime.now(datetime.timezone.utc) - datetime.timedelta(days=1)
+
+
+def start():
+    tokens = {"FOREMAN_TOKENS": f"hemi:{FOREMAN}", "WINCH_TOKENS": f"yarder:{WINCH}"}
+    server = subprocess.Popen([os.environ["PROGRAM"]], env=os.environ | tokens, stdout=subprocess.PIPE)
+    assert server.stdout.readline(), "the server didn't start"
+    return server
+
+
+def call(path, body=None, status=None, token=FOREMAN):
+    data = None if body is None else json.dumps(body).encode()
+    headers = {"authorization": f"Bearer {token}", "content-type": "application/json"}
+    request = urllib.request.Request(os.environ["URL"] + path, data, headers)
+    began = time.monotonic()
+    try:
+        reply = urllib.request.urlopen(request, timeout=60)
+    except urllib.error.HTTPError as refusal:
+        reply = refusal
+    text = reply.read()
+    print(f"{time.monotonic() - began:6.3f} s {len(text):9} bytes  {path}")
+    assert reply.status == (status or (200 if body is None else 201)), (path, reply.status, text[:200])
+    return json.loads(text)
+
+
+def minute(n):
+    return (BEGAN + datetime.timedelta(minutes=n)).isoformat()
+
+
+def haul(number):
+    """Sweeps most of the rope between readings, and turns at a new place each time."""
+    turns = [(number * 5000 + i) * 7 % 49_000 / 10 for i in range(5000)]
+    outs = [out for turn in turns for out in (turn, round(9990 - turn, 1))]
+    readings = [{"paid_out_m": out, "tension_kn": 64 + i % 997 / 8} for i, out in enumerate(outs)]
+    return {"started_at": minute(number + 1), "readings": readings}
+
+
+def fill():
+    pulleys = [{"name": "p" * 100, "from_drum_m": i * 13 / 10, "diameter_mm": 300 + i} for i in range(16)]
+    rows = [{"pulleys_up_to_mm": 400, "from_kn": 2 * i, "wear": 1_000_000 - 63 + i} for i in range(64)]
+    table = {"rows": rows, "discard_at": 10**12}
+    rope = {"id": "main", "length_m": 10_000, "pulleys": pulleys, "wear_table": table, "at": minute(0)}
+    call("/ropes", rope)
+    for number in range(50):
+        call("/ropes/main/hauls", haul(number), token=WINCH)
+
+    # The last 20 hauls are as many as can be counted again.
+    assert call("/ropes/main/reversals", {"at": minute(30)}, 409)["error"] == "too_late"
+    at = {"at": minute(31)}
+    call("/ropes/main/reversals", at)
+    call("/ropes/main/cuts", {"end": "drum", "length_m": 0.1} | at)
+    call("/ropes/main/layouts", {"pulleys": pulleys[::-1]} | at)
+    call("/ropes/main/wear-tables", table | {"rows": rows[::-1]} | at)
+    call("/ropes/main/inspections", {"from_m": 0, "to_m": 9999.9, "verdict": "passed", "note": "n" * 4000} | at)
+    call("/ropes/main/inspections", {"from_m": 1, "to_m": 2, "verdict": "failed"})
+
+
+def read():
+    finest = "section_m=0.1&count=1000"
+    assert call("/ropes")["ropes"][0]["remaining_m"] == 9999.9
+    assert call("/ropes/main")["flagged"][0]["marks"] == {"from_m": 9998, "to_m": 9999}
+    assert len(call("/ropes/main/log")["entries"]) == 7
+    assert len(call(f"/ropes/main/worst?{finest}")["stretches"]) == 1000
+    assert len(call(f"/ropes/main/next-inspections?{finest}")["stretches"]) == 1000
+    what_if = call(f"/ropes/main/what-if?trim_working_m=2&reversed=true&hauls=50&{finest}")
+    assert what_if["hauls_replayed"] == 50 and what_if["changed"]["hauls_out_of_reach"] == 0
+    wear = call("/ropes/main/wear")
+    assert len(wear["stretches"]) > 90_000
+    return wear
+
+
+server = start()
+try:
+    fill()
+    wear = read()
+    server.kill()
+    server.wait()
+    server = start()
+    call("/ropes/main/hauls", haul(49), 200, WINCH)
+    assert read() == wear
+    server.terminate()
+    assert server.wait(30) == 0
+finally:
+    server.kill()
