@@ -18,3 +18,20 @@ SPEC.md is a brief, so these were decided without the owner.
 5. A haul wears just the pieces that ran over a pulley, by what the crew's table says.
 6. A haul that was acknowledged is never lost, and one that's sent twice counts once.
 7. Only a foreman changes the rope or its rigging. Asking "what if" changes nothing.
+
+## Other rules
+- Between two readings of a haul, the rope is taken to run straight from one to the other, at the higher of their tensions. Movement between one haul and the next isn't counted.
+- A paid-out length is rounded to the nearest 0.1 m. A number with more places than README.md allows is refused.
+- A haul is known by its rope and `started_at`. A repeat gets 200, and other readings for the same time get 409.
+- A haul goes by the rope, pulleys and table in force when it started. An entry with the very same time comes before it.
+- A haul is refused whole if it started before the rope was installed, or pays out more rope than there was.
+- A time that's over 5 minutes ahead of the server's clock is refused.
+- The foreman's entries for a rope have to be posted in order of time. One that repeats another's `at` and contents gets 409 `already_entered`.
+- If an entry is dated before hauls that are already posted, those are counted again. The right pieces get their wear, and the wrong ones keep what they were given, so wear can be overstated but isn't missed.
+- Such an entry is refused if those hauls have over 200,000 steps between readings, or if it's a cut that leaves too little rope for them.
+- A layout or a table is refused if it would leave a pulley larger than every row.
+- A cut has to leave some rope. A rope is never deleted, and its id is never used again.
+- A failed piece is never suggested for inspection, and nor is one with no wear since its last. A section with no wear and no flag isn't among the worst.
+- Sections are counted from the working end. Those that tie in a ranking go by peak wear, and then the nearer comes first.
+- A what-if trims the ends as they are now, and then reverses. Its `hauls_left` is null if the replayed hauls wear nothing. A failed or worn-out piece makes it 0, even one that would stay on the drum.
+- The largest sizes are a rope of 10 km, 16 pulleys, 64 table rows, 10,000 readings in a haul, 50 hauls in a what-if and 1,000 sections in a report.
