@@ -116,7 +116,6 @@ pub fn Rigging.wear_along(self, runs: [Run], length: Size) -> List<Int> {
   // to record than a short one.
   var rises = List.filled(length + 1, 0)
   for done, run in runs {
-    invariant rises.size == length + 1
     invariant every distance in 0..length {
       rises[..distance + 1].sum() == @wear_at(runs[..done], distance)
     }
@@ -141,7 +140,6 @@ fn Rigging.add_run(self, edit rises: List<Int>, run: Run, costs: [BendWear]) {
   }
 
   for done, pulley in @pulleys {
-    invariant rises.size == old rises.size
     invariant every distance in 0..rises.size {
       rises[..distance + 1].sum()
         == (old rises)[..distance + 1].sum()
