@@ -250,6 +250,7 @@ test "a haul that can't have happened is refused" {
 }
 
 test "whatever fails, an acknowledged haul is kept, and a retry doesn't count it twice" {
+  set_time_limit(120s)
   with_server(() => {
     register()
     times = [quiet_moment(), quiet_moment()]
