@@ -463,6 +463,98 @@ test "a what-if says when a trim leaves a failed stretch, or too little rope" {
   })
 }
 
+// The next scenes post one past day's work out of order.
+fn past(time: Str) -> Moment {
+  (hour, minute) = (time[..2].to_int(), time[3..].to_int())
+  Moment.epoch() + 1h * (hour else panic("a bad hour")) + 1m * (minute else panic("a bad minute"))
+}
+
+// Installs a rope of 100 m at 06:00. A bend costs 1 from 20 kN, and 6 from 120 kN.
+fn with_past_day(scene: fn()) {
+  with_server(() => {
+    rows = `[{"pulleys_up_to_mm":600,"from_kn":20,"wear":1},`
+      + `{"pulleys_up_to_mm":600,"from_kn":120,"wear":6}]`
+
+    rigging = "\"pulleys\":{block_at(10)},\"wear_table\":\{\"rows\":{rows},\"discard_at\":1000}"
+    rope = "\{\"id\":\"main\",\"length_m\":100,{rigging},\"at\":\"{past("06:00")}\"}"
+    expect foreman().post("/ropes", rope).status() == 201
+    scene()
+  })
+}
+
+fn block_at(out: Int) -> Text {
+  "[\{\"name\":\"block\",\"from_drum_m\":{out},\"diameter_mm\":500}]"
+}
+
+fn hauled(time: Str, from: Int, to: Int, tension: Int) {
+  expect haul_at(past(time), from, to, tension).status() == 201
+}
+
+fn entered(time: Str, kind: Str, fields: Str = "") {
+  expect enter_at(past(time), kind, fields).status() == 201
+}
+
+fn passed(time: Str, from: Int, to: Int) {
+  entered(time, "inspections", "\"from_m\":{from},\"to_m\":{to},\"verdict\":\"passed\",")
+}
+
+fn trimmed(time: Str, length: Int) {
+  entered(time, "cuts", "\"end\":\"working\",\"length_m\":{length},")
+}
+
+fn rigged(time: Str, pulleys: Str) { entered(time, "layouts", "\"pulleys\":{pulleys},") }
+
+test "a late haul doesn't undo an inspection that came after it" {
+  with_past_day(() => {
+    passed("12:00", 20, 30)
+    hauled("08:00", 40, 30, 150)
+    hauled("09:00", 70, 60, 50)
+    expect wear() == "0-20=0 20-30=6 30-50=0 50-60=1 60-100=0"
+    expect next_inspections() == "50-60=1"
+  })
+}
+
+test "an inspection doesn't cover a haul that started at its very time" {
+  with_past_day(() => {
+    passed("12:00", 20, 30)
+    hauled("12:00", 40, 30, 50)
+    hauled("08:00", 40, 30, 150)
+    expect wear() == "0-20=0 20-30=7 30-100=0"
+    expect next_inspections() == "20-30=1"
+  })
+}
+
+test "an inspection covers a late haul on its own pieces, across a cut and a reversal" {
+  with_past_day(() => {
+    trimmed("10:00", 10)
+    entered("10:30", "reversals")
+    passed("12:00", 70, 80)
+    hauled("08:00", 50, 30, 150)
+    expect wear() == "0-60=0 60-80=6 80-90=0"
+    expect next_inspections() == "60-70=6"
+  })
+}
+
+test "each piece goes by its own latest inspection" {
+  with_past_day(() => {
+    passed("09:00", 20, 40)
+    passed("12:00", 20, 30)
+    hauled("10:00", 50, 30, 150)
+    hauled("08:00", 50, 30, 50)
+    expect wear() == "0-20=0 20-40=7 40-100=0"
+    expect next_inspections() == "30-40=6"
+  })
+}
+
+test "a piece that turns out not to have bent keeps its wear, but needs no inspection" {
+  with_past_day(() => {
+    hauled("10:00", 50, 30, 150)
+    rigged("07:00", block_at(20))
+    expect wear() == "0-10=0 10-40=6 40-100=0"
+    expect next_inspections() == "10-20=6 20-30=6"
+  })
+}
+
 // There's one crew, so every customer of the search is the same people.
 fn set_up_crew(_name: Str) -> Customer {
   _ = post_rope("main", "100")
