@@ -35,7 +35,7 @@ data Strand { mark: Int, wear: Int = 0, unseen: Int = 0, has_failed: Bool = fals
 // `strands` begins at the working end. A small block wears the rope twice as fast as a large one.
 type Model {
   strands: List<Strand> = List.filled_by(new_length, mark => Strand { mark }),
-  removed: Int = 0,
+  removed: List<Strand> = [],
   blocks: List<Block> = [Block { out: 2, is_small: false }],
   factor: Int = 1,
 }
@@ -69,10 +69,8 @@ fn Model.take_step(edit self, step: Step) -> Bool {
     :cut(side, length) => {
       if length >= @strands.size { return false }
       for _ in 0..length {
-        _ = @strands.remove(if side is :working { 0 } else { @strands.size - 1 })
+        @removed.push(@strands.remove(if side is :working { 0 } else { @strands.size - 1 }))
       }
-
-      @removed += length
     }
     :reversal => @strands.reverse()
     :layout(a, b) => @blocks = [a, b]
@@ -164,7 +162,7 @@ test "steps that are posted in order agree with the model" (steps: List<Step>) {
     }
 
     expect strands(state) == model.strands
-    expect find_rope(state, "main").removed_length() == model.removed
+    expect find_rope(state, "main").removed_length() == model.removed.size
   }
 }
 
@@ -189,9 +187,60 @@ test "however late things are posted, no wear is missed" (steps: List<(Step, Boo
   expect found.size == model.strands.size
   for at, real in model.strands {
     expect found[at].mark == real.mark and found[at].has_failed == real.has_failed
-    expect found[at].wear >= real.wear and found[at].unseen >= real.unseen
+    expect found[at].wear >= real.wear and found[at].unseen == real.unseen
 
     // Only a late entry can leave a piece with more than its due.
     if not is_log_behind { expect found[at].wear == real.wear }
   }
+}
+
+data Dated { minute: Int, step: Step }
+
+fn Step.is_haul(self) -> Bool { self is :haul(_, _, _) }
+
+// Returns every strand by its mark, with the offcuts, as it would be if these steps were taken in
+// order of time. That's none if one of them couldn't be.
+fn in_order_of_time(steps: [Dated]) -> List<Strand>? {
+  var model = Model {}
+  for dated in steps.sorted_by(dated => (dated.minute, dated.step.is_haul())) {
+    if not model.take_step(dated.step) { return none }
+  }
+
+  (model.strands + model.removed).sorted_by(strand => strand.mark)
+}
+
+// A haul is dated this many minutes from the log's last entry, so that it often falls among the
+// entries, ties with one, or is ahead of the next. An entry is at the last one's minute or the
+// next.
+type Offset = Int where -3 <= it <= 4
+type Posts = List<(Step, Offset)> where it.size <= 24
+
+// Posts each step, and gives `check` the state and the true strands after each that's accepted.
+fn post_each(posts: Posts, check: fn(State, Step, [Strand])) {
+  var state = installed(), accepted = List<Dated>(), log_minute = 3
+  for (step, offset) in posts {
+    minute = log_minute + if step.is_haul() { offset } else { offset.floor_mod(2) }
+    is_repeat = accepted.any(earlier => {
+      earlier.minute == minute
+        and (earlier.step == step or earlier.step.is_haul() and step.is_haul())
+    })
+
+    if is_repeat { continue }
+    real = in_order_of_time(accepted + [Dated { minute, step }]) else {
+      expect post(edit state, minute, step) fails error.Error { status: 409, .. }
+      continue
+    }
+
+    post(edit state, minute, step)
+    accepted.push(Dated { minute, step })
+    if not step.is_haul() { log_minute = minute }
+    check(state, step, real)
+  }
+}
+
+test "the wear since an inspection doesn't depend on the order of posting" (posts: Posts) {
+  post_each(posts, (state, _, real) => {
+    pieces = find_rope(state, "main").pieces
+    expect pieces.map(piece => piece.since_inspection) == real.map(strand => strand.unseen)
+  })
 }
