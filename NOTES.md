@@ -18,6 +18,7 @@ SPEC.md is a brief, so these were decided without the owner.
 5. A haul wears just the pieces that ran over a pulley, by what the crew's table says.
 6. A haul that was acknowledged is never lost, and one that's sent twice counts once.
 7. Only a foreman changes the rope or its rigging. Asking "what if" changes nothing.
+8. The wear since a piece was last inspected doesn't depend on the order in which things were posted. It's the wear from the hauls that started at or after its latest inspection, or from all hauls if it has had none. So a late entry can lower it.
 
 ## Other rules
 - Between two readings of a haul, the rope is taken to run straight from one to the other, at the higher of their tensions. Movement between one haul and the next isn't counted.

@@ -1,9 +1,9 @@
 // What a rope's logbook holds.
 import json { Json }
-import ./lay { Lay, Side }
+import ./lay { Lay, Side, Span }
 import ./rigging { Pulleys, Rigging, Run, WearTable }
 import ./rope { Verdict, Wear }
-import ./units { Distance, Length }
+import ./units { Distance, Length, pieces_in }
 
 pub data Layout { pulleys: Pulleys }
 pub data Cut { end: Side, length_m: Length }
@@ -13,6 +13,10 @@ pub type Note = Text where it.size <= 4_000
 // The stretch is measured from the working end.
 pub data Inspection { from_m: Distance, to_m: Distance, verdict: Verdict, note: Note }
   where from_m < to_m
+
+pub fn Inspection.distances(self) -> Span {
+  Span { from: pieces_in(@from_m), to: pieces_in(@to_m) }
+}
 
 pub type Event =
   | installed

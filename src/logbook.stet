@@ -2,7 +2,6 @@
 import error
 import ./entries { Entry, Event, Inspection, Setup }
 import ./haul { Haul }
-import ./lay { Span }
 import ./rigging { Rigging, Run }
 import ./rope { NothingLeft, Rope, Wear }
 import ./state { State }
@@ -120,8 +119,7 @@ fn runs_since(state: State, id: Str, at: Moment) -> List<Run> {
   runs
 }
 
-// These runs put `counted` on the rope, but were really made under `setup`. Wear can't be taken
-// back, so each piece is left with the greater of what it was given and what it was due.
+// These runs put `counted` on the rope, but were really made under `setup`.
 fn count_again(edit rope: Rope, setup: Setup, runs: [Run], counted: [Wear]) {
   require counted.size == rope.pieces.size, setup.lay.kept.to <= rope.pieces.size
 
@@ -137,12 +135,11 @@ fn count_again(edit rope: Rope, setup: Setup, runs: [Run], counted: [Wear]) {
     fail error.conflict("A later haul paid out more than that leaves.", code: "rope_too_short")
   }
 
-  due = setup.wear_from(runs, rope.pieces.size)
-  rope.add_wear(List.filled_by(due.size, mark => max(due[mark] - counted[mark], 0)))
+  rope.count_again(counted, setup.wear_from(runs, rope.pieces.size))
 }
 
 fn inspect(edit rope: Rope, inspection: Inspection, later_wear: [Wear]) {
-  distances = Span { from: pieces_in(inspection.from_m), to: pieces_in(inspection.to_m) }
+  distances = inspection.distances()
   if distances.to > rope.lay.length() {
     fail error.conflict("The stretch goes past the end of the rope.", code: "rope_too_short")
   }
@@ -150,9 +147,30 @@ fn inspect(edit rope: Rope, inspection: Inspection, later_wear: [Wear]) {
   rope.inspect(rope.lay.marks_of(distances), inspection.verdict, later_wear)
 }
 
+// Returns whether each mark of a rope that had `original` pieces was inspected after that time.
+fn inspected_after(state: State, id: Str, at: Moment, original: Size) -> List<Bool> {
+  // The furthest mark that was reached by an inspection that began at each mark.
+  var reaches = List.filled(original, 0)
+  for row in state.entries.all().under(id).after((id, at)) {
+    entry = row.value()
+    :inspection(inspection) = entry.event else continue
+    marks = entry.setup.lay.marks_of(inspection.distances())
+    reaches[marks.from] = max(reaches[marks.from], marks.to)
+  }
+
+  var is_seen = List<Bool>(), furthest = 0
+  for mark, reach in reaches {
+    furthest = max(furthest, reach)
+    is_seen.push(mark < furthest)
+  }
+
+  is_seen
+}
+
 pub type Outcome = added | already_added
 
-// A haul may arrive long after it was made, so it goes by the setup of its own time.
+// A haul may arrive long after it was made, so it goes by the setup of its own time, and the
+// inspections since then have already seen its wear.
 pub fn add_haul(edit state: State, id: Str, started: Moment, haul: Haul, now: Moment) -> Outcome {
   var rope = find_rope(state, id)
   if state.hauls.get((id, started)) is some(earlier) {
@@ -168,7 +186,8 @@ pub fn add_haul(edit state: State, id: Str, started: Moment, haul: Haul, now: Mo
     fail error.conflict("The haul pays out more rope than there was.", code: "rope_too_short")
   }
 
-  rope.add_wear(setup.wear_from(haul.runs(), rope.pieces.size))
+  added = setup.wear_from(haul.runs(), rope.pieces.size)
+  rope.add_wear(added, inspected_after(state, id, started, rope.pieces.size))
   state.ropes.put(id, rope)
   state.hauls.insert((id, started), haul)
   :added

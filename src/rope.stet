@@ -5,7 +5,7 @@ import ./lay { Lay, Side, Span }
 
 pub type Wear = Int where it >= 0
 
-// `since_inspection` is the part of `wear` that nobody has looked at yet.
+// `since_inspection` is the wear from the hauls that started at or after its latest inspection.
 pub data Piece { wear: Wear = 0, since_inspection: Wear = 0, has_failed: Bool = false }
 
 pub type Rope {
@@ -47,21 +47,43 @@ pub fn Rope.laid_out(self) -> List<Piece> {
   List.filled_by(@lay.length(), distance => @pieces[@lay.mark_at(distance)])
 }
 
-// `added` is by mark.
-pub fn Rope.add_wear(edit self, added: [Wear]) {
-  require added.size == @pieces.size
+// Adds a haul's wear. Both lists are by mark, and `is_seen` says which pieces have been inspected
+// since the haul.
+pub fn Rope.add_wear(edit self, added: [Wear], is_seen: [Bool]) {
+  require added.size == @pieces.size, is_seen.size == @pieces.size
 
   claim @lay == old @lay and @offcuts == old @offcuts and @pieces.size == old @pieces.size
   claim every mark, was in old @pieces {
     now = @pieces[mark]
     now.wear == was.wear + added[mark]
-      and now.since_inspection == was.since_inspection + added[mark]
+      and now.since_inspection
+        == was.since_inspection + (if is_seen[mark] { 0 } else { added[mark] })
       and now.has_failed == was.has_failed
   }
 
   for mark, wear in added {
     @pieces[mark].wear += wear
-    @pieces[mark].since_inspection += wear
+    if not is_seen[mark] { @pieces[mark].since_inspection += wear }
+  }
+}
+
+// Some hauls that came after every inspection were counted as putting `counted` on each mark, and
+// really put `due`. Wear can't be taken back, so a piece that was given too much keeps it.
+pub fn Rope.count_again(edit self, counted: [Wear], due: [Wear]) {
+  require counted.size == @pieces.size, due.size == @pieces.size
+
+  claim @lay == old @lay and @offcuts == old @offcuts and @pieces.size == old @pieces.size
+  claim every mark, was in old @pieces {
+    now = @pieces[mark]
+    now.wear == was.wear + max(due[mark] - counted[mark], 0)
+      and now.since_inspection == was.since_inspection - counted[mark] + due[mark]
+      and now.has_failed == was.has_failed
+  }
+
+  for mark, wear in due {
+    change = wear - counted[mark]
+    @pieces[mark].wear += max(change, 0)
+    @pieces[mark].since_inspection += change
   }
 }
 

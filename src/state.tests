@@ -43,7 +43,7 @@ test "a logbook is only added to" (entry: Entry) {
 
 test "wear never goes down" {
   var worn = Rope(3)
-  worn.add_wear([0, 0, 1])
+  worn.add_wear([0, 0, 1], [false, false, false])
   expect may_become(Rope(3), worn) and not may_become(worn, Rope(3))
 }
 
