@@ -555,6 +555,51 @@ test "a piece that turns out not to have bent keeps its wear, but needs no inspe
   })
 }
 
+fn haul_then_trim_and_move_block() {
+  hauled("10:00", 50, 30, 150)
+  trimmed("07:00", 10)
+  rigged("07:30", block_at(20))
+}
+
+test "two late entries don't count a haul twice" {
+  with_past_day(() => {
+    haul_then_trim_and_move_block()
+    expect wear() == "0-10=0 10-40=6 40-90=0"
+    expect next_inspections() == "10-20=6 20-30=6"
+  })
+}
+
+test "a haul adds its full wear to a piece whose wear is overstated" {
+  with_past_day(() => {
+    haul_then_trim_and_move_block()
+    hauled("11:00", 60, 50, 50)
+    expect wear() == "0-10=0 10-30=6 30-40=7 40-90=0"
+    expect next_inspections() == "10-20=6 20-30=6 30-40=1"
+  })
+}
+
+test "a pulley that's taken off and put back, both entered late, bends the rope once" {
+  with_past_day(() => {
+    hauled("10:00", 50, 30, 150)
+    rigged("07:00", "[]")
+    rigged("07:30", block_at(10))
+    expect wear() == "0-20=0 20-40=6 40-100=0"
+    expect next_inspections() == "20-30=6 30-40=6"
+  })
+}
+
+test "two late reversals don't count a haul twice, with a restart between them" {
+  with_past_day(() => {
+    hauled("10:00", 50, 30, 150)
+    entered("07:00", "reversals")
+    kill()
+    start([])
+    entered("07:30", "reversals")
+    expect wear() == "0-20=0 20-40=6 40-60=0 60-80=6 80-100=0"
+    expect next_inspections() == "20-30=6 30-40=6"
+  })
+}
+
 // There's one crew, so every customer of the search is the same people.
 fn set_up_crew(_name: Str) -> Customer {
   _ = post_rope("main", "100")
