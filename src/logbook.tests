@@ -244,3 +244,20 @@ test "the wear since an inspection doesn't depend on the order of posting" (post
     expect pieces.map(piece => piece.since_inspection) == real.map(strand => strand.unseen)
   })
 }
+
+test "a haul adds its full wear, and an entry raises wear just to what's true" (posts: Posts) {
+  var shown = List.filled(new_length, 0), real_before = List.filled(new_length, 0)
+  post_each(posts, (state, step, real) => {
+    for mark, strand in real {
+      shown[mark] = if step.is_haul() {
+        shown[mark] + strand.wear - real_before[mark]
+      } else {
+        max(shown[mark], strand.wear)
+      }
+
+      real_before[mark] = strand.wear
+    }
+
+    expect find_rope(state, "main").pieces.map(piece => piece.wear) == shown
+  })
+}
