@@ -12,13 +12,14 @@ SPEC.md is a brief, so these were decided without the owner.
 
 ## Rules that must always hold
 1. Wear stays with the same physical piece of rope through every cut and reversal.
-2. No piece's wear ever goes down.
+2. No piece's wear ever goes down, or is less than its true wear. That's what it would have if all that has been accepted had been posted in order of time.
 3. The rope that's left and the lengths that were cut off add up exactly to the original.
 4. A stretch that failed inspection stays flagged, whatever its wear, and whatever later inspections find.
 5. A haul wears just the pieces that ran over a pulley, by what the crew's table says.
 6. A haul that was acknowledged is never lost, and one that's sent twice counts once.
 7. Only a foreman changes the rope or its rigging. Asking "what if" changes nothing.
 8. The wear since a piece was last inspected doesn't depend on the order in which things were posted. It's the wear from the hauls that started at or after its latest inspection, or from all hauls if it has had none. So a late entry can lower it.
+9. A late entry never raises a piece's wear above its true wear.
 
 ## Other rules
 - Between two readings of a haul, the rope is taken to run straight from one to the other, at the higher of their tensions. Movement between one haul and the next isn't counted.
@@ -28,8 +29,9 @@ SPEC.md is a brief, so these were decided without the owner.
 - A haul is refused whole if it started before the rope was installed, or pays out more rope than there was.
 - A time that's over 5 minutes ahead of the server's clock is refused.
 - The foreman's entries for a rope have to be posted in order of time. One that repeats another's `at` and contents gets 409 `already_entered`.
-- If an entry is dated before hauls that are already posted, those are counted again. The right pieces get their wear, and the wrong ones keep what they were given, so wear can be overstated but isn't missed.
+- If an entry is dated before hauls that are already posted, those are counted again. Each piece, on the rope or in an offcut, is left with the greater of the wear that it showed and its true wear. So one that was wrongly given wear keeps it.
 - Such an entry is refused if those hauls have over 200,000 steps between readings, or if it's a cut that leaves too little rope for them.
+- A haul adds its full wear to each piece that it bent, whenever it's posted, and even if the piece's wear is overstated.
 - A layout or a table is refused if it would leave a pulley larger than every row.
 - A cut has to leave some rope. A rope is never deleted, and its id is never used again.
 - A failed piece is never suggested for inspection, and nor is one with no wear since its last. A section with no wear and no flag isn't among the worst.

@@ -126,8 +126,9 @@ fn count_again(edit rope: Rope, setup: Setup, runs: [Run], counted: [Wear]) {
   claim if succeeds {
     every distance in 0..setup.lay.length() {
       mark = setup.lay.mark_at(distance)
-      rope.pieces[mark].wear - (old rope).pieces[mark].wear + counted[mark]
-        == max(counted[mark], setup.rigging.wear_at(runs, distance))
+      (was, now) = ((old rope).pieces[mark], rope.pieces[mark])
+      due = was.true_wear() - counted[mark] + setup.rigging.wear_at(runs, distance)
+      now.true_wear() == due and now.wear == max(was.wear, due)
     }
   }
 

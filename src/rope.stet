@@ -5,8 +5,24 @@ import ./lay { Lay, Side, Span }
 
 pub type Wear = Int where it >= 0
 
-// `since_inspection` is the wear from the hauls that started at or after its latest inspection.
-pub data Piece { wear: Wear = 0, since_inspection: Wear = 0, has_failed: Bool = false }
+pub data Piece {
+  wear: Wear = 0,
+
+  // The part of `wear` that a late entry showed it never took. Wear can't be taken back.
+  overstated: Wear = 0,
+
+  // The true wear from the hauls that started at or after its latest inspection.
+  since_inspection: Wear = 0,
+  has_failed: Bool = false,
+} where overstated <= wear
+
+// What the hauls put on it, by the log as it now stands.
+pub fn Piece.true_wear(self) -> Wear { @wear - @overstated }
+
+fn Piece.corrected(self, true_wear: Wear, since_inspection: Wear) -> Piece {
+  wear = max(@wear, true_wear)
+  Piece { ..self, wear, overstated: wear - true_wear, since_inspection }
+}
 
 pub type Rope {
   pub readonly pieces: List<Piece>,
@@ -56,6 +72,7 @@ pub fn Rope.add_wear(edit self, added: [Wear], is_seen: [Bool]) {
   claim every mark, was in old @pieces {
     now = @pieces[mark]
     now.wear == was.wear + added[mark]
+      and now.true_wear() == was.true_wear() + added[mark]
       and now.since_inspection
         == was.since_inspection + (if is_seen[mark] { 0 } else { added[mark] })
       and now.has_failed == was.has_failed
@@ -75,15 +92,16 @@ pub fn Rope.count_again(edit self, counted: [Wear], due: [Wear]) {
   claim @lay == old @lay and @offcuts == old @offcuts and @pieces.size == old @pieces.size
   claim every mark, was in old @pieces {
     now = @pieces[mark]
-    now.wear == was.wear + max(due[mark] - counted[mark], 0)
+    now.true_wear() == was.true_wear() - counted[mark] + due[mark]
+      and now.wear == max(was.wear, now.true_wear())
       and now.since_inspection == was.since_inspection - counted[mark] + due[mark]
       and now.has_failed == was.has_failed
   }
 
   for mark, wear in due {
     change = wear - counted[mark]
-    @pieces[mark].wear += max(change, 0)
-    @pieces[mark].since_inspection += change
+    was = @pieces[mark]
+    @pieces[mark] = was.corrected(was.true_wear() + change, was.since_inspection + change)
   }
 }
 
@@ -97,6 +115,7 @@ pub fn Rope.inspect(edit self, marks: Span, verdict: Verdict, later: [Wear]) {
   claim every mark, was in old @pieces {
     now = @pieces[mark]
     now.wear == was.wear
+      and now.true_wear() == was.true_wear()
       and now.since_inspection == (if marks.has(mark) { later[mark] } else { was.since_inspection })
       and now.has_failed == (was.has_failed or (marks.has(mark) and verdict is :failed))
   }
