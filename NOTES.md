@@ -32,6 +32,7 @@ SPEC.md is a brief, so these were decided without the owner.
 - If an entry is dated before hauls that are already posted, those are counted again. Each piece, on the rope or in an offcut, is left with the greater of the wear that it showed and its true wear. So one that was wrongly given wear keeps it.
 - Such an entry is refused if those hauls have over 200,000 steps between readings, or if it's a cut that leaves too little rope for them.
 - A haul adds its full wear to each piece that it bent, whenever it's posted, and even if the piece's wear is overstated.
+- On starting, the service replays the log of each rope that was saved without its true wear, once. That corrects `since_inspection`, and lowers no wear. If it can't, as on a full disk, it logs that, serves the rope with figures that may be too high, and tries again at the next start.
 - A layout or a table is refused if it would leave a pulley larger than every row.
 - A cut has to leave some rope. A rope is never deleted, and its id is never used again.
 - A failed piece is never suggested for inspection, and nor is one with no wear since its last. A section with no wear and no flag isn't among the worst.

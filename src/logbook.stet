@@ -3,7 +3,7 @@ import error
 import ./entries { Entry, Event, Inspection, Setup }
 import ./haul { Haul }
 import ./rigging { Rigging, Run }
-import ./rope { NothingLeft, Rope, Wear }
+import ./rope { NothingLeft, Piece, Rope, Wear }
 import ./state { State }
 import ./units { Length, pieces_in }
 
@@ -192,4 +192,30 @@ pub fn add_haul(edit state: State, id: Str, started: Moment, haul: Haul, now: Mo
   state.ropes.put(id, rope)
   state.hauls.insert((id, started), haul)
   :added
+}
+
+// Returns a rope's pieces, by mark, as they'd be if its entries and hauls had come in order of
+// time.
+pub fn replay(state: State, id: Str) -> List<Piece> {
+  original = find_rope(state, id).pieces.size
+  (no_wear, unseen) = (List.filled(original, Wear(0)), List.filled(original, false))
+  var replayed = Rope(original)
+  log = state.entries.all().under(id).to_list()
+  for number, ((_, at, _), entry) in log {
+    if entry.event is :inspection(inspection) {
+      replayed.inspect(
+        entry.setup.lay.marks_of(inspection.distances()),
+        inspection.verdict,
+        no_wear,
+      )
+    }
+
+    var hauls = state.hauls.all().under(id).from((id, at))
+    if log.get(number + 1) is some(((_, until, _), _)) { hauls = hauls.before((id, until)) }
+    for row in take hauls {
+      replayed.add_wear(entry.setup.wear_from(row.value().runs(), original), unseen)
+    }
+  }
+
+  replayed.pieces
 }

@@ -12,6 +12,7 @@ import ./access
 import ./foreman_routes
 import ./report_routes
 import ./state { database }
+import ./upgrade
 import ./winch_routes
 
 fn add_routes(edit router: http.Router<Text>) {
@@ -37,6 +38,7 @@ fn main() {
   // Check the settings first, since opening the data may upgrade it, and that can't be undone.
   http_config.validate(host)
   with saved_state.Store = saved_state_disk.open(database) {
+    upgrade.find_true_wear()
     cores.each(config.core_count(port), _ => {
       http.serve(
         host,

@@ -28,6 +28,9 @@ pub type Rope {
   pub readonly pieces: List<Piece>,
   pub readonly lay: Lay,
   pub readonly offcuts: List<Span> = [],
+
+  // This is false in a rope that was saved before pieces had `overstated`.
+  pub readonly knows_true_wear: Bool = false,
 }
   claim @lay.kept.to <= @pieces.size
   claim every offcut in @offcuts { offcut.to <= @pieces.size }
@@ -46,6 +49,7 @@ pub fn Rope.new(length: Int) -> Rope {
   Rope {
     pieces: List.filled(length, Piece {}),
     lay: Lay { kept: Span { from: 0, to: length }, working_end: :a },
+    knows_true_wear: true,
   }
 }
 
@@ -103,6 +107,26 @@ pub fn Rope.count_again(edit self, counted: [Wear], due: [Wear]) {
     was = @pieces[mark]
     @pieces[mark] = was.corrected(was.true_wear() + change, was.since_inspection + change)
   }
+}
+
+// `replayed` has this rope's pieces, by mark, as they'd be if nothing had been posted late.
+pub fn Rope.take_true_wear(edit self, replayed: [Piece]) {
+  require replayed.size == @pieces.size
+
+  claim @lay == old @lay and @offcuts == old @offcuts and @pieces.size == old @pieces.size
+  claim every mark, was in old @pieces {
+    now = @pieces[mark]
+    now.true_wear() == replayed[mark].wear
+      and now.wear == max(was.wear, now.true_wear())
+      and now.since_inspection == replayed[mark].since_inspection
+      and now.has_failed == was.has_failed
+  }
+
+  for mark, real in replayed {
+    @pieces[mark] = @pieces[mark].corrected(real.wear, real.since_inspection)
+  }
+
+  @knows_true_wear = true
 }
 
 pub type Verdict = passed | failed
