@@ -600,6 +600,21 @@ test "two late reversals don't count a haul twice, with a restart between them" 
   })
 }
 
+test "hauls and entries that are posted together leave the same stretches to inspect" {
+  with_past_day(() => {
+    _ = simulate(only: [], () => tasks.map_index(3, i => match i {
+      0 => hauled("08:00", 50, 30, 150)
+      1 => hauled("10:00", 40, 30, 50)
+      else => {
+        entered("07:00", "reversals")
+        passed("09:00", 20, 35)
+      }
+    }))
+
+    expect next_inspections() == "30-40=6 20-30=1"
+  })
+}
+
 // There's one crew, so every customer of the search is the same people.
 fn set_up_crew(_name: Str) -> Customer {
   _ = post_rope("main", "100")

@@ -65,6 +65,11 @@ def fill():
     call("/ropes/main/inspections", {"from_m": 0, "to_m": 9999.9, "verdict": "passed", "note": "n" * 4000} | at)
     call("/ropes/main/inspections", {"from_m": 1, "to_m": 2, "verdict": "failed"})
 
+    # This one comes before every other haul, entry and inspection.
+    unseen = call("/ropes/main/next-inspections")["stretches"][0]["since_inspection"]
+    call("/ropes/main/hauls", haul(-1), token=WINCH)
+    assert call("/ropes/main/next-inspections")["stretches"][0]["since_inspection"] == unseen
+
 
 def read():
     finest = "section_m=0.1&count=1000"
