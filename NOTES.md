@@ -35,6 +35,7 @@ SPEC.md is a brief, so these were decided without the owner.
 - On starting, the service replays the log of each rope that was saved without its true wear, once. That corrects `since_inspection`, and lowers no wear. If it can't, as on a full disk, it logs that, serves the rope with figures that may be too high, and tries again at the next start.
 - A layout or a table is refused if it would leave a pulley larger than every row.
 - A cut has to leave some rope. A rope is never deleted, and its id is never used again.
+- A section's `since_inspection` is the highest among its pieces that haven't failed.
 - A failed piece is never suggested for inspection, and nor is one with no wear since its last. A section with no wear and no flag isn't among the worst.
 - Sections are counted from the working end. Those that tie in a ranking go by peak wear, and then the nearer comes first.
 - A what-if trims the ends as they are now, and then reverses. Its `hauls_left` is null if the replayed hauls wear nothing. A failed or worn-out piece makes it 0, even one that would stay on the drum.

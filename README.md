@@ -11,6 +11,8 @@ Build it with `stet build`. Each token setting is a list of `name:token` pairs, 
 
 It listens on `HOST` and `PORT` (127.0.0.1:8080), and keeps its data in the folder `DATA` (data/). If it's reached by a host name, put that in `HOSTS`.
 
+The first start on data from an earlier release replays each rope's hauls, which takes a few seconds for tens of thousands. That release can't open the data afterwards, so copy the folder first.
+
 ## An example
 Install a 600 m rope, post a haul, fail a stretch, and ask what a trim and a reversal would do.
 
@@ -42,6 +44,8 @@ The haul puts 6 points on the rope from 268 m to 298 m, and 1 point from 8 m to 
 - `marks` are measured from end `a` of the new rope, which began as the working end. A piece's mark never changes.
 - `paid_out_m` is the rope between the drum and the working end. A pulley's `from_drum_m` is measured along the rope. To count bending at the drum itself, list it as a pulley at 0.
 - Each time that a piece passes a pulley, either way, it gains the highest `wear` of the rows that apply. A row applies to pulleys of up to `pulleys_up_to_mm`, at tensions of `from_kn` or more. Below every row, the rope is slack and gains nothing. A piece is worn out at `discard_at`.
+- A piece's *true wear* is what it would have if everything had been posted in order of time. Reports show more than that only where a late entry moved a haul off the piece, since wear never goes down.
+- `since_inspection` is the true wear from the hauls that started at or after the piece's latest inspection, in whatever order things were posted.
 
 ## Routes
 Every route but `GET /healthz` needs a token. A winch may read, and post hauls. A foreman may do everything.
@@ -81,11 +85,14 @@ A refusal is JSON with an `error` code and a `message`.
 - Remaining and removed lengths add up exactly to the original.
 - A cut or a reversal leaves each piece's wear and flag as they were, and shifts its distance from the working end by just the right amount.
 - Given the setup that it was made under, a haul wears just the pieces that passed a pulley, by what the table says. A heavier load or a smaller pulley never costs less.
+- Given which pieces were inspected after it, a haul adds its full wear to every piece that it bent, but adds to `since_inspection` only on the others.
+- Given what the later hauls were first counted as, a late entry swaps that for what they really did, in each piece's true wear and `since_inspection`. The piece then shows the greater of its true wear and what it showed before.
 - A failed inspection flags just its own pieces, and the `flagged` list covers just the flagged pieces that are still on the rope.
 - Given the wear from the replayed hauls, `hauls_left` never promises too many, and is 0 while the rope has a failed or worn-out piece.
 
 **Only tested:**
-- That the routes put those functions together rightly, including finding the setup that was in force for a late haul, and the hauls that came after a late entry. That's compared with a model rope that's wound one piece at a time.
+- That the routes put those functions together rightly, including finding the setup that was in force for a late haul, the inspections that came after it, and the hauls that came after a late entry. So it's only tested that true wear and `since_inspection` don't depend on the order of posting. They're compared after every post with a model rope that's wound one piece at a time, in order of time.
+- That an earlier release's data opens, and that the replay finds its true wear (test/upgrade.py).
 - The figures and the order in the reports, and the rest of a what-if.
 - That an acknowledged haul survives crashes and disk faults, and counts once. Retries, and callers who post at the same time.
 - Who may call each route, and the largest sizes (test/largest.py).
