@@ -13,6 +13,18 @@ pub fn Plan.applied_to(self, take rope: Rope) -> Rope {
       and result.lay.length() == rope.lay.length() - @trim_working - @trim_drum
   }
 
+  // The trims are of the ends as they are now, and the reversal comes after them.
+  claim if succeeds {
+    every distance in 0..result.lay.length() {
+      unreversed = if @reverses { result.lay.length() - 1 - distance } else { distance }
+      result.lay.mark_at(distance) == rope.lay.mark_at(@trim_working + unreversed)
+    }
+  }
+
+  claim if succeeds {
+    (result.lay.working_end != rope.lay.working_end) == @reverses
+  }
+
   var changed = rope
   if @trim_working > 0 { changed.cut(:working, @trim_working) }
   if @trim_drum > 0 { changed.cut(:drum, @trim_drum) }
@@ -45,6 +57,14 @@ fn hauls_left(pieces: [Piece], added: [Int], hauls: Size, limit: WearLimit) -> I
   // Nor is it promised a haul that would take some piece past the limit.
   claim if result is some(left) and left > 0 {
     every at, piece in pieces { left * added[at] <= (limit - piece.wear) * hauls }
+  }
+
+  // Nor is it told to give up on a sound rope that could take one more.
+  claim if result is some(left)
+      and pieces.all(piece => not piece.has_failed and piece.wear < limit) {
+    left >= 0 and any at, piece in pieces {
+      added[at] > 0 and (left + 1) * added[at] > (limit - piece.wear) * hauls
+    }
   }
 
   if pieces.any(piece => piece.has_failed or piece.wear >= limit) { return 0 }
