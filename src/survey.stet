@@ -20,6 +20,26 @@ pub fn failed_stretches(pieces: [Piece]) -> List<Span> {
   stretches
 }
 
+// Divides a rope into stretches of equal wear, in order, each as long as it can be.
+pub fn even_stretches(pieces: [Piece]) -> List<Span> {
+  claim every at in 0..pieces.size { result.any(stretch => stretch.has(at)) }
+  claim every stretch in result {
+    stretch.to <= pieces.size
+      and every at in stretch.from..stretch.to { pieces[at].wear == pieces[stretch.from].wear }
+  }
+
+  var stretches = List<Span>(), from = 0
+  for at, piece in pieces {
+    if piece.wear != pieces[from].wear {
+      stretches.push(Span { from, to: at })
+      from = at
+    }
+  }
+
+  if from < pieces.size { stretches.push(Span { from, to: pieces.size }) }
+  stretches
+}
+
 pub fn peak(pieces: [Piece], amount: fn(Piece) -> Wear) -> Wear {
   claim every piece in pieces { amount(piece) <= result }
   claim result == 0 or any piece in pieces { amount(piece) == result }

@@ -5,7 +5,7 @@ import ./forecast
 import ./haul { Haul }
 import ./lay { End, Lay, Span }
 import ./rigging { Pulley, Rigging, WearTable }
-import ./rope { Rope, Wear }
+import ./rope { Piece, Rope, Wear }
 import ./survey { Section }
 import ./units { Metres, metres }
 
@@ -38,16 +38,36 @@ fn range(span: Span) -> Range { Range { from_m: metres(span.from), to_m: metres(
 // Where to find a stretch from the working end, and which marks it has.
 pub data Place { from_m: Metres, to_m: Metres, marks: Range }
 
+spec fn Place.has(self, distance: Int) -> Bool { @from_m.units <= distance < @to_m.units }
+
 fn place(lay: Lay, distances: Span) -> Place {
+  require distances.to <= lay.length()
+
+  claim result.from_m.units == distances.from and result.to_m.units == distances.to
+  claim result.marks.to_m - result.marks.from_m == result.to_m - result.from_m
+  claim every distance in 0..lay.length() {
+    result.has(distance)
+      == (result.marks.from_m.units <= lay.mark_at(distance) < result.marks.to_m.units)
+  }
+
   Range { from_m, to_m } = range(distances)
   Place { from_m, to_m, marks: range(lay.marks_of(distances)) }
 }
 
-fn flagged(rope: Rope) -> List<Place> {
-  claim every distance in 0..rope.lay.length() {
-    rope.pieces[rope.lay.mark_at(distance)].has_failed
-      == result.any(stretch => stretch.from_m.units <= distance < stretch.to_m.units)
+spec fn piece_at(rope: Rope, distance: Int) -> Piece {
+  require 0 <= distance < rope.lay.length()
+
+  rope.pieces[rope.lay.mark_at(distance)]
+}
+
+spec fn shows_each_flag(stretches: [Place], rope: Rope) -> Bool {
+  every distance in 0..rope.lay.length() {
+    piece_at(rope, distance).has_failed == stretches.any(stretch => stretch.has(distance))
   }
+}
+
+fn flagged(rope: Rope) -> List<Place> {
+  claim shows_each_flag(result, rope)
 
   survey.failed_stretches(rope.laid_out()).map(stretch => place(rope.lay, stretch))
 }
@@ -55,6 +75,12 @@ fn flagged(rope: Rope) -> List<Place> {
 pub data Offcut { marks: Range, length_m: Metres, peak_wear: Wear, flagged: Bool }
 
 fn offcut(rope: Rope, marks: Span) -> Offcut {
+  require marks.to <= rope.pieces.size
+
+  claim result.flagged == any mark in marks.from..marks.to { rope.pieces[mark].has_failed }
+  claim every mark in marks.from..marks.to { rope.pieces[mark].wear <= result.peak_wear }
+  claim any mark in marks.from..marks.to { rope.pieces[mark].wear == result.peak_wear }
+
   pieces = rope.pieces[marks.from..marks.to]
   Offcut {
     marks: range(marks),
@@ -73,6 +99,8 @@ pub data Details is Json {
 }
 
 pub fn details(id: Str, rope: Rope, rigging: Rigging) -> Details {
+  claim shows_each_flag(result.flagged, rope)
+
   Details {
     summary: Flat(summary(id, rope)),
     flagged: flagged(rope),
@@ -87,12 +115,22 @@ pub data WearMap is Json { flagged: List<Place>, stretches: List<EvenStretch> }
 
 // Covers all that's left of the rope, in stretches of equal wear.
 pub fn wear_map(rope: Rope) -> WearMap {
-  var stretches = List<EvenStretch>(), from = 0
-  for alike in rope.laid_out().chunks_by(piece => piece.wear) {
-    distances = Span { from, to: from + alike.size }
-    stretches.push(EvenStretch { place: Flat(place(rope.lay, distances)), wear: alike[0].wear })
-    from = distances.to
+  claim shows_each_flag(result.flagged, rope)
+  claim every distance in 0..rope.lay.length() {
+    result.stretches.any(stretch => stretch.place.value.has(distance))
   }
+
+  claim every stretch in result.stretches {
+    every distance in 0..rope.lay.length() {
+      if stretch.place.value.has(distance) { stretch.wear == piece_at(rope, distance).wear }
+    }
+  }
+
+  pieces = rope.laid_out()
+  stretches = survey.even_stretches(pieces).map(distances => EvenStretch {
+    place: Flat(place(rope.lay, distances)),
+    wear: pieces[distances.from].wear,
+  })
 
   WearMap { flagged: flagged(rope), stretches }
 }
@@ -118,6 +156,21 @@ pub fn ranking(
   scope: Scope,
   rank: fn([Section]) -> List<Section>,
 ) -> Ranking {
+  claim shows_each_flag(result.flagged, rope)
+
+  // It lists the first sections of the ranking, with their own figures.
+  claim if rank(survey.sections(rope.laid_out(), scope.section_length)) returns ranked {
+    result.stretches.size == min(ranked.size, scope.count) and every at, shown in result.stretches {
+      shown.place.value.from_m.units == ranked[at].distances.from
+        and shown.place.value.to_m.units == ranked[at].distances.to
+        and shown.peak_wear == ranked[at].peak_wear
+        and shown.peak_at_m.units == ranked[at].peak_at
+        and shown.since_inspection == ranked[at].since_inspection
+        and shown.worn_out == (shown.peak_wear >= wear_table.discard_at)
+        and shown.flagged == ranked[at].has_failed
+    }
+  }
+
   ranked = rank(survey.sections(rope.laid_out(), scope.section_length))
   stretches = ranked.first_items(scope.count).map(section => RankedStretch {
     place: Flat(place(rope.lay, section.distances)),
@@ -164,6 +217,8 @@ pub Outlook is Json { writes_null = true }
 
 // Describes a rope, and how it would wear if these hauls were made again.
 pub fn outlook(rope: Rope, rigging: Rigging, hauls: [Haul], scope: Scope) -> Outlook {
+  claim shows_each_flag(result.flagged, rope)
+
   replayed = forecast.replay(rope, rigging, hauls)
   worst = ranking(rope, rigging.wear_table, scope, survey.worst)
   Outlook {
