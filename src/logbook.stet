@@ -2,6 +2,7 @@
 import error
 import ./entries { Entry, Event, Inspection, Setup }
 import ./haul { Haul }
+import ./history { EntryKey, has_entry, is_in_force, is_last, setup_in_force }
 import ./rigging { Rigging, Run }
 import ./rope { NothingLeft, Piece, Rope, Wear }
 import ./state { State }
@@ -12,17 +13,38 @@ pub data Stamp { by: Text, at: Moment?, now: Moment }
 
 pub fn find_rope(state: State, id: Str) -> Rope { error.found(state.ropes.get(id)) }
 
-// Returns the time of a rope's last entry, and the setup since then.
-fn last_entry(state: State, id: Str) -> (Moment, Setup) {
-  for row in state.entries.all().under(id).reversed() { return (row.key().1, row.value().setup) }
+// Returns the key of a rope's last entry, and the setup since then.
+fn last_entry(state: State, id: Str) -> (EntryKey, Setup) {
+  claim is_last(state.entries, id, result.0) and state.entries.row(result.0)?.setup == result.1
+
+  for row in state.entries.all().under(id).reversed() { return (row.key(), row.value().setup) }
   panic("a rope's logbook begins when it's installed")
 }
 
-pub fn current_setup(state: State, id: Str) -> Setup { last_entry(state, id).1 }
+pub fn current_setup(state: State, id: Str) -> Setup {
+  claim any key: EntryKey {
+    is_last(state.entries, id, key) and state.entries.row(key)?.setup == result
+  }
+
+  last_entry(state, id).1
+}
 
 // Returns none if the rope wasn't yet installed. An entry is in force from its own moment.
 fn setup_at(state: State, id: Str, at: Moment) -> Setup? {
-  for row in state.entries.all().under(id).through((id, at)).reversed() { return row.value().setup }
+  claim result == setup_in_force(state.entries, id, at)
+
+  // This tests each time itself, since the prover can't follow `through` on a key of three parts.
+  for row in state.entries.all().under(id).reversed() {
+    invariant every key: EntryKey {
+      if has_entry(state.entries, id, key) and key.1 <= at { _rest.rows_left().has(key) }
+    }
+
+    if row.key().1 <= at {
+      prove is_in_force(state.entries, id, at, row.key())
+      return row.value().setup
+    }
+  }
+
   none
 }
 
@@ -62,7 +84,7 @@ pub fn enter(edit state: State, id: Str, stamp: Stamp, event: Event) {
   require event is not :installed
 
   var rope = find_rope(state, id)
-  (last_at, last_setup) = last_entry(state, id)
+  ((_, last_at, _), last_setup) = last_entry(state, id)
   at = time_of_entry(stamp, last_at)
   if stamp.at is not none
       and state.entries.all().under((id, at)).values().any(entry => entry.event == event) {
