@@ -31,6 +31,11 @@ pub Event is Json { tag = :member("type") }
 // All that decides which pieces a haul wears, and by how much.
 pub data Setup { lay: Lay, rigging: Rigging }
 
+// The wear that these runs put on the piece with this mark. One that's been cut off gets none.
+pub spec fn Setup.wear_on(self, runs: [Run], mark: Int) -> Int {
+  if @lay.kept.has(mark) { @rigging.wear_at(runs, @lay.distance_of(mark)) } else { 0 }
+}
+
 // Returns the wear that these runs put on each piece, by mark, of a rope that had `original`
 // pieces.
 pub fn Setup.wear_from(self, runs: [Run], original: Size) -> List<Wear> {
@@ -42,6 +47,7 @@ pub fn Setup.wear_from(self, runs: [Run], original: Size) -> List<Wear> {
   }
 
   claim every mark, wear in result { @lay.kept.has(mark) or wear == 0 }
+  claim every mark, wear in result { wear == @wear_on(runs, mark) }
 
   along = @rigging.wear_along(runs, @lay.length())
   List.filled_by(original, mark => if @lay.kept.has(mark) {

@@ -20,8 +20,14 @@ pub type Readings = List<Reading> where 2 <= it.size <= 10_000
 
 pub data Haul { readings: Readings }
 
+// What `runs` returns, for a claim that adds up many hauls.
+pub spec fn Haul.as_runs(self) -> [Run] {
+  range_list(0, @readings.size - 1).map(at => run_between(@readings[at], @readings[at + 1]))
+}
+
 // Between two readings the rope runs straight from one to the other, at the higher tension.
 pub fn Haul.runs(self) -> List<Run> {
+  claim result == @as_runs()
   claim result.size == @readings.size - 1
   claim every at, run in result {
     (first, second) = (@readings[at], @readings[at + 1])

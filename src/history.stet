@@ -2,9 +2,13 @@
 // logbook.stet hold the code to it.
 import server/store
 import ./entries { Entry, Setup }
+import ./haul { Haul }
+import ./rigging { Run }
 
 pub type EntryKey = (Text, Moment, Int)
 pub type Entries = store.Table<EntryKey, Entry>
+pub type HaulKey = (Text, Moment)
+pub type Hauls = store.Table<HaulKey, Haul, store.OnDisk>
 
 pub spec fn has_entry(entries: Entries, id: Str, key: EntryKey) -> Bool {
   key.0 == id and entries.row(key) is not none
@@ -39,4 +43,43 @@ pub spec fn setup_in_force(entries: Entries, id: Str, at: Moment) -> Setup? {
   last = try rows.find_last_where(((key, _)) => key.0 == id and key.1 <= at)
   prove is_in_force(entries, id, at, rows[last].0)
   rows[last].1.setup
+}
+
+// Whether the entry is an inspection that took in the piece with this mark.
+pub spec fn inspects(entry: Entry, mark: Int) -> Bool {
+  lay = entry.setup.lay
+  entry.event is :inspection(inspection)
+    and lay.kept.has(mark)
+    and inspection.from_m.units <= lay.distance_of(mark) < inspection.to_m.units
+}
+
+pub spec fn is_inspected_after(entries: Entries, id: Str, at: Moment, mark: Int) -> Bool {
+  any key: EntryKey {
+    key.0 == id and key.1 > at and entries.row(key) is some(entry) and inspects(entry, mark)
+  }
+}
+
+// The runs of all of a rope's hauls that started at or after that time.
+pub spec fn runs_since(hauls: Hauls, id: Str, at: Moment) -> [Run] {
+  runs_among(hauls.entries(), id, at)
+}
+
+pub spec fn runs_among(rows: [(HaulKey, Haul)], id: Str, at: Moment) -> [Run] {
+  rows.flat_map(((key, haul)) => if key.0 == id and key.1 >= at { haul.as_runs() } else { [] })
+}
+
+pub proof fn runs_split(rows: [(HaulKey, Haul)], id: Str, at: Moment, middle: Int) {
+  require 0 <= middle <= rows.size
+
+  claim runs_among(rows, id, at)
+    == runs_among(rows[..middle], id, at) + runs_among(rows[middle..], id, at)
+}
+
+pub proof fn runs_up_to(rows: [(HaulKey, Haul)], id: Str, at: Moment, done: Int, next: Int) {
+  require 0 <= done <= next < rows.size
+  require rows[next].0.0 == id and rows[next].0.1 >= at
+  require every i in done..next { not (rows[i].0.0 == id and rows[i].0.1 >= at) }
+
+  claim runs_among(rows[..next + 1], id, at)
+    == runs_among(rows[..done], id, at) + rows[next].1.as_runs()
 }

@@ -15,6 +15,40 @@ pub data Span { from: Int, to: Int } where 0 <= from < to
 pub fn Span.length(self) -> Int { @to - @from }
 pub fn Span.has(self, at: Int) -> Bool { @from <= at < @to }
 
+// Returns whether each of `size` pieces is in any of the spans. Long spans cost no more than short.
+pub fn covered_by(spans: [Span], size: Size) -> List<Bool> {
+  require spans.all(span => span.to <= size)
+
+  claim result.size == size
+  claim every at, is_covered in result { is_covered == spans.any(span => span.has(at)) }
+
+  // How far the longest span that begins at each piece reaches.
+  var reaches = List.filled(size, 0)
+  for done, span in spans {
+    invariant every earlier in spans[..done] { earlier.to <= reaches[earlier.from] }
+    invariant every from, reach in reaches {
+      reach == 0 or spans.any(each => each.from == from and each.to == reach)
+    }
+
+    reaches[span.from] = max(reaches[span.from], span.to)
+  }
+
+  var covered = List<Bool>(), furthest = 0
+  for at, reach in reaches {
+    invariant every from in 0..at { reaches[from] <= furthest }
+    invariant furthest == 0 or any from in 0..at { reaches[from] == furthest }
+    invariant covered.size == at
+    invariant every piece, is_covered in covered {
+      is_covered == spans.any(span => span.has(piece))
+    }
+
+    furthest = max(furthest, reach)
+    covered.push(at < furthest)
+  }
+
+  covered
+}
+
 // `kept` has the marks that haven't been cut off.
 pub data Lay { kept: Span, working_end: End }
 

@@ -3,6 +3,7 @@ import error
 import ./entries { Entry, Event, Inspection, Setup }
 import ./haul { Haul }
 import ./history { EntryKey, has_entry, is_in_force, is_last, setup_in_force }
+import ./lay { Span, covered_by }
 import ./rigging { Rigging, Run }
 import ./rope { NothingLeft, Piece, Rope, Wear }
 import ./state { State }
@@ -130,14 +131,34 @@ fn time_of_entry(stamp: Stamp, last_at: Moment) -> Moment {
 const max_later_runs = 200_000
 
 fn runs_since(state: State, id: Str, at: Moment) -> List<Run> {
+  claim fails == (history.runs_since(state.hauls, id, at).size > max_later_runs)
+  claim if succeeds { result == history.runs_since(state.hauls, id, at) }
+
   var runs = List<Run>()
+  spec all = state.hauls.entries()
+  spec var done = 0
   for row in state.hauls.all().under(id).from((id, at)) {
+    invariant 0 <= done <= all.size and runs.size <= max_later_runs
+    invariant runs == history.runs_among(all[..done], id, at)
+    invariant every i, (key, _) in all {
+      _rest.rows_left().has(key) == (i >= done and key.0 == id and key.1 >= at)
+    }
+
+    spec next = all.find_where(((key, _)) => key == row.key()) else 0
+    prove all[next].0 == row.key() and next >= done
+    prove every i in done..next { not (all[i].0.0 == id and all[i].0.1 >= at) }
+    proof history.runs_up_to(all, id, at, done, next)
     runs.append(row.value().runs())
+    spec done = next + 1
+    prove runs == history.runs_among(all[..done], id, at)
     if runs.size > max_later_runs {
+      proof history.runs_split(all, id, at, done)
       fail error.conflict("Too many hauls have been posted since that time.", code: "too_late")
     }
   }
 
+  proof history.runs_split(all, id, at, done)
+  prove history.runs_among(all[done..], id, at) == []
   runs
 }
 
@@ -172,22 +193,30 @@ fn inspect(edit rope: Rope, inspection: Inspection, later_wear: [Wear]) {
 
 // Returns whether each mark of a rope that had `original` pieces was inspected after that time.
 fn inspected_after(state: State, id: Str, at: Moment, original: Size) -> List<Bool> {
-  // The furthest mark that was reached by an inspection that began at each mark.
-  var reaches = List.filled(original, 0)
-  for row in state.entries.all().under(id).after((id, at)) {
+  claim result.size == original
+  claim every mark, is_seen in result {
+    is_seen == history.is_inspected_after(state.entries, id, at, mark)
+  }
+
+  var inspected = List<Span>()
+  for row in state.entries.all().under(id).reversed() {
+    invariant every mark: Int {
+      inspected.any(marks => marks.has(mark)) == any key: EntryKey {
+        key.0 == id
+          and key.1 > at
+          and not _rest.rows_left().has(key)
+          and state.entries.row(key) is some(entry)
+          and history.inspects(entry, mark)
+      }
+    }
+
+    if row.key().1 <= at { break }
     entry = row.value()
     :inspection(inspection) = entry.event else continue
-    marks = entry.setup.lay.marks_of(inspection.distances())
-    reaches[marks.from] = max(reaches[marks.from], marks.to)
+    inspected.push(entry.setup.lay.marks_of(inspection.distances()))
   }
 
-  var is_seen = List<Bool>(), furthest = 0
-  for mark, reach in reaches {
-    furthest = max(furthest, reach)
-    is_seen.push(mark < furthest)
-  }
-
-  is_seen
+  covered_by(inspected, original)
 }
 
 pub type Outcome = added | already_added
