@@ -47,5 +47,7 @@ fn run_between(first: Reading, second: Reading) -> Run {
 
 // Returns whether a rope of this length is long enough for the haul.
 pub fn Haul.fits(self, length: Int) -> Bool {
+  claim result == every run in @as_runs() { run.longer <= length }
+
   @readings.all(reading => reading.pieces_out() <= length)
 }

@@ -4,6 +4,7 @@ import server/store
 import ./entries { Entry, Setup }
 import ./haul { Haul }
 import ./rigging { Run }
+import ./rope { Rope }
 
 pub type EntryKey = (Text, Moment, Int)
 pub type Entries = store.Table<EntryKey, Entry>
@@ -82,4 +83,39 @@ pub proof fn runs_up_to(rows: [(HaulKey, Haul)], id: Str, at: Moment, done: Int,
 
   claim runs_among(rows[..next + 1], id, at)
     == runs_among(rows[..done], id, at) + rows[next].1.as_runs()
+}
+
+// The wear that a haul puts on a piece, by the rope, pulleys and table of its own time.
+pub spec fn haul_wear(entries: Entries, id: Str, started: Moment, haul: Haul, mark: Int) -> Int {
+  setup = setup_in_force(entries, id, started) else return 0
+  setup.wear_on(haul.as_runs(), mark)
+}
+
+// The part of that which no inspection has seen.
+pub spec fn unseen_wear(entries: Entries, id: Str, started: Moment, haul: Haul, mark: Int) -> Int {
+  if is_inspected_after(entries, id, started, mark) { return 0 }
+  haul_wear(entries, id, started, haul, mark)
+}
+
+// Whether `now` is the rope `was` after that haul was posted.
+pub spec fn takes_haul(
+  was: Rope,
+  now: Rope,
+  entries: Entries,
+  id: Str,
+  started: Moment,
+  haul: Haul,
+) -> Bool {
+  now.lay == was.lay
+    and now.offcuts == was.offcuts
+    and now.knows_true_wear == was.knows_true_wear
+    and now.pieces.size == was.pieces.size
+    and every mark, before in was.pieces {
+      after = now.pieces[mark]
+      after.wear == before.wear + haul_wear(entries, id, started, haul, mark)
+        and after.overstated == before.overstated
+        and after.since_inspection
+          == before.since_inspection + unseen_wear(entries, id, started, haul, mark)
+        and after.has_failed == before.has_failed
+    }
 }

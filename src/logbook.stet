@@ -224,6 +224,31 @@ pub type Outcome = added | already_added
 // A haul may arrive long after it was made, so it goes by the setup of its own time, and the
 // inspections since then have already seen its wear.
 pub fn add_haul(edit state: State, id: Str, started: Moment, haul: Haul, now: Moment) -> Outcome {
+  // A haul is refused only for these reasons, and one that's sent again changes nothing.
+  claim fails
+    == ((old state).ropes.row(id) is none or match (old state).hauls.row((id, started)) {
+      some(earlier) => earlier != haul
+      none => started > now + 5m
+        or not (setup_in_force((old state).entries, id, started) is some(setup)
+          and haul.fits(setup.lay.length()))
+    })
+
+  claim if succeeds {
+    (result is :added) == ((old state).hauls.row((id, started)) is none)
+  }
+
+  claim if fails or result is :already_added { identical(state, old state) }
+
+  claim identical(state.entries, (old state).entries)
+  claim if succeeds and result is :added {
+    state.hauls.differs_only_at((old state).hauls, (id, started))
+      and state.hauls.row((id, started)) == haul
+      and state.ropes.differs_only_at((old state).ropes, id)
+      and (old state).ropes.row(id) is some(was)
+      and state.ropes.row(id) is some(rope)
+      and history.takes_haul(was, rope, state.entries, id, started, haul)
+  }
+
   var rope = find_rope(state, id)
   if state.hauls.get((id, started)) is some(earlier) {
     if earlier == haul { return :already_added }

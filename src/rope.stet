@@ -73,6 +73,7 @@ pub fn Rope.add_wear(edit self, added: [Wear], is_seen: [Bool]) {
   require added.size == @pieces.size, is_seen.size == @pieces.size
 
   claim @lay == old @lay and @offcuts == old @offcuts and @pieces.size == old @pieces.size
+  claim @knows_true_wear == old @knows_true_wear
   claim every mark, was in old @pieces {
     now = @pieces[mark]
     now.wear == was.wear + added[mark]
@@ -94,6 +95,7 @@ pub fn Rope.count_again(edit self, counted: [Wear], due: [Wear]) {
   require counted.size == @pieces.size, due.size == @pieces.size
 
   claim @lay == old @lay and @offcuts == old @offcuts and @pieces.size == old @pieces.size
+  claim @knows_true_wear == old @knows_true_wear
   claim every mark, was in old @pieces {
     now = @pieces[mark]
     now.true_wear() == was.true_wear() - counted[mark] + due[mark]
@@ -114,6 +116,7 @@ pub fn Rope.take_true_wear(edit self, replayed: [Piece]) {
   require replayed.size == @pieces.size
 
   claim @lay == old @lay and @offcuts == old @offcuts and @pieces.size == old @pieces.size
+  claim @knows_true_wear
   claim every mark, was in old @pieces {
     now = @pieces[mark]
     now.true_wear() == replayed[mark].wear
@@ -136,6 +139,7 @@ pub fn Rope.inspect(edit self, marks: Span, verdict: Verdict, later: [Wear]) {
   require marks.to <= @pieces.size, later.size == @pieces.size
 
   claim @lay == old @lay and @offcuts == old @offcuts and @pieces.size == old @pieces.size
+  claim @knows_true_wear == old @knows_true_wear
   claim every mark, was in old @pieces {
     now = @pieces[mark]
     now.wear == was.wear
