@@ -18,6 +18,10 @@ pub fn Inspection.distances(self) -> Span {
   Span { from: pieces_in(@from_m), to: pieces_in(@to_m) }
 }
 
+pub spec fn Inspection.takes_in(self, lay: Lay, mark: Int) -> Bool {
+  lay.kept.has(mark) and @from_m.units <= lay.distance_of(mark) < @to_m.units
+}
+
 pub type Event =
   | installed
   | layout(Layout)
@@ -55,6 +59,21 @@ pub fn Setup.wear_from(self, runs: [Run], original: Size) -> List<Wear> {
   } else {
     0
   })
+}
+
+// The setup that an event leaves. That's none if it can't be done to this rope.
+pub spec fn Setup.after(self, event: Event) -> Setup? {
+  match event {
+    :installed => none
+    :layout(layout) => Setup { ..self, rigging: Rigging { ..@rigging, pulleys: layout.pulleys } }
+    :wear_table(wear_table) => Setup { ..self, rigging: Rigging { ..@rigging, wear_table } }
+    :cut(cut) => {
+      if cut.length_m.units >= @lay.length() { return none }
+      Setup { ..self, lay: @lay.split(cut.end, cut.length_m.units).0 }
+    }
+    :reversal => Setup { ..self, lay: @lay.reversed() }
+    :inspection(inspection) => if inspection.to_m.units <= @lay.length() { self } else { none }
+  }
 }
 
 // `setup` is in force from this entry until the next.

@@ -1,8 +1,9 @@
 // What a rope's entries and hauls say of it, in order of time. None of this is built. The claims in
 // logbook.stet hold the code to it.
 import server/store
-import ./entries { Entry, Setup }
+import ./entries { Entry, Event, Setup }
 import ./haul { Haul }
+import ./lay { Lay, Span }
 import ./rigging { Run }
 import ./rope { Rope }
 
@@ -15,10 +16,30 @@ pub spec fn has_entry(entries: Entries, id: Str, key: EntryKey) -> Bool {
   key.0 == id and entries.row(key) is not none
 }
 
+pub spec fn has_event(entries: Entries, id: Str, at: Moment, event: Event) -> Bool {
+  any key: EntryKey {
+    key.0 == id and key.1 == at and entries.row(key)?.event == event
+  }
+}
+
 pub spec fn is_last(entries: Entries, id: Str, key: EntryKey) -> Bool {
   has_entry(entries, id, key) and every other: EntryKey {
     if has_entry(entries, id, other) { other <= key }
   }
+}
+
+// This is none if there's no such rope.
+pub spec fn last_of(entries: Entries, id: Str) -> (EntryKey, Entry)? {
+  opaque
+
+  claim if result is some((key, entry)) {
+    is_last(entries, id, key) and entries.row(key) == entry
+  } else {
+    every key: EntryKey { not has_entry(entries, id, key) }
+  }
+
+  rows = entries.entries()
+  rows[try rows.find_last_where(((key, _)) => key.0 == id)]
 }
 
 // Whether this is the rope's last entry at or before that time.
@@ -48,10 +69,11 @@ pub spec fn setup_in_force(entries: Entries, id: Str, at: Moment) -> Setup? {
 
 // Whether the entry is an inspection that took in the piece with this mark.
 pub spec fn inspects(entry: Entry, mark: Int) -> Bool {
-  lay = entry.setup.lay
-  entry.event is :inspection(inspection)
-    and lay.kept.has(mark)
-    and inspection.from_m.units <= lay.distance_of(mark) < inspection.to_m.units
+  entry.event is :inspection(inspection) and inspection.takes_in(entry.setup.lay, mark)
+}
+
+pub spec fn flags(entry: Entry, mark: Int) -> Bool {
+  inspects(entry, mark) and entry.event is :inspection(inspection) and inspection.verdict is :failed
 }
 
 pub spec fn is_inspected_after(entries: Entries, id: Str, at: Moment, mark: Int) -> Bool {
@@ -117,5 +139,29 @@ pub spec fn takes_haul(
         and after.since_inspection
           == before.since_inspection + unseen_wear(entries, id, started, haul, mark)
         and after.has_failed == before.has_failed
+    }
+}
+
+spec fn cut_off(lay: Lay, event: Event) -> [Span] {
+  :cut(cut) = event else return []
+  if cut.length_m.units < lay.length() { [lay.split(cut.end, cut.length_m.units).1] } else { [] }
+}
+
+// Whether `now` is the rope `was` after an entry was posted. The `later` runs came after that
+// entry, but had been counted under the setup before it, which is `last`.
+pub spec fn takes_entry(was: Rope, now: Rope, last: Setup, entry: Entry, later: [Run]) -> Bool {
+  Setup { ..last, lay: was.lay }.after(entry.event) == entry.setup
+    and now.lay == entry.setup.lay
+    and now.offcuts == was.offcuts + cut_off(was.lay, entry.event)
+    and now.knows_true_wear == was.knows_true_wear
+    and now.pieces.size == was.pieces.size
+    and every mark, before in was.pieces {
+      after = now.pieces[mark]
+      (counted, due) = (last.wear_on(later, mark), entry.setup.wear_on(later, mark))
+      after.true_wear() == before.true_wear() - counted + due
+        and after.wear == max(before.wear, after.true_wear())
+        and after.since_inspection
+          == (if inspects(entry, mark) { due } else { before.since_inspection - counted + due })
+        and after.has_failed == (before.has_failed or flags(entry, mark))
     }
 }

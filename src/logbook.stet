@@ -16,16 +16,18 @@ pub fn find_rope(state: State, id: Str) -> Rope { error.found(state.ropes.get(id
 
 // Returns the key of a rope's last entry, and the setup since then.
 fn last_entry(state: State, id: Str) -> (EntryKey, Setup) {
-  claim is_last(state.entries, id, result.0) and state.entries.row(result.0)?.setup == result.1
+  claim history.last_of(state.entries, id) is some((key, entry)) and result == (key, entry.setup)
 
-  for row in state.entries.all().under(id).reversed() { return (row.key(), row.value().setup) }
+  for row in state.entries.all().under(id).reversed() {
+    prove is_last(state.entries, id, row.key())
+    return (row.key(), row.value().setup)
+  }
+
   panic("a rope's logbook begins when it's installed")
 }
 
 pub fn current_setup(state: State, id: Str) -> Setup {
-  claim any key: EntryKey {
-    is_last(state.entries, id, key) and state.entries.row(key)?.setup == result
-  }
+  claim history.last_of(state.entries, id) is some((_, entry)) and result == entry.setup
 
   last_entry(state, id).1
 }
@@ -62,12 +64,12 @@ fn refuse_future(at: Moment, now: Moment) {
   }
 }
 
-fn add_entry(edit state: State, id: Str, at: Moment, take entry: Entry) {
+fn add_entry(edit state: State, take key: EntryKey, take entry: Entry) {
   if not entry.setup.rigging.has_row_for_each_pulley() {
     fail error.conflict("A pulley is larger than every row of the wear table.", code: "no_wear_row")
   }
 
-  state.entries.insert((id, at, state.entries.count_under(id)), entry)
+  state.entries.insert(key, entry)
 }
 
 pub fn install(edit state: State, id: Str, stamp: Stamp, length: Length, rigging: Rigging) {
@@ -76,26 +78,89 @@ pub fn install(edit state: State, id: Str, stamp: Stamp, length: Length, rigging
   refuse_future(at, stamp.now)
   rope = Rope(pieces_in(length))
   setup = Setup { lay: rope.lay, rigging }
-  add_entry(edit state, id, at, Entry { by: stamp.by, event: :installed, setup })
+  add_entry(edit state, (id, at, 0), Entry { by: stamp.by, event: :installed, setup })
   state.ropes.insert(id, rope)
+}
+
+// This has all the reasons for which an entry is refused.
+spec fn may_enter(state: State, id: Str, stamp: Stamp, event: Event) -> Bool {
+  rope = state.ropes.row(id) else return false
+  ((_, last_at, _), last) = history.last_of(state.entries, id) else return false
+  setup = Setup { ..last.setup, lay: rope.lay }.after(event) else return false
+  at = stamp.at else max(stamp.now, last_at)
+  later = history.runs_since(state.hauls, id, at)
+  is_timely = stamp.at is none
+    or last_at <= at <= stamp.now + 5m and not history.has_event(state.entries, id, at, event)
+
+  is_timely
+    and later.size <= 200_000
+    and every run in later { run.longer <= setup.lay.length() }
+    and setup.rigging.has_row_for_each_pulley()
+}
+
+// Whether the only change is that this event ends the rope's logbook, and was done to the rope.
+spec fn is_entered(before: State, after: State, id: Str, stamp: Stamp, event: Event) -> Bool {
+  was = before.ropes.row(id) else return false
+  now = after.ropes.row(id) else return false
+  ((_, last_at, number), last) = history.last_of(before.entries, id) else return false
+  at = stamp.at else max(stamp.now, last_at)
+  entry = after.entries.row((id, at, number + 1)) else return false
+  identical(after.hauls, before.hauls)
+    and after.ropes.differs_only_at(before.ropes, id)
+    and after.entries.differs_only_at(before.entries, (id, at, number + 1))
+    and at >= last_at
+    and entry.by == stamp.by
+    and entry.event == event
+    and history.takes_entry(was, now, last.setup, entry, history.runs_since(before.hauls, id, at))
 }
 
 // Enters something that was done to a rope after it was installed.
 pub fn enter(edit state: State, id: Str, stamp: Stamp, event: Event) {
   require event is not :installed
 
+  claim fails == not may_enter(old state, id, stamp, event)
+  claim if succeeds { is_entered(old state, state, id, stamp, event) }
+
   var rope = find_rope(state, id)
-  ((_, last_at, _), last_setup) = last_entry(state, id)
+  ((_, last_at, last_number), last_setup) = last_entry(state, id)
   at = time_of_entry(stamp, last_at)
-  if stamp.at is not none
-      and state.entries.all().under((id, at)).values().any(entry => entry.event == event) {
+  if stamp.at is not none and is_repeat(state, id, at, event) {
     fail error.conflict("That was already entered for that time.", code: "already_entered")
   }
 
-  // The winch may have posted these first. The last setup was in force for them all until now.
-  later_runs = runs_since(state, id, at)
-  counted = last_setup.wear_from(later_runs, rope.pieces.size)
+  entry = carry_out(edit rope, last_setup, stamp.by, event, runs_since(state, id, at))
+  add_entry(edit state, (id, at, last_number + 1), entry)
+  state.ropes.put(id, rope)
+}
 
+fn is_repeat(state: State, id: Str, at: Moment, event: Event) -> Bool {
+  claim result == history.has_event(state.entries, id, at, event)
+
+  state.entries.all().under((id, at)).values().any(entry => entry.event == event)
+}
+
+// Does an event to a rope, and returns its entry. The winch may have posted later hauls first, and
+// `last_setup` was in force for all of their runs until now.
+fn carry_out(
+  edit rope: Rope,
+  last_setup: Setup,
+  by: Str,
+  event: Event,
+  later_runs: [Run],
+) -> Entry {
+  require event is not :installed
+
+  claim succeeds
+    == (Setup { ..last_setup, lay: old rope.lay }.after(event) is some(setup)
+      and every run in later_runs { run.longer <= setup.lay.length() })
+
+  claim if succeeds {
+    result.by == by
+      and result.event == event
+      and history.takes_entry(old rope, rope, last_setup, result, later_runs)
+  }
+
+  counted = last_setup.wear_from(later_runs, rope.pieces.size)
   var rigging = copy last_setup.rigging
   match event {
     :installed => panic("that's ruled out above")
@@ -110,8 +175,7 @@ pub fn enter(edit state: State, id: Str, stamp: Stamp, event: Event) {
 
   setup = Setup { lay: rope.lay, rigging }
   if setup != last_setup { count_again(edit rope, setup, later_runs, counted) }
-  add_entry(edit state, id, at, Entry { by: stamp.by, event, setup })
-  state.ropes.put(id, rope)
+  Entry { by, event, setup }
 }
 
 // An entry is measured on the rope as the one before left it, so none can go in between two others.
@@ -166,12 +230,18 @@ fn runs_since(state: State, id: Str, at: Moment) -> List<Run> {
 fn count_again(edit rope: Rope, setup: Setup, runs: [Run], counted: [Wear]) {
   require counted.size == rope.pieces.size, setup.lay.kept.to <= rope.pieces.size
 
+  claim fails == any run in runs { run.longer > setup.lay.length() }
+  claim rope.lay == old rope.lay and rope.offcuts == old rope.offcuts
+  claim rope.pieces.size == old rope.pieces.size
+    and rope.knows_true_wear == old rope.knows_true_wear
   claim if succeeds {
-    every distance in 0..setup.lay.length() {
-      mark = setup.lay.mark_at(distance)
-      (was, now) = ((old rope).pieces[mark], rope.pieces[mark])
-      due = was.true_wear() - counted[mark] + setup.rigging.wear_at(runs, distance)
-      now.true_wear() == due and now.wear == max(was.wear, due)
+    every mark, was in old rope.pieces {
+      now = rope.pieces[mark]
+      change = setup.wear_on(runs, mark) - counted[mark]
+      now.true_wear() == was.true_wear() + change
+        and now.wear == max(was.wear, now.true_wear())
+        and now.since_inspection == was.since_inspection + change
+        and now.has_failed == was.has_failed
     }
   }
 
@@ -183,6 +253,24 @@ fn count_again(edit rope: Rope, setup: Setup, runs: [Run], counted: [Wear]) {
 }
 
 fn inspect(edit rope: Rope, inspection: Inspection, later_wear: [Wear]) {
+  require later_wear.size == rope.pieces.size
+
+  claim fails == (inspection.to_m.units > (old rope).lay.length())
+  claim rope.lay == old rope.lay and rope.offcuts == old rope.offcuts
+  claim rope.pieces.size == old rope.pieces.size
+    and rope.knows_true_wear == old rope.knows_true_wear
+  claim if succeeds {
+    every mark, was in old rope.pieces {
+      now = rope.pieces[mark]
+      is_inside = inspection.takes_in(rope.lay, mark)
+      now.wear == was.wear
+        and now.true_wear() == was.true_wear()
+        and now.since_inspection
+          == (if is_inside { later_wear[mark] } else { was.since_inspection })
+        and now.has_failed == (was.has_failed or (is_inside and inspection.verdict is :failed))
+    }
+  }
+
   distances = inspection.distances()
   if distances.to > rope.lay.length() {
     fail error.conflict("The stretch goes past the end of the rope.", code: "rope_too_short")
