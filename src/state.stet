@@ -1,6 +1,7 @@
 // The stored data, and the rules that every change to it follows.
 import server/saved_state { Tx }
 import server/store
+import ./access { foreman_role }
 import ./entries { Entry }
 import ./haul { Haul }
 import ./rope { Rope }
@@ -43,6 +44,20 @@ pub State is saved_state.Stored {
 
     kept_history = tx.keeps_rule("entries and hauls are only added to", only_added)
     proved require kept_history
+
+    all_have_cause = ropes.all_changes(before.ropes, (id, old_rope, new_rope) => {
+      (some(was), some(now)) = (old_rope, new_rope) else return true
+      has_entry = not entries.all_changes(before.entries, (key, _, _) => key.0 != id)
+      has_haul = not hauls.all_changes(before.hauls, (key, _, _) => key.0 != id)
+      has_cause(was, now, has_entry, has_haul)
+    })
+
+    kept_causes = tx.keeps_rule("a rope changes only by its own hauls and entries", all_have_cause)
+    proved require kept_causes
+
+    is_by_foreman = entries.all_changes(before.entries, (_, _, _) => tx.role >= foreman_role)
+    kept_roles = tx.keeps_rule("only a foreman makes an entry", is_by_foreman)
+    proved require kept_roles
   }
 }
 
@@ -50,7 +65,37 @@ fn may_follow(was: Rope, now: Rope) -> Bool {
   now.pieces.size == was.pieces.size
     and was.lay.kept.from <= now.lay.kept.from
     and now.lay.kept.to <= was.lay.kept.to
+    and (now.knows_true_wear or not was.knows_true_wear)
+    and keeps_offcuts(was, now)
     and every mark, piece in was.pieces {
       now.pieces[mark].wear >= piece.wear and (now.pieces[mark].has_failed or not piece.has_failed)
+    }
+}
+
+// The old offcuts stay as they are, and any new one is of rope that this change took off.
+fn keeps_offcuts(was: Rope, now: Rope) -> Bool {
+  was.offcuts.size <= now.offcuts.size and every at, offcut in now.offcuts {
+    if at < was.offcuts.size {
+      offcut == was.offcuts[at]
+    } else {
+      was.lay.kept.from <= offcut.from and offcut.to <= now.lay.kept.from
+        or now.lay.kept.to <= offcut.from and offcut.to <= was.lay.kept.to
+    }
+  }
+}
+
+// Whether a rope changed only in ways that a new entry or a new haul can explain. The one other
+// cause is the replay of a rope that was saved without its true wear.
+fn has_cause(was: Rope, now: Rope, has_entry: Bool, has_haul: Bool) -> Bool {
+  is_replayed = now.knows_true_wear and not was.knows_true_wear
+  may_recount = has_entry or is_replayed
+  now.pieces.size == was.pieces.size
+    and (has_entry or now.lay == was.lay)
+    and every mark, before in was.pieces {
+      after = now.pieces[mark]
+      (has_entry or after.has_failed == before.has_failed)
+        and (has_haul or after.wear == max(before.wear, after.true_wear()))
+        and (may_recount or after.overstated == before.overstated)
+        and (may_recount or has_haul or after == before)
     }
 }

@@ -20,6 +20,7 @@ fn find_true_wear_of(id: Str) {
   replayed = store.read_state(database.state(), state => replay(state, id))
   database.change(rules.no_caller(), (state, _) => {
     var rope = find_rope(state, id)
+    if rope.knows_true_wear { return }  // A proof can't rely on what was read before the change.
     rope.take_true_wear(replayed)
     state.ropes.put(id, rope)
   })
