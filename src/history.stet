@@ -6,6 +6,7 @@ import ./haul { Haul }
 import ./lay { Lay, Span }
 import ./rigging { Run }
 import ./rope { Rope }
+import ./state { State }
 
 pub type EntryKey = (Text, Moment, Int)
 pub type Entries = store.Table<EntryKey, Entry>
@@ -76,6 +77,12 @@ pub spec fn flags(entry: Entry, mark: Int) -> Bool {
   inspects(entry, mark) and entry.event is :inspection(inspection) and inspection.verdict is :failed
 }
 
+pub spec fn is_flagged(entries: Entries, id: Str, mark: Int) -> Bool {
+  any key: EntryKey {
+    key.0 == id and entries.row(key) is some(entry) and flags(entry, mark)
+  }
+}
+
 pub spec fn is_inspected_after(entries: Entries, id: Str, at: Moment, mark: Int) -> Bool {
   any key: EntryKey {
     key.0 == id and key.1 > at and entries.row(key) is some(entry) and inspects(entry, mark)
@@ -119,27 +126,41 @@ pub spec fn unseen_wear(entries: Entries, id: Str, started: Moment, haul: Haul, 
   haul_wear(entries, id, started, haul, mark)
 }
 
-// Whether `now` is the rope `was` after that haul was posted.
-pub spec fn takes_haul(
-  was: Rope,
-  now: Rope,
-  entries: Entries,
-  id: Str,
-  started: Moment,
-  haul: Haul,
-) -> Bool {
-  now.lay == was.lay
+// Whether the only change is that this haul is saved, and its rope has the wear from it.
+pub spec fn adds_haul(before: State, after: State, id: Str, started: Moment, haul: Haul) -> Bool {
+  was = before.ropes.row(id) else return false
+  now = after.ropes.row(id) else return false
+  identical(after.entries, before.entries)
+    and after.ropes.differs_only_at(before.ropes, id)
+    and after.hauls.differs_only_at(before.hauls, (id, started))
+    and before.hauls.row((id, started)) is none
+    and after.hauls.row((id, started)) == haul
+    and now.lay == was.lay
     and now.offcuts == was.offcuts
     and now.knows_true_wear == was.knows_true_wear
     and now.pieces.size == was.pieces.size
-    and every mark, before in was.pieces {
-      after = now.pieces[mark]
-      after.wear == before.wear + haul_wear(entries, id, started, haul, mark)
-        and after.overstated == before.overstated
-        and after.since_inspection
-          == before.since_inspection + unseen_wear(entries, id, started, haul, mark)
-        and after.has_failed == before.has_failed
+    and every mark, piece in was.pieces {
+      worn = now.pieces[mark]
+      worn.wear == piece.wear + haul_wear(before.entries, id, started, haul, mark)
+        and worn.overstated == piece.overstated
+        and worn.since_inspection
+          == piece.since_inspection + unseen_wear(before.entries, id, started, haul, mark)
+        and worn.has_failed == piece.has_failed
     }
+}
+
+// Whether the only change is that this entry is put at the end of its rope's log, and carried out.
+pub spec fn adds_entry(before: State, after: State, key: EntryKey, entry: Entry) -> Bool {
+  (id, at, _) = key
+  was = before.ropes.row(id) else return false
+  now = after.ropes.row(id) else return false
+  (last_key, last) = last_of(before.entries, id) else return false
+  identical(after.hauls, before.hauls)
+    and after.ropes.differs_only_at(before.ropes, id)
+    and after.entries.differs_only_at(before.entries, key)
+    and after.entries.row(key) == entry
+    and last_key < key
+    and takes_entry(was, now, last.setup, entry, runs_since(before.hauls, id, at))
 }
 
 spec fn cut_off(lay: Lay, event: Event) -> [Span] {

@@ -3,11 +3,12 @@ import error
 import ./entries { Entry, Event, Inspection, Setup }
 import ./haul { Haul }
 import ./history { EntryKey, has_entry, is_in_force, is_last, setup_in_force }
-import ./lay { Span, covered_by }
+import ./lay { Lay, Span, covered_by }
 import ./rigging { Rigging, Run }
 import ./rope { NothingLeft, Piece, Rope, Wear }
 import ./state { State }
 import ./units { Length, pieces_in }
+import ./agreement
 
 // Who makes an entry, when they say that it happened, and the time by the server's clock.
 pub data Stamp { by: Text, at: Moment?, now: Moment }
@@ -64,7 +65,7 @@ fn refuse_future(at: Moment, now: Moment) {
   }
 }
 
-fn add_entry(edit state: State, take key: EntryKey, take entry: Entry) {
+fn add_entry(edit state: State, key: EntryKey, entry: Entry) {
   if not entry.setup.rigging.has_row_for_each_pulley() {
     fail error.conflict("A pulley is larger than every row of the wear table.", code: "no_wear_row")
   }
@@ -73,6 +74,22 @@ fn add_entry(edit state: State, take key: EntryKey, take entry: Entry) {
 }
 
 pub fn install(edit state: State, id: Str, stamp: Stamp, length: Length, rigging: Rigging) {
+  claim fails
+    == ((old state).ropes.row(id) is not none
+      or stamp.at is some(at) and at > stamp.now + 5m
+      or not rigging.has_row_for_each_pulley())
+
+  claim if succeeds {
+    state.ropes.row(id) is some(rope)
+      and rope.pieces.size == length.units
+      and rope.lay == Lay { kept: Span { from: 0, to: length.units }, working_end: :a }
+      and every piece in rope.pieces { piece == Piece {} }
+      and state.entries.row((id, stamp.at else stamp.now, 0))
+        == Entry { by: stamp.by, event: :installed, setup: Setup { lay: rope.lay, rigging } }
+  }
+
+  claim if succeeds { agreement.is_kept(old state, state) }
+
   if state.ropes.has(id) { fail error.conflict("A rope has that id.", code: "id_taken") }
   at = stamp.at else stamp.now
   refuse_future(at, stamp.now)
@@ -80,6 +97,7 @@ pub fn install(edit state: State, id: Str, stamp: Stamp, length: Length, rigging
   setup = Setup { lay: rope.lay, rigging }
   add_entry(edit state, (id, at, 0), Entry { by: stamp.by, event: :installed, setup })
   state.ropes.insert(id, rope)
+  proof agreement.new_rope_keeps_it(old state, state, (id, at, 0))
 }
 
 // This has all the reasons for which an entry is refused.
@@ -98,28 +116,21 @@ spec fn may_enter(state: State, id: Str, stamp: Stamp, event: Event) -> Bool {
     and setup.rigging.has_row_for_each_pulley()
 }
 
-// Whether the only change is that this event ends the rope's logbook, and was done to the rope.
-spec fn is_entered(before: State, after: State, id: Str, stamp: Stamp, event: Event) -> Bool {
-  was = before.ropes.row(id) else return false
-  now = after.ropes.row(id) else return false
-  ((_, last_at, number), last) = history.last_of(before.entries, id) else return false
-  at = stamp.at else max(stamp.now, last_at)
-  entry = after.entries.row((id, at, number + 1)) else return false
-  identical(after.hauls, before.hauls)
-    and after.ropes.differs_only_at(before.ropes, id)
-    and after.entries.differs_only_at(before.entries, (id, at, number + 1))
-    and at >= last_at
-    and entry.by == stamp.by
-    and entry.event == event
-    and history.takes_entry(was, now, last.setup, entry, history.runs_since(before.hauls, id, at))
-}
-
 // Enters something that was done to a rope after it was installed.
 pub fn enter(edit state: State, id: Str, stamp: Stamp, event: Event) {
   require event is not :installed
 
   claim fails == not may_enter(old state, id, stamp, event)
-  claim if succeeds { is_entered(old state, state, id, stamp, event) }
+  claim if succeeds {
+    history.last_of((old state).entries, id) is some(((_, last_at, _), _))
+      and history.last_of(state.entries, id) is some((key, entry))
+      and key.1 == (stamp.at else max(stamp.now, last_at))
+      and entry.by == stamp.by
+      and entry.event == event
+      and history.adds_entry(old state, state, key, entry)
+  }
+
+  claim if succeeds { agreement.is_kept(old state, state) }
 
   var rope = find_rope(state, id)
   ((_, last_at, last_number), last_setup) = last_entry(state, id)
@@ -129,8 +140,10 @@ pub fn enter(edit state: State, id: Str, stamp: Stamp, event: Event) {
   }
 
   entry = carry_out(edit rope, last_setup, stamp.by, event, runs_since(state, id, at))
-  add_entry(edit state, (id, at, last_number + 1), entry)
+  key: EntryKey = (id, at, last_number + 1)
+  add_entry(edit state, key, entry)
   state.ropes.put(id, rope)
+  proof agreement.entry_keeps_it(old state, state, key, entry)
 }
 
 fn is_repeat(state: State, id: Str, at: Moment, event: Event) -> Bool {
@@ -327,15 +340,8 @@ pub fn add_haul(edit state: State, id: Str, started: Moment, haul: Haul, now: Mo
 
   claim if fails or result is :already_added { identical(state, old state) }
 
-  claim identical(state.entries, (old state).entries)
-  claim if succeeds and result is :added {
-    state.hauls.differs_only_at((old state).hauls, (id, started))
-      and state.hauls.row((id, started)) == haul
-      and state.ropes.differs_only_at((old state).ropes, id)
-      and (old state).ropes.row(id) is some(was)
-      and state.ropes.row(id) is some(rope)
-      and history.takes_haul(was, rope, state.entries, id, started, haul)
-  }
+  claim if succeeds and result is :added { history.adds_haul(old state, state, id, started, haul) }
+  claim agreement.is_kept(old state, state)
 
   var rope = find_rope(state, id)
   if state.hauls.get((id, started)) is some(earlier) {
@@ -382,4 +388,14 @@ pub fn replay(state: State, id: Str) -> List<Piece> {
   }
 
   replayed.pieces
+}
+
+// Gives a rope the true wear that `replay` found, unless it already has it.
+pub fn take_replay(edit state: State, id: Str, replayed: [Piece]) {
+  claim agreement.is_kept(old state, state)
+
+  var rope = find_rope(state, id)
+  if rope.knows_true_wear { return }
+  rope.take_true_wear(replayed)
+  state.ropes.put(id, rope)
 }

@@ -44,6 +44,7 @@ pub fn Rope.new(length: Int) -> Rope {
   require length > 0
 
   claim result.pieces.size == length and result.lay.length() == length
+  claim result.lay.kept.from == 0 and result.lay.working_end is :a and result.knows_true_wear
   claim every piece in result.pieces { piece == Piece {} }
 
   Rope {

@@ -5,6 +5,7 @@ import ./access { foreman_role }
 import ./entries { Entry }
 import ./haul { Haul }
 import ./rope { Rope }
+import ./agreement
 
 const id_characters = ascii_set("abcdefghijklmnopqrstuvwxyz0123456789-")
 
@@ -58,6 +59,11 @@ pub State is saved_state.Stored {
     is_by_foreman = entries.all_changes(before.entries, (_, _, _) => tx.role >= foreman_role)
     kept_roles = tx.keeps_rule("only a foreman makes an entry", is_by_foreman)
     proved require kept_roles
+
+    // This one is only proved, since a test of it would read every haul.
+    if not tx.skips_proof {
+      proved require agreement.is_kept(before, after)
+    }
   }
 }
 

@@ -1,7 +1,7 @@
 // Brings ropes that an earlier release saved up to date.
 import server/rules
 import server/store
-import ./logbook { find_rope, replay }
+import ./logbook { find_rope, replay, take_replay }
 import ./state { database }
 
 // Gives each rope its true wear, if it was saved without. Call this before any request is served,
@@ -18,10 +18,5 @@ fn find_true_wear_of(id: Str) {
 
   // This reads every haul, which could take longer than a change is allowed.
   replayed = store.read_state(database.state(), state => replay(state, id))
-  database.change(rules.no_caller(), (state, _) => {
-    var rope = find_rope(state, id)
-    if rope.knows_true_wear { return }  // A proof can't rely on what was read before the change.
-    rope.take_true_wear(replayed)
-    state.ropes.put(id, rope)
-  })
+  database.change(rules.no_caller(), (state, _) => take_replay(edit state, id, replayed))
 }
