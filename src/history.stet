@@ -78,12 +78,16 @@ pub spec fn flags(entry: Entry, mark: Int) -> Bool {
 }
 
 pub spec fn is_flagged(entries: Entries, id: Str, mark: Int) -> Bool {
+  opaque
+
   any key: EntryKey {
     key.0 == id and entries.row(key) is some(entry) and flags(entry, mark)
   }
 }
 
 pub spec fn is_inspected_after(entries: Entries, id: Str, at: Moment, mark: Int) -> Bool {
+  opaque
+
   any key: EntryKey {
     key.0 == id and key.1 > at and entries.row(key) is some(entry) and inspects(entry, mark)
   }
@@ -116,14 +120,31 @@ pub proof fn runs_up_to(rows: [(HaulKey, Haul)], id: Str, at: Moment, done: Int,
 
 // The wear that a haul puts on a piece, by the rope, pulleys and table of its own time.
 pub spec fn haul_wear(entries: Entries, id: Str, started: Moment, haul: Haul, mark: Int) -> Int {
+  opaque
+
   setup = setup_in_force(entries, id, started) else return 0
   setup.wear_on(haul.as_runs(), mark)
 }
 
 // The part of that which no inspection has seen.
 pub spec fn unseen_wear(entries: Entries, id: Str, started: Moment, haul: Haul, mark: Int) -> Int {
+  opaque
+
   if is_inspected_after(entries, id, started, mark) { return 0 }
   haul_wear(entries, id, started, haul, mark)
+}
+
+// What a piece would have if everything had been posted in order of time.
+pub spec fn true_wear(entries: Entries, rows: [(HaulKey, Haul)], id: Str, mark: Int) -> Int {
+  rows.sum(((key, haul)) => if key.0 == id { haul_wear(entries, id, key.1, haul, mark) } else { 0 })
+}
+
+pub spec fn since_inspection(entries: Entries, rows: [(HaulKey, Haul)], id: Str, mark: Int) -> Int {
+  rows.sum(((key, haul)) => if key.0 == id {
+    unseen_wear(entries, id, key.1, haul, mark)
+  } else {
+    0
+  })
 }
 
 // Whether the only change is that this haul is saved, and its rope has the wear from it.

@@ -361,6 +361,7 @@ pub fn add_haul(edit state: State, id: Str, started: Moment, haul: Haul, now: Mo
   rope.add_wear(added, inspected_after(state, id, started, rope.pieces.size))
   state.ropes.put(id, rope)
   state.hauls.insert((id, started), haul)
+  proof agreement.haul_keeps_it(old state, state, id, started, haul)
   :added
 }
 
