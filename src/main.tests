@@ -3,17 +3,21 @@ import json
 import tasks
 import server/access_test { Customer }
 import server/request_search
-import server/scenarios { Reply, TestClient, anonymous, as_user, kill, power_loss, start, wait }
+import server/scenarios {
+  Reply, TestClient, anonymous, as_user, kill, power_loss, set_disk_fault, start, wait,
+}
 
 with scenarios
 
 const foreman_token = "the-token-of-the-foreman"
 const winch_token = "the-token-of-the-winch"
 
-fn with_server(scene: fn()) {
+fn run_scene(autostart: Bool, scene: fn()) {
   tokens = ["FOREMAN_TOKENS=hemi:{foreman_token}", "WINCH_TOKENS=yarder:{winch_token}"]
-  scenarios.run(main, settings: tokens, scene)
+  scenarios.run(main, autostart, settings: tokens, scene)
 }
+
+fn with_server(scene: fn()) { run_scene(autostart: true, scene) }
 
 fn bearer(name: Str, token: Str) -> TestClient {
   as_user(name).with_header("authorization", "Bearer {token}")
@@ -463,10 +467,12 @@ test "a what-if says when a trim leaves a failed stretch, or too little rope" {
   })
 }
 
-// The next scenes post one past day's work out of order.
+// The next scenes post one past day's work out of order. That's 2027-01-05, as in `old_data`.
+const past_day = Moment.epoch() + 24h * 20_823
+
 fn past(time: Str) -> Moment {
   (hour, minute) = (time[..2].to_int(), time[3..].to_int())
-  Moment.epoch() + 1h * (hour else panic("a bad hour")) + 1m * (minute else panic("a bad minute"))
+  past_day + 1h * (hour else panic("a bad hour")) + 1m * (minute else panic("a bad minute"))
 }
 
 // Installs a rope of 100 m at 06:00. A bend costs 1 from 20 kN, and 6 from 120 kN.
@@ -612,6 +618,85 @@ test "hauls and entries that are posted together leave the same stretches to ins
     }))
 
     expect next_inspections() == "30-40=6 20-30=1"
+  })
+}
+
+// A release that didn't keep true wear saved this. test/upgrade.py lists what was posted to it.
+const old_data = embed "../test/old_data/"
+
+// The scene has to start the server itself.
+fn with_old_data(scene: fn()) {
+  run_scene(autostart: false, () => {
+    for (name, bytes) in old_data { scenarios.write_file("data/{name}", bytes) }
+    scene()
+  })
+}
+
+// Starts the server, and returns whether it logged that it couldn't replay the rope.
+fn start_fails_to_replay() -> Bool {
+  since = scenarios.checkpoint()
+  start([])
+  since.was_logged("couldn't find the true wear of rope")
+}
+
+// Leaves the server running, with a rope that it hasn't replayed and a disk that has room again.
+fn with_unreplayed_rope(scene: fn()) {
+  with_old_data(() => {
+    // The store has to record its new types before it can start on a full disk. So each try gets
+    // one sync further, until it's the replay's that fails.
+    var syncs = 0
+    loop {
+      set_disk_fault(:error_after(syncs))
+      since = scenarios.checkpoint()
+      if start_fails_to_replay() { break }
+      expect since.exit_codes() == [1]
+      power_loss()
+      syncs += 1
+      expect syncs < 20
+    }
+
+    power_loss()
+    set_disk_fault(:full)
+    expect start_fails_to_replay()
+    expect wear() == "0-10=0 10-40=6 40-50=0 50-60=1 60-90=0"
+    expect next_inspections() == "10-20=6 20-30=6 30-40=6 50-60=1"
+    expect haul_at(past("11:00"), 60, 50).status() == 507
+    set_disk_fault(:ok)
+    wait(1m)
+    scene()
+  })
+}
+
+test "a rope whose replay can't be saved is served, takes posts, and is put right at the next start" {
+  with_unreplayed_rope(() => {
+    hauled("11:00", 60, 50, 50)
+    passed("10:30", 30, 50)
+    expect inspect(80, 81, "failed").status() == 201
+    expect cut("drum", "5").status() == 201
+    expect wear() == "0-10=0 10-40=6 40-60=1 60-85=0"
+    expect next_inspections() == "10-20=6 20-30=6 40-50=1 50-60=1"
+
+    power_loss()
+    expect not start_fails_to_replay()
+    expect wear() == "0-10=0 10-40=6 40-60=1 60-85=0"
+    expect next_inspections() == "20-30=6 40-50=1"
+    expect flagged() == "80-81"
+
+    // It's only replayed once, so a full disk no longer matters.
+    kill()
+    set_disk_fault(:full)
+    expect not start_fails_to_replay()
+    expect next_inspections() == "20-30=6 40-50=1"
+  })
+}
+
+test "whatever fails during the first start on old data, a later one finds the true wear" {
+  with_old_data(() => {
+    simulate(() => start([]))
+    expect not start_fails_to_replay()
+    rigged("07:30", block_at(20))
+    expect wear() == "0-10=0 10-40=6 40-50=0 50-60=1 60-90=0"
+    expect next_inspections() == "10-20=6 20-30=6"
   })
 }
 

@@ -1,7 +1,7 @@
 #!/usr/bin/env python3
 """Starts the built server on data from the release that didn't keep each piece's true wear.
 
-That release wrote old_data.tar.xz, for the rope of `with_past_day` in src/main.tests. It was posted,
+That release wrote old_data/, for the rope of `with_past_day` in src/main.tests. It was posted,
 in this order:
     10:00  a haul from 50 m to 30 m at 150 kN
     06:45  a passed inspection of 60 m to 80 m
@@ -11,8 +11,8 @@ in this order:
 import json
 import os
 import pathlib
+import shutil
 import subprocess
-import tarfile
 import urllib.request
 
 FOREMAN, WINCH = "the-token-of-the-foreman", "the-token-of-the-winch"
@@ -41,8 +41,7 @@ def at(time):
     return f"2027-01-05T{time}:00Z"
 
 
-with tarfile.open(pathlib.Path(__file__).with_name("old_data.tar.xz")) as archive:
-    archive.extractall()
+shutil.copytree(pathlib.Path(__file__).with_name("old_data"), "data")
 
 server = start()
 try:

@@ -1,0 +1,1 @@
+¦γ΅ξ¶lΌCγCΩ`”Ρb?`Ώ•cάΟιBuyίοϊΊζ~―G
