@@ -42,7 +42,7 @@ fn install(caller: Foreman, request: Request, new: NewRope) -> Response {
 
 fn enter(caller: Foreman, request: Request, id: Str, at: Moment?, event: Event) -> Response {
   database.write(request, caller, (state, tx) => {
-    logbook.enter(edit state, id, Stamp { by: tx.user_id, at, now: tx.now }, event)
+    logbook.replay_and_enter(edit state, id, Stamp { by: tx.user_id, at, now: tx.now }, event)
     http.json_of(201, views.summary(id, logbook.find_rope(state, id)))
   })
 }

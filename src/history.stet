@@ -184,6 +184,12 @@ pub spec fn adds_entry(before: State, after: State, key: EntryKey, entry: Entry)
     and takes_entry(was, now, last.setup, entry, runs_since(before.hauls, id, at))
 }
 
+// Whether an entry at or after that time could change which pieces some haul wore.
+pub spec fn may_move_hauls(hauls: Hauls, id: Str, at: Moment, event: Event) -> Bool {
+  event is not :inspection(_)
+    and any key: HaulKey { key.0 == id and key.1 >= at and hauls.row(key) is not none }
+}
+
 spec fn cut_off(lay: Lay, event: Event) -> [Span] {
   :cut(cut) = event else return []
   if cut.length_m.units < lay.length() { [lay.split(cut.end, cut.length_m.units).1] } else { [] }
@@ -192,7 +198,8 @@ spec fn cut_off(lay: Lay, event: Event) -> [Span] {
 // Whether `now` is the rope `was` after an entry was posted. The `later` runs came after that
 // entry, but had been counted under the setup before it, which is `last`.
 pub spec fn takes_entry(was: Rope, now: Rope, last: Setup, entry: Entry, later: [Run]) -> Bool {
-  Setup { ..last, lay: was.lay }.after(entry.event) == entry.setup
+  was.lay == last.lay
+    and last.after(entry.event) == entry.setup
     and now.lay == entry.setup.lay
     and now.offcuts == was.offcuts + cut_off(was.lay, entry.event)
     and now.knows_true_wear == was.knows_true_wear

@@ -2,11 +2,11 @@
 import error
 import ./entries { Entry, Event, Inspection, Setup }
 import ./haul { Haul }
-import ./history { EntryKey, has_entry, is_in_force, is_last, setup_in_force }
+import ./history { EntryKey, HaulKey, has_entry, is_in_force, is_last, setup_in_force }
 import ./lay { Lay, Span, covered_by }
 import ./rigging { Rigging, Run }
 import ./rope { NothingLeft, Piece, Rope, Wear }
-import ./state { State }
+import ./state { State, has_cause, may_follow }
 import ./units { Length, pieces_in }
 import ./agreement
 
@@ -102,9 +102,9 @@ pub fn install(edit state: State, id: Str, stamp: Stamp, length: Length, rigging
 
 // This has all the reasons for which an entry is refused.
 spec fn may_enter(state: State, id: Str, stamp: Stamp, event: Event) -> Bool {
-  rope = state.ropes.row(id) else return false
+  if state.ropes.row(id) is none { return false }
   ((_, last_at, _), last) = history.last_of(state.entries, id) else return false
-  setup = Setup { ..last.setup, lay: rope.lay }.after(event) else return false
+  setup = last.setup.after(event) else return false
   at = stamp.at else max(stamp.now, last_at)
   later = history.runs_since(state.hauls, id, at)
   is_timely = stamp.at is none
@@ -117,7 +117,7 @@ spec fn may_enter(state: State, id: Str, stamp: Stamp, event: Event) -> Bool {
 }
 
 // Enters something that was done to a rope after it was installed.
-pub fn enter(edit state: State, id: Str, stamp: Stamp, event: Event) {
+fn enter(edit state: State, id: Str, stamp: Stamp, event: Event) {
   require event is not :installed
 
   claim fails == not may_enter(old state, id, stamp, event)
@@ -131,6 +131,12 @@ pub fn enter(edit state: State, id: Str, stamp: Stamp, event: Event) {
   }
 
   claim if succeeds { agreement.is_kept(old state, state) }
+  claim if succeeds
+      and not history.may_move_hauls((old state).hauls, id, stamp.at else stamp.now, event) {
+    (old state).ropes.row(id) is some(was)
+      and state.ropes.row(id) is some(now)
+      and every mark, piece in was.pieces { now.pieces[mark].wear == piece.wear }
+  }
 
   var rope = find_rope(state, id)
   ((_, last_at, last_number), last_setup) = last_entry(state, id)
@@ -161,10 +167,10 @@ fn carry_out(
   event: Event,
   later_runs: [Run],
 ) -> Entry {
-  require event is not :installed
+  require event is not :installed, rope.lay == last_setup.lay
 
   claim succeeds
-    == (Setup { ..last_setup, lay: old rope.lay }.after(event) is some(setup)
+    == (last_setup.after(event) is some(setup)
       and every run in later_runs { run.longer <= setup.lay.length() })
 
   claim if succeeds {
@@ -394,9 +400,73 @@ pub fn replay(state: State, id: Str) -> List<Piece> {
 // Gives a rope the true wear that `replay` found, unless it already has it.
 pub fn take_replay(edit state: State, id: Str, replayed: [Piece]) {
   claim agreement.is_kept(old state, state)
+  claim if succeeds { state.ropes.row(id)?.knows_true_wear == true }
 
   var rope = find_rope(state, id)
   if rope.knows_true_wear { return }
   rope.take_true_wear(replayed)
   state.ropes.put(id, rope)
+}
+
+// Like `enter`, even if the rope's replay couldn't be saved at startup. Such a rope doesn't know
+// which wear is overstated, so a late entry could count a haul twice, and that would be for good.
+pub fn replay_and_enter(edit state: State, id: Str, stamp: Stamp, event: Event) {
+  require event is not :installed
+
+  claim fails == not may_enter(old state, id, stamp, event)
+  claim if succeeds { agreement.is_kept(old state, state) }
+  claim if succeeds {
+    (old state).ropes.row(id) is some(was)
+      and state.ropes.row(id) is some(now)
+      and may_follow(was, now)
+      and has_cause(was, now, has_entry: true, has_haul: false)
+      and state.ropes.differs_only_at((old state).ropes, id)
+      and identical(state.hauls, (old state).hauls)
+      and history.last_of(state.entries, id) is some((key, _))
+      and (old state).entries.row(key) is none
+      and state.entries.differs_only_at((old state).entries, key)
+  }
+
+  replay_if_late(edit state, id, stamp, event)
+  enter(edit state, id, stamp, event)
+}
+
+fn replay_if_late(edit state: State, id: Str, stamp: Stamp, event: Event) {
+  claim agreement.is_kept(old state, state)
+  claim identical(state.entries, (old state).entries) and identical(state.hauls, (old state).hauls)
+  claim state.ropes.differs_only_at((old state).ropes, id)
+  claim fails == ((old state).ropes.row(id) is none)
+
+  claim if succeeds {
+    (old state).ropes.row(id) is some(was)
+      and state.ropes.row(id) is some(now)
+      and now.lay == was.lay
+      and now.offcuts == was.offcuts
+      and now.pieces.size == was.pieces.size
+      and (now == was or now.knows_true_wear and not was.knows_true_wear)
+      and (now.knows_true_wear
+        or not history.may_move_hauls(state.hauls, id, stamp.at else stamp.now, event))
+      and every mark, piece in was.pieces {
+        now.pieces[mark].wear == piece.wear and now.pieces[mark].has_failed == piece.has_failed
+      }
+  }
+
+  rope = find_rope(state, id)
+  if rope.knows_true_wear or event is :inspection(_) { return }
+  if not has_haul_since(state, id, stamp.at else stamp.now) { return }
+  replayed = replay(state, id)
+  for mark, piece in rope.pieces {
+    if replayed[mark].wear > piece.wear { panic("no release has missed any wear") }
+  }
+
+  take_replay(edit state, id, replayed)
+}
+
+fn has_haul_since(state: State, id: Str, at: Moment) -> Bool {
+  claim result == any key: HaulKey {
+    key.0 == id and key.1 >= at and state.hauls.row(key) is not none
+  }
+
+  for _ in state.hauls.all().under(id).from((id, at)) { return true }
+  false
 }

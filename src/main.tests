@@ -690,6 +690,15 @@ test "a rope whose replay can't be saved is served, takes posts, and is put righ
   })
 }
 
+test "a late entry doesn't count a haul twice on a rope that's still to be replayed" {
+  with_unreplayed_rope(() => {
+    // This moves the 10:00 haul back onto 10 m to 20 m, which was already charged for it.
+    rigged("07:30", block_at(20))
+    expect wear() == "0-10=0 10-40=6 40-50=0 50-60=1 60-90=0"
+    expect next_inspections() == "10-20=6 20-30=6"
+  })
+}
+
 test "whatever fails during the first start on old data, a later one finds the true wear" {
   with_old_data(() => {
     simulate(() => start([]))

@@ -21,3 +21,6 @@ test "a cut has to leave some rope" {
   rope.cut(:working, 7)
   expect rope.marks() == [7]
 }
+
+// Returns the rope as a release that didn't keep true wear would have saved it.
+pub fn as_saved_of_old(rope: Rope) -> Rope { Rope { ..rope, knows_true_wear: false } }

@@ -67,7 +67,7 @@ pub State is saved_state.Stored {
   }
 }
 
-fn may_follow(was: Rope, now: Rope) -> Bool {
+pub fn may_follow(was: Rope, now: Rope) -> Bool {
   now.pieces.size == was.pieces.size
     and was.lay.kept.from <= now.lay.kept.from
     and now.lay.kept.to <= was.lay.kept.to
@@ -91,8 +91,9 @@ fn keeps_offcuts(was: Rope, now: Rope) -> Bool {
 }
 
 // Whether a rope changed only in ways that a new entry or a new haul can explain. The one other
-// cause is the replay of a rope that was saved without its true wear.
-fn has_cause(was: Rope, now: Rope, has_entry: Bool, has_haul: Bool) -> Bool {
+// cause is the replay of a rope that was saved without its true wear. Until that, nothing says how
+// far an entry may raise its wear.
+pub fn has_cause(was: Rope, now: Rope, has_entry: Bool, has_haul: Bool) -> Bool {
   is_replayed = now.knows_true_wear and not was.knows_true_wear
   may_recount = has_entry or is_replayed
   now.pieces.size == was.pieces.size
@@ -101,6 +102,7 @@ fn has_cause(was: Rope, now: Rope, has_entry: Bool, has_haul: Bool) -> Bool {
       after = now.pieces[mark]
       (has_entry or after.has_failed == before.has_failed)
         and (has_haul or after.wear == max(before.wear, after.true_wear()))
+        and (has_haul or now.knows_true_wear or after.wear == before.wear)
         and (may_recount or after.overstated == before.overstated)
         and (may_recount or has_haul or after == before)
     }

@@ -2,6 +2,7 @@
 import ./entries { Setup }
 import ./haul { Reading }
 import ./lay { Span }
+import ./rope { as_saved_of_old }
 import ./rigging { Rigging, WearRow, WearTable }
 
 fn is_allowed(before: State, make_edit: fn(edit State), role: Int = foreman_role) -> Bool {
@@ -136,6 +137,12 @@ test "an entry doesn't raise wear above the true wear" {
   var doubled = copy overstated
   doubled.add_wear([6], [false])
   expect may_become(overstated, doubled, [:haul]) and not may_become(overstated, doubled, [:entry])
+}
+
+test "an entry raises no wear until the rope's been replayed, and that happens only once" {
+  (sound, worn) = (as_saved_of_old(Rope(1)), as_saved_of_old(worn_by(6)))
+  expect may_become(sound, worn, [:haul]) and not may_become(sound, worn, [:entry])
+  expect may_become(sound, worn_by(6), []) and not may_become(Rope(1), sound)
 }
 
 test "a winch may add a haul, but not an entry" {
