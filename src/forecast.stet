@@ -36,6 +36,16 @@ pub fn Plan.applied_to(self, take rope: Rope) -> Rope {
 pub data Forecast { added: List<Int>, hauls_out_of_reach: Int, hauls_left: Int? }
 
 pub fn replay(rope: Rope, rigging: Rigging, hauls: [Haul]) -> Forecast {
+  spec reached = hauls.filter(haul => haul.fits(rope.lay.length()))
+  claim result.hauls_out_of_reach == hauls.size - reached.size
+  claim result.added.size == rope.lay.length()
+  claim every distance, wear in result.added {
+    wear == rigging.wear_at(reached.flat_map(haul => haul.as_runs()), distance)
+  }
+
+  claim result.hauls_left
+    == hauls_left(rope.laid_out(), result.added, reached.size, rigging.wear_table.discard_at)
+
   length = rope.lay.length()
   in_reach = hauls.filter(haul => haul.fits(length))
   added = rigging.wear_along(in_reach.flat_map(haul => haul.runs()), length)
