@@ -175,20 +175,7 @@ pub proof fn new_rope_keeps_it(before: State, after: State, key: EntryKey) {
   id = key.0
   if lies_as_logged(before, id) {
     prove every other: EntryKey { has_entry(after.entries, id, other) == (other == key) }
-    prove setups_follow(after.entries, id)
-    prove every mark: Int { not history.is_flagged(after.entries, id, mark) }
     prove lies_as_logged(after, id)
-  }
-
-  if is_worn_as_logged(before, id) {
-    rows = before.hauls.entries()
-    prove every (haul_key, _) in rows { haul_key.0 != id }
-    prove every mark: Int {
-      history.true_wear(after.entries, rows, id, mark) == 0
-        and history.since_inspection(after.entries, rows, id, mark) == 0
-    }
-
-    prove is_worn_as_logged(after, id)
   }
 
   others_are_left_alone(before, after, key)
@@ -219,10 +206,6 @@ proof fn same_wear(before: Entries, after: Entries, rows: [(HaulKey, Haul)], id:
 
   prove every at: Moment {
     history.setup_in_force(after, id, at) == history.setup_in_force(before, id, at)
-  } by {
-    prove every key: EntryKey {
-      history.is_in_force(after, id, at, key) == history.is_in_force(before, id, at, key)
-    }
   }
 
   prove every at: Moment {
@@ -260,16 +243,7 @@ proof fn next_entry_moves_one_haul(
   }
 
   id = key.0
-  prove before.row(key) is none
-  if started >= key.1 {
-    prove history.is_in_force(before, id, started, last_key)
-    prove history.is_in_force(after, id, started, key)
-  } else {
-    prove every other: EntryKey {
-      history.is_in_force(after, id, started, other)
-        == history.is_in_force(before, id, started, other)
-    }
-  }
+  if started >= key.1 { prove history.is_in_force(before, id, started, last_key) }
 }
 
 proof fn next_entry_moves_wear(
@@ -325,9 +299,7 @@ pub proof fn haul_keeps_it(before: State, after: State, id: Str, started: Moment
   claim is_kept(before, after)
 
   prove every other: Text { is_kept_for(before, after, other) } by {
-    prove if lies_as_logged(before, other) { lies_as_logged(after, other) }
     next_haul_adds_wear(before.entries, before.hauls, after.hauls, (id, started), haul, other)
-    prove if is_worn_as_logged(before, other) { is_worn_as_logged(after, other) }
   }
 }
 

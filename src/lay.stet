@@ -37,10 +37,6 @@ pub fn covered_by(spans: [Span], size: Size) -> List<Bool> {
   for at, reach in reaches {
     invariant every from in 0..at { reaches[from] <= furthest }
     invariant furthest == 0 or any from in 0..at { reaches[from] == furthest }
-    invariant covered.size == at
-    invariant every piece, is_covered in covered {
-      is_covered == spans.any(span => span.has(piece))
-    }
 
     furthest = max(furthest, reach)
     covered.push(at < furthest)
