@@ -4,7 +4,7 @@ import server/store
 import ./access { foreman_role }
 import ./entries { Entry }
 import ./haul { Haul }
-import ./rope { Rope }
+import ./rope { Piece, Rope }
 import ./agreement
 
 const id_characters = ascii_set("abcdefghijklmnopqrstuvwxyz0123456789-")
@@ -47,7 +47,8 @@ pub State is saved_state.Stored {
     proved require kept_history
 
     all_have_cause = ropes.all_changes(before.ropes, (id, old_rope, new_rope) => {
-      (some(was), some(now)) = (old_rope, new_rope) else return true
+      now = new_rope else return true
+      was = old_rope else return is_unused(now)
       has_entry = not entries.all_changes(before.entries, (key, _, _) => key.0 != id)
       has_haul = not hauls.all_changes(before.hauls, (key, _, _) => key.0 != id)
       has_cause(was, now, has_entry, has_haul)
@@ -88,6 +89,13 @@ fn keeps_offcuts(was: Rope, now: Rope) -> Bool {
         or now.lay.kept.to <= offcut.from and offcut.to <= was.lay.kept.to
     }
   }
+}
+
+fn is_unused(rope: Rope) -> Bool {
+  rope.knows_true_wear
+    and rope.offcuts.is_empty()
+    and rope.lay.working_end is :a
+    and rope.pieces.all(piece => piece == Piece {})
 }
 
 // Whether a rope changed only in ways that a new entry or a new haul can explain. The one other

@@ -145,6 +145,19 @@ test "an entry raises no wear until the rope's been replayed, and that happens o
   expect may_become(sound, worn_by(6), []) and not may_become(Rope(1), sound)
 }
 
+test "a rope is installed whole and unworn" {
+  var changed = Rope(2)
+  match each(0..4) {
+    0 => changed.cut(:drum, 1)
+    1 => changed.reverse()
+    2 => changed.add_wear([0, 1], [false, false])
+    else => changed = as_saved_of_old(changed)
+  }
+
+  expect is_allowed(State {}, state => state.ropes.insert("main", Rope(2)))
+  expect not is_allowed(State {}, state => state.ropes.insert("main", changed))
+}
+
 test "a winch may add a haul, but not an entry" {
   expect is_allowed(State {}, state => state.add("main", :haul), role: 0)
   expect not is_allowed(State {}, state => state.add("main", :entry), role: 0)
