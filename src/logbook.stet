@@ -1,5 +1,6 @@
 // Each change to the stored data. A rope's logbook has the foreman's entries in order of time.
 import error
+import ./agreement
 import ./entries { Entry, Event, Inspection, Setup }
 import ./haul { Haul }
 import ./history { EntryKey, HaulKey, has_entry, is_in_force, is_last, setup_in_force }
@@ -8,7 +9,6 @@ import ./rigging { Rigging, Run }
 import ./rope { NothingLeft, Piece, Rope, Wear }
 import ./state { State, has_cause, may_follow }
 import ./units { Length, pieces_in }
-import ./agreement
 
 // Who makes an entry, when they say that it happened, and the time by the server's clock.
 pub data Stamp { by: Text, at: Moment?, now: Moment }
@@ -218,6 +218,8 @@ fn runs_since(state: State, id: Str, at: Moment) -> List<Run> {
   claim if succeeds { result == history.runs_since(state.hauls, id, at) }
 
   var runs = List<Run>()
+
+  // The proof follows the walk along all of the table's rows, and has got past `done` of them.
   spec all = state.hauls.entries()
   spec var done = 0
   for row in state.hauls.all().under(id).from((id, at)) {
@@ -409,12 +411,14 @@ pub fn take_replay(edit state: State, id: Str, replayed: [Piece]) {
 }
 
 // Like `enter`, even if the rope's replay couldn't be saved at startup. Such a rope doesn't know
-// which wear is overstated, so a late entry could count a haul twice, and that would be for good.
+// which wear is overstated, so a late entry could count a haul twice, and wear never goes down.
 pub fn replay_and_enter(edit state: State, id: Str, stamp: Stamp, event: Event) {
   require event is not :installed
 
   claim fails == not may_enter(old state, id, stamp, event)
   claim if succeeds { agreement.is_kept(old state, state) }
+
+  // This is what `State.rules` needs of the two steps together.
   claim if succeeds {
     (old state).ropes.row(id) is some(was)
       and state.ropes.row(id) is some(now)

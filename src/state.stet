@@ -2,10 +2,10 @@
 import server/saved_state { Tx }
 import server/store
 import ./access { foreman_role }
+import ./agreement
 import ./entries { Entry }
 import ./haul { Haul }
 import ./rope { Piece, Rope }
-import ./agreement
 
 const id_characters = ascii_set("abcdefghijklmnopqrstuvwxyz0123456789-")
 
