@@ -79,20 +79,35 @@ A what-if replays the latest `hauls` (20) over today's pulleys. For each rope, `
 A refusal is JSON with an `error` code and a `message`.
 
 ## What's proved, and what's tested
-**Proved, for every route:** no change lowers a piece's wear, clears a flag, brings back rope that was cut off, or edits or removes a saved haul or entry.
+The proofs take the store's word for what it saves and reads. They don't rule out a panic, which fails its request and saves nothing.
+
+**Proved for every route, and also checked at each change** (src/state.stet):
+- No change lowers a piece's wear, clears a flag, brings back rope that was cut off, rewrites an offcut, or edits or removes a saved haul or entry.
+- A rope starts whole and unworn. Only an entry in its own log cuts, reverses or flags it, and only a foreman makes an entry.
+- Only a rope's own hauls and entries add to its wear, or the replay of a rope that an earlier release saved. Without a new haul, wear rises just as far as the true wear, and not at all on a rope that's still to be replayed.
+
+**Proved for every route, but not checked as the server runs** (src/agreement.stet):
+- A rope lies as its last entry says, and each entry's lay, pulleys and table are what its event makes of the one before.
+- A piece is flagged just if a failed inspection took it in, as the rope lay then.
+- A piece's true wear is the sum of what each saved haul did to it, under the rope, pulleys and table in force when that haul started. Its `since_inspection` is the part from the hauls that no later inspection saw. So wear stays with its piece, and neither figure depends on the order of posting. A rope that's still to be replayed may have more of each, but never less.
+
+Those three hold on a new server, and each change keeps them. That an earlier release's data starts out so is only tested. The last one leaves out the change that saves a replay, along with any late entry that sets one off.
 
 **Proved, of the functions that the routes call:**
 - Remaining and removed lengths add up exactly to the original.
-- A cut or a reversal leaves each piece's wear and flag as they were, and shifts its distance from the working end by just the right amount.
-- Given the setup that it was made under, a haul wears just the pieces that passed a pulley, by what the table says. A heavier load or a smaller pulley never costs less.
-- Given which pieces were inspected after it, a haul adds its full wear to every piece that it bent, but adds to `since_inspection` only on the others.
-- Given what the later hauls were first counted as, a late entry swaps that for what they really did, in each piece's true wear and `since_inspection`. The piece then shows the greater of its true wear and what it showed before.
-- A failed inspection flags just its own pieces, and the `flagged` list covers just the flagged pieces that are still on the rope.
-- Given the wear from the replayed hauls, `hauls_left` never promises too many, and is 0 while the rope has a failed or worn-out piece.
+- A cut or a reversal shifts each piece's distance from the working end by just the right amount.
+- A haul wears just the pieces that passed a pulley, by what the table says. A heavier load or a smaller pulley never costs less.
+- A haul adds its full wear to every piece that it bent, and one that's sent again changes nothing.
+- A new rope, an entry or a haul that has been read is refused just for the reasons in NOTES.md. That leaves out the server's limits on time, memory and disk.
+- Each `flagged` list covers just the flagged pieces that are still on the rope, and the wear map gives every piece its own wear.
+- Every piece is in a section, whose figures are those of its pieces. Before it's cut to `count`, `worst` has every worn or failed piece, with the failed sections first and then by peak wear. Likewise `next-inspections` has every piece that hasn't failed and has wear since its last inspection, with the most first.
+- A what-if trims the ends that it names, and then reverses. Given the hauls to replay, `hauls_left` is never too many or too few, and is 0 while the rope has a failed or worn-out piece.
 
 **Only tested:**
-- That the routes put those functions together rightly, including finding the setup that was in force for a late haul, the inspections that came after it, and the hauls that came after a late entry. So it's only tested that true wear and `since_inspection` don't depend on the order of posting. They're compared after every post with a model rope that's wound one piece at a time, in order of time.
-- That an earlier release's data opens, and that the replay finds its true wear (test/upgrade.py).
-- The figures and the order in the reports, and the rest of a what-if.
-- That an acknowledged haul survives crashes and disk faults, and counts once. Retries, and callers who post at the same time.
-- Who may call each route, and the largest sizes (test/largest.py).
+- That each route hands those functions what was sent, and replies with what they return.
+- That an earlier release's data opens, and that the replay finds its true wear. That includes faults during the first start, and a rope whose replay can't be saved: it's served, takes posts, counts no haul twice, and is put right at the next start.
+- Which hauls a what-if replays, its `busiest` list, the order of sections that tie, the list of offcuts, the log's pages, and that the wear map joins neighbours of equal wear.
+- That an acknowledged haul survives crashes and disk faults. Retries, and callers who post at the same time.
+- Which token has which role, who may read, and the largest sizes (test/largest.py).
+
+The logbook is also compared, after every post, with a model rope that's wound one piece at a time. That checks the terms in which the claims are written (src/history.stet).
