@@ -33,9 +33,10 @@ SPEC.md is a brief, so these were decided without the owner.
 - Such an entry is refused if those hauls have over 200,000 steps between readings, or if it's a cut that leaves too little rope for them.
 - A haul adds its full wear to each piece that it bent, whenever it's posted, and even if the piece's wear is overstated.
 - On starting, the service replays the log of each rope that was saved without its true wear, once. That corrects `since_inspection`, and lowers no wear. If it can't, as on a full disk, it logs that, serves the rope with figures that may be too high, and tries again at the next start.
-- If such a rope gets a cut, reversal, layout or table that's dated before one of its hauls, it's replayed first, so that no haul counts twice. If that takes over about a second, the entry is refused, and can be posted after a restart.
+- If such a rope gets a cut, reversal, layout or table that's dated at or before one of its hauls, it's replayed first, so that no haul counts twice. If that takes over about a second, the entry is refused, and can be posted after a restart.
 - A layout or a table is refused if it would leave a pulley larger than every row.
-- A cut has to leave some rope. A rope is never deleted, and its id is never used again.
+- A cut has to leave some rope, and an inspection has to be of rope that's there.
+- A rope is never deleted, and its id is never used again. A post for an unknown id gets 404.
 - A section's `since_inspection` is the highest among its pieces that haven't failed.
 - A failed piece is never suggested for inspection, and nor is one with no wear since its last. A section with no wear and no flag isn't among the worst.
 - Sections are counted from the working end. Those that tie in a ranking go by peak wear, and then the nearer comes first.

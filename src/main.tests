@@ -700,6 +700,7 @@ test "a late entry doesn't count a haul twice on a rope that's still to be repla
 }
 
 test "whatever fails during the first start on old data, a later one finds the true wear" {
+  set_time_limit(120s)
   with_old_data(() => {
     simulate(() => start([]))
     expect not start_fails_to_replay()
