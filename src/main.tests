@@ -370,6 +370,17 @@ test "an entry is refused if its time can't be right, or it's a repeat" {
   })
 }
 
+test "a cut that's sent again is known as a repeat, even after a later entry" {
+  with_server(() => {
+    register()
+    (at, trim) = (quiet_moment(), `"end":"working","length_m":10,`)
+    expect enter_at(at, "cuts", trim).status() == 201
+    expect reverse_rope().status() == 201
+    expect enter_at(at, "cuts", trim).text_at("error") == "already_entered"
+    expect foreman().get("/ropes/main").json_at("remaining_m") == "90.0"
+  })
+}
+
 fn worst(query: Str = "") -> Text {
   listed(foreman().get("/ropes/main/worst?{query}"), "stretches", [
     "peak_wear", "worn_out", "flagged",
