@@ -7,7 +7,7 @@ import server/verbs { Verbs }
 import ./access { Foreman }
 import ./entries { Cut, Event, Inspection, Layout, Note }
 import ./lay { Side }
-import ./logbook { Stamp }
+import ./logbook { AlreadyEntered, Stamp }
 import ./rigging { Pulleys, Rigging, WearLimit, WearRows, WearTable }
 import ./rope { Verdict }
 import ./state { database, RopeId }
@@ -42,7 +42,11 @@ fn install(caller: Foreman, request: Request, new: NewRope) -> Response {
 
 fn enter(caller: Foreman, request: Request, id: Str, at: Moment?, event: Event) -> Response {
   database.write(request, caller, (state, tx) => {
-    logbook.replay_and_enter(edit state, id, Stamp { by: tx.user_id, at, now: tx.now }, event)
+    stamp = Stamp { by: tx.user_id, at, now: tx.now }
+    logbook.replay_and_enter(edit state, id, stamp, event) catch AlreadyEntered {} {
+      fail error.conflict("That was already entered for that time.", code: "already_entered")
+    }
+
     http.json_of(201, views.summary(id, logbook.find_rope(state, id)))
   })
 }

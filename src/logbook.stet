@@ -116,9 +116,20 @@ spec fn may_enter(state: State, id: Str, stamp: Stamp, event: Event) -> Bool {
     and setup.rigging.has_row_for_each_pulley()
 }
 
+pub data AlreadyEntered {}
+
+spec fn was_entered(state: State, id: Str, stamp: Stamp, event: Event) -> Bool {
+  state.ropes.row(id) is not none
+    and stamp.at is some(at)
+    and history.has_event(state.entries, id, at, event)
+}
+
 // Enters something that was done to a rope after it was installed.
 fn enter(edit state: State, id: Str, stamp: Stamp, event: Event) {
   require event is not :installed
+
+  // A foreman who retries is told whether it's in the log, and so has no cause to enter it twice.
+  claim (fails AlreadyEntered) == was_entered(old state, id, stamp, event)
 
   claim fails == not may_enter(old state, id, stamp, event)
   claim if succeeds {
@@ -141,9 +152,7 @@ fn enter(edit state: State, id: Str, stamp: Stamp, event: Event) {
   var rope = find_rope(state, id)
   ((_, last_at, last_number), last_setup) = last_entry(state, id)
   at = time_of_entry(stamp, last_at)
-  if stamp.at is not none and is_repeat(state, id, at, event) {
-    fail error.conflict("That was already entered for that time.", code: "already_entered")
-  }
+  if stamp.at is not none and is_repeat(state, id, at, event) { fail AlreadyEntered {} }
 
   entry = carry_out(edit rope, last_setup, stamp.by, event, runs_since(state, id, at))
   key: EntryKey = (id, at, last_number + 1)
@@ -414,6 +423,8 @@ pub fn take_replay(edit state: State, id: Str, replayed: [Piece]) {
 // which wear is overstated, so a late entry could count a haul twice, and wear never goes down.
 pub fn replay_and_enter(edit state: State, id: Str, stamp: Stamp, event: Event) {
   require event is not :installed
+
+  claim (fails AlreadyEntered) == was_entered(old state, id, stamp, event)
 
   claim fails == not may_enter(old state, id, stamp, event)
   claim if succeeds { agreement.is_kept(old state, state) }
