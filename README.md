@@ -98,6 +98,7 @@ Those three hold on a new server, and each change keeps them. That an earlier re
 - A cut or a reversal shifts each piece's distance from the working end by just the right amount.
 - A haul wears just the pieces that passed a pulley, by what the table says. A heavier load or a smaller pulley never costs less.
 - A haul adds its full wear to every piece that it bent, and one that's sent again changes nothing.
+- An entry is refused as a repeat just if the log has one with its `at` and contents.
 - A new rope, an entry or a haul that has been read is refused just for the reasons in NOTES.md. That leaves out the server's limits on time, memory and disk.
 - Each `flagged` list covers just the flagged pieces that are still on the rope, and the wear map gives every piece its own wear.
 - Every piece is in a section, whose figures are those of its pieces. Before it's cut to `count`, `worst` has every worn or failed piece, with the failed sections first and then by peak wear. Likewise `next-inspections` has every piece that hasn't failed and has wear since its last inspection, with the most first.

@@ -150,10 +150,10 @@ fn enter(edit state: State, id: Str, stamp: Stamp, event: Event) {
   }
 
   var rope = find_rope(state, id)
+  if stamp.at is some(dated) and is_repeat(state, id, dated, event) { fail AlreadyEntered {} }
+
   ((_, last_at, last_number), last_setup) = last_entry(state, id)
   at = time_of_entry(stamp, last_at)
-  if stamp.at is not none and is_repeat(state, id, at, event) { fail AlreadyEntered {} }
-
   entry = carry_out(edit rope, last_setup, stamp.by, event, runs_since(state, id, at))
   key: EntryKey = (id, at, last_number + 1)
   add_entry(edit state, key, entry)
