@@ -163,6 +163,18 @@ test "whatever fails, a retry doesn't cut the rope twice" {
   })
 }
 
+test "a cut that's retried by its key after a weekend is made once" {
+  with_server(() => {
+    register()
+    keyed = foreman().with_header("idempotency-key", "cut-1")
+    body = `{"end":"working","length_m":10}`
+    expect keyed.post("/ropes/main/cuts", body).status() == 201
+    wait(64h)
+    expect keyed.post("/ropes/main/cuts", body).status() == 201
+    expect foreman().get("/ropes/main").json_at("remaining_m") == "90.0"
+  })
+}
+
 test "a pulley is refused until the wear table has a row for it" {
   with_server(() => {
     register()
