@@ -393,6 +393,53 @@ test "a cut that's sent again is known as a repeat, even after a later entry" {
   })
 }
 
+table Work   | path: Str     | fields: Str {
+  cut        | "cuts"        | `"end":"working","length_m":10,`
+  reversal   | "reversals"   | ""
+  layout     | "layouts"     | `"pulleys":[],`
+  inspection | "inspections" | `"from_m":0,"to_m":5,"verdict":"passed",`
+  wear_table | "wear-tables" | flat_table
+}
+
+const flat_table = `"rows":[{"pulleys_up_to_mm":600,"from_kn":0,"wear":2}],"discard_at":50,`
+
+type Retry = by_time | by_key
+type Days = Int where 0 <= it <= 10_000
+
+test "a retry makes no second entry, however late it comes" (
+  work: Work,
+  retry: Retry,
+  days: Days,
+  restarts: Bool,
+) {
+  with_server(() => {
+    register()
+    (client, at) = match retry {
+      :by_time => (foreman(), json.encode(quiet_moment()))
+      :by_key => (foreman().with_header("idempotency-key", "work-1"), "null")
+    }
+
+    (path, body) = ("/ropes/main/{work.path}", "\{{work.fields}\"at\":{at}}")
+    first = client.post(path, body)
+    expect first.status() == 201
+
+    scenarios.move_clock(24h * days)
+    wait(1m)
+    expect cut("drum", "1").status() == 201
+    if restarts {
+      power_loss()
+      start([])
+    }
+
+    again = client.post(path, body)
+    expect foreman().get("/ropes/main/log").int_at("entries.size") == 3
+    match retry {
+      :by_time => expect again.text_at("error") == "already_entered"
+      :by_key => expect again.status() == 201 and again.body == first.body
+    }
+  })
+}
+
 fn worst(query: Str = "") -> Text {
   listed(foreman().get("/ropes/main/worst?{query}"), "stretches", [
     "peak_wear", "worn_out", "flagged",
