@@ -24,11 +24,12 @@ SPEC.md is a brief, so these were decided without the owner.
 ## Other rules
 - Between two readings of a haul, the rope is taken to run straight from one to the other, at the higher of their tensions. Movement between one haul and the next isn't counted.
 - A paid-out length is rounded to the nearest 0.1 m. A number with more places than README.md allows is refused.
-- A haul is known by its rope and `started_at`. A repeat gets 200, and other readings for the same time get 409.
+- A haul is known by its rope and `started_at`. A repeat gets 200, and other readings for the same time get 409. Its `idempotency-key` is ignored.
 - A haul goes by the rope, pulleys and table in force when it started. An entry with the very same time comes before it.
 - A haul is refused whole if it started before the rope was installed, or pays out more rope than there was.
 - A time that's over 5 minutes ahead of the server's clock is refused.
 - The foreman's entries for a rope have to be posted in order of time. One that repeats another's `at` and contents gets 409 `already_entered`, whatever has been entered since.
+- An entry's `idempotency-key` belongs to the foreman who sent it. Their repeat gets the first reply, however late it comes, and another request with that key gets 409 `key_reused`.
 - If an entry is dated before hauls that are already posted, those are counted again. Each piece, on the rope or in an offcut, is left with the greater of the wear that it showed and its true wear. So one that was wrongly given wear keeps it.
 - Such an entry is refused if those hauls have over 200,000 steps between readings, or if it's a cut that leaves too little rope for them.
 - A haul adds its full wear to each piece that it bent, whenever it's posted, and even if the piece's wear is overstated.

@@ -22,6 +22,13 @@ fn add_routes(edit router: http.Router<Text>) {
   router.health("/healthz", () => true)
 }
 
+// A crew may be out of range for weeks, and a second cut or reversal can't be taken back. So an
+// entry's idempotency key lasts as long as the entry.
+const store_options = saved_state.Options {
+  idempotency_key_ttl: forever,
+  max_idempotency_keys_per_caller: system.no_limit,
+}
+
 // HOSTS lists the names that the server answers to, and DATA is the folder for its data.
 fn main() {
   system.private_file_modes()  // so that this machine's other users can't read what it saves
@@ -37,7 +44,7 @@ fn main() {
 
   // Check the settings first, since opening the data may upgrade it, and that can't be undone.
   http_config.validate(host)
-  with saved_state.Store = saved_state_disk.open(database) {
+  with saved_state.Store = saved_state_disk.open(database, store_options) {
     upgrade.find_true_wear()
     cores.each(config.core_count(port), _ => {
       http.serve(

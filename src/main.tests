@@ -47,9 +47,13 @@ fn cut(end: Str, length: Str) -> Reply {
 fn reverse_rope() -> Reply { foreman().post("/ropes/main/reversals", "\{}") }
 
 // The winch pulls the rope in from one paid-out length to another.
-fn haul_at(started: Moment, from: Int, to: Int, tension: Int = 50) -> Reply {
+fn haul_body(started: Moment, from: Int, to: Int, tension: Int) -> Text {
   readings = [from, to].map(out => "\{\"paid_out_m\":{out},\"tension_kn\":{tension}}").join(",")
-  winch().post("/ropes/main/hauls", "\{\"started_at\":\"{started}\",\"readings\":[{readings}]}")
+  "\{\"started_at\":\"{started}\",\"readings\":[{readings}]}"
+}
+
+fn haul_at(started: Moment, from: Int, to: Int, tension: Int = 50) -> Reply {
+  winch().post("/ropes/main/hauls", haul_body(started, from, to, tension))
 }
 
 // Lets a minute pass on each side, so that nothing else has the time that's returned.
@@ -246,6 +250,18 @@ test "a haul that's sent again counts once, even weeks later" {
     expect haul_at(started, 50, 30).status() == 200
     expect haul_at(started, 50, 20).text_at("error") == "haul_differs"
     expect wear() == "0-20=0 20-40=1 40-100=0"
+  })
+}
+
+test "a haul is known by its start, whatever its idempotency key" {
+  with_server(() => {
+    register()
+    keyed = winch().with_header("idempotency-key", "haul-1")
+    (first, second) = (haul_body(quiet_moment(), 50, 30, 50), haul_body(quiet_moment(), 50, 30, 50))
+    expect keyed.post("/ropes/main/hauls", first).status() == 201
+    expect keyed.post("/ropes/main/hauls", first).status() == 200
+    expect keyed.post("/ropes/main/hauls", second).status() == 201
+    expect wear() == "0-20=0 20-40=2 40-100=0"
   })
 }
 

@@ -1,6 +1,7 @@
 // The route by which a winch posts its hauls.
 import json { Json }
 import server/http { Request, Response }
+import server/rules
 import server/verbs { Verbs }
 import ./access { Crew }
 import ./haul { Haul, Readings }
@@ -16,7 +17,9 @@ data NewHaul is Json { started_at: Moment, readings: Readings }
 data Receipt is Json { started_at: Moment, readings: Int }
 
 fn add_haul(caller: Crew, request: Request, id: Str, new: NewHaul) -> Response {
-  database.write(request, caller, (state, tx) => {
+  // A haul is known by its start. Keys are kept for good, so a winch that used one again would have
+  // a new haul refused.
+  database.write(request, rules.caller(caller).ignore_idempotency_key(), (state, tx) => {
     haul = Haul { readings: new.readings }
     outcome = logbook.add_haul(edit state, id, new.started_at, haul, tx.now)
     status: u16 = if outcome is :added { 201 } else { 200 }
