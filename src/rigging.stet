@@ -74,6 +74,10 @@ pub data Rigging { pulleys: Pulleys, wear_table: WearTable }
 
 // A pulley that's larger than every row would seem to wear nothing at any load.
 pub fn Rigging.has_row_for_each_pulley(self) -> Bool {
+  claim result == every pulley in @pulleys {
+    any row in @wear_table.rows { applies(row, pulley.diameter_mm, row.from_kn) }
+  }
+
   @pulleys.all(pulley => @wear_table.rows.any(row => pulley.diameter_mm <= row.pulleys_up_to_mm))
 }
 
