@@ -102,7 +102,7 @@ Those three hold on a new server, and each change keeps them. That an earlier re
 - A new rope, an entry or a haul that has been read is refused just for the reasons in NOTES.md. That leaves out the server's limits on time, memory and disk.
 - Each `flagged` list covers just the flagged pieces that are still on the rope, and the wear map gives every piece its own wear.
 - Every piece is in a section, whose figures are those of its pieces. Before it's cut to `count`, `worst` has every worn or failed piece, with the failed sections first and then by peak wear. Likewise `next-inspections` has every piece that hasn't failed and has wear since its last inspection, with the most first.
-- A what-if trims the ends that it names, and then reverses. Given the hauls to replay, `hauls_left` is never too many or too few, and is 0 while the rope has a failed or worn-out piece.
+- A what-if trims the ends that it names, and then reverses. Its `worst` is ranked as above. Given the hauls to replay, `hauls_left` is never too many or too few, and is 0 while the rope has a failed or worn-out piece.
 
 **Only tested:**
 - That each route hands those functions what was sent, and replies with what they return.

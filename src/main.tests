@@ -553,6 +553,26 @@ test "a what-if says when a trim leaves a failed stretch, or too little rope" {
   })
 }
 
+test "a what-if replays its own rope's latest hauls by time, with the busiest stretch first" {
+  with_server(() => {
+    register()
+    expect post_rope("spare", "100").status() == 201
+    earliest = quiet_moment()
+    haul(70, 60)
+    haul(40, 30)
+    haul(90, 80, tension: 100)
+    haul(70, 60)
+    expect haul_at(earliest, 20, 10).status() == 201
+    expect winch().post("/ropes/spare/hauls", haul_body(quiet_moment(), 60, 50, 50)).status() == 201
+    expect inspect(0, 100, "passed").status() == 201
+
+    reply = what_if("hauls=3")
+    expect listed(reply, "as_is.busiest", ["added_wear"]) == "70-80=4 50-60=1 20-30=1"
+    expect listed(reply, "as_is.worst", ["peak_wear"]) == "70-80=4 50-60=2 0-10=1 20-30=1"
+    expect listed(what_if("hauls=3&count=1"), "as_is.busiest") == "70-80"
+  })
+}
+
 // The next scenes post one past day's work out of order. That's 2027-01-05, as in `old_data`.
 const past_day = Moment.epoch() + 24h * 20_823
 

@@ -218,6 +218,8 @@ pub Outlook is Json { writes_null = true }
 // Describes a rope, and how it would wear if these hauls were made again.
 pub fn outlook(rope: Rope, rigging: Rigging, hauls: [Haul], scope: Scope) -> Outlook {
   claim result.hauls_left == forecast.replay(rope, rigging, hauls).hauls_left
+  claim result.hauls_out_of_reach == forecast.replay(rope, rigging, hauls).hauls_out_of_reach
+  claim result.worst == ranking(rope, rigging.wear_table, scope, survey.worst).stretches
   claim shows_each_flag(result.flagged, rope)
 
   replayed = forecast.replay(rope, rigging, hauls)
