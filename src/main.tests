@@ -211,6 +211,35 @@ test "the log has what was done, in order, and nothing that was refused" {
   })
 }
 
+// Follows `next` to a list's last page, and returns that field of each item.
+fn on_all_pages(path: Str, list: Str, field: Str) -> List<Text> {
+  var found = List<Text>(), from = ""
+  loop {
+    page = foreman().get("{path}?from={from}")
+    for at in 0..page.int_at("{list}.size") { found.push(page.text_at("{list}.{at}.{field}")) }
+    if not page.body.contains(`"next":`) { return found }
+    expect page.text_at("next") != from
+    from = page.text_at("next")
+  }
+}
+
+test "the pages of the ropes, and of a log, have each item once" {
+  with_server(() => {
+    register()
+    spares = List.filled_by(120, number => "spare-{number.zero_pad(3)}")
+    for id in spares { expect post_rope(id, "1").status() == 201 }
+    expect on_all_pages("/ropes", "ropes", "id") == ["main"] + spares
+
+    var kinds: List<Text> = ["installed"]
+    for _ in 0..60 {
+      expect cut("drum", "0.1").status() == 201 and reverse_rope().status() == 201
+      kinds += ["cut", "reversal"]
+    }
+
+    expect on_all_pages("/ropes/main/log", "entries", "event.type") == kinds
+  })
+}
+
 test "wear stays with its piece of rope through cuts and reversals" {
   with_server(() => {
     register()
