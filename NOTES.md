@@ -8,6 +8,12 @@ SPEC.md is a brief, so these were decided without the owner.
 - **Do pulleys move?** Here each stays at one distance from the drum, along the rope, until the next layout. A carriage's own sheaves aren't modelled.
 - **Can a rope be cut in the middle and spliced?** Here it can only be cut from an end.
 - **Can a mistaken entry be taken back?** Not here, since wear never decreases and a flag stays. That includes a cut or a failed inspection with the wrong figures.
+- **Can the clocks be trusted?** Here they are. If the last entry is ahead of the server's clock, one without `at` takes that entry's time. So after a clock has been wrong, a cut or reversal can put hauls on the wrong pieces, with no warning. Refusing it would stop the log until the clock caught up.
+- **How often does the winch take a reading?** Here it's taken to be about once a second. At ten a second, the limit on late entries is under 6 hours of hauling, so a morning's reversal couldn't be given its own time that evening. A higher limit keeps other posts waiting longer.
+- **Can work be written up out of order?** Not here. Even a failed inspection is refused if the log has a later entry, and has to be posted again as the rope now lies. A rope that's registered without `at` can never take earlier hauls. Allowing either means counting the log again.
+- **Can the same work be done twice at one `at`?** Here that's a retry. So if 0 m to 5 m fails, the rope is reversed, and 0 m to 5 m fails again, all with one `at` and note, the second is refused and that end isn't flagged. Requiring keys would tell the two apart.
+- **Should reports show true wear too?** Here they don't. After a late cut or reversal, rope that never bent can be among the worst, be called worn out, and make `hauls_left` 0.
+- **What should a what-if say of a rope that's too short for the work?** Here it leaves out the hauls that it can't reach, so trimming too much can raise `hauls_left`, or make it null. It could be 0 instead.
 - **Who may post?** Here there's one crew, with tokens for its foremen and its winches.
 
 ## Rules that must always hold
@@ -31,7 +37,7 @@ SPEC.md is a brief, so these were decided without the owner.
 - The foreman's entries for a rope have to be posted in order of time. One that repeats another's `at` and contents gets 409 `already_entered`, whatever has been entered since.
 - An entry's `idempotency-key` belongs to the foreman who sent it. Their repeat gets the first reply, however late it comes, and another request with that key gets 409 `key_reused`.
 - If an entry is dated before hauls that are already posted, those are counted again. Each piece, on the rope or in an offcut, is left with the greater of the wear that it showed and its true wear. So one that was wrongly given wear keeps it.
-- Such an entry is refused if those hauls have over 200,000 steps between readings, or if it's a cut that leaves too little rope for them.
+- Such an entry is refused if those hauls have over 200,000 steps between readings, even if it's an inspection, or if it's a cut that leaves too little rope for them.
 - A haul adds its full wear to each piece that it bent, whenever it's posted, and even if the piece's wear is overstated.
 - On starting, the service replays the log of each rope that was saved without its true wear, once. That corrects `since_inspection`, and lowers no wear. If it can't, as on a full disk, it logs that, serves the rope with figures that may be too high, and tries again at the next start.
 - If such a rope gets a cut, reversal, layout or table that's dated at or before one of its hauls, it's replayed first, so that no haul counts twice. If that takes over about a second, the entry is refused, and can be posted after a restart.
@@ -42,4 +48,6 @@ SPEC.md is a brief, so these were decided without the owner.
 - A failed piece is never suggested for inspection, and nor is one with no wear since its last. A section with no wear and no flag isn't among the worst.
 - Sections are counted from the working end. Those that tie in a ranking go by peak wear, and then the nearer comes first.
 - A what-if trims the ends as they are now, and then reverses. Its `hauls_left` is null if the replayed hauls wear nothing. A failed or worn-out piece makes it 0, even one that would stay on the drum.
-- The largest sizes are a rope of 10 km, 16 pulleys, 64 table rows, 10,000 readings in a haul, 50 hauls in a what-if and 1,000 sections in a report.
+- A what-if's `hauls_replayed` includes those that are out of reach.
+- An unknown field is refused in a body, but ignored in a query, so `what-if?reverse=true` reverses nothing.
+- The largest sizes are a rope of 10 km, 16 pulleys, 100 bytes in a pulley's name, 4,000 bytes in a note, 64 table rows, 10,000 readings in a haul, 50 hauls in a what-if and 1,000 sections in a report.

@@ -11,7 +11,7 @@ Build it with `stet build`. Each token setting is a list of `name:token` pairs, 
 
 It listens on `HOST` and `PORT` (127.0.0.1:8080), and keeps its data in the folder `DATA` (data/). If it's reached by a host name, put that in `HOSTS`.
 
-The first start on data from an earlier release replays each rope's hauls, which takes a few seconds for tens of thousands. That release can't open the data afterwards, so copy the folder first.
+The first start on data from an earlier release replays each rope's hauls, which takes about 10 seconds for 30,000 on the longest rope. That release can't open the data afterwards, so copy the folder first.
 
 ## An example
 Install a 600 m rope, post a haul, fail a stretch, and ask what a trim and a reversal would do.
@@ -105,10 +105,10 @@ Those three hold on a new server, and each change keeps them. That an earlier re
 - A what-if trims the ends that it names, and then reverses. Its `worst` is ranked as above. Given the hauls to replay, `hauls_left` is never too many or too few, and is 0 while the rope has a failed or worn-out piece.
 
 **Only tested:**
-- That each route hands those functions what was sent, and replies with what they return.
+- That each route hands those functions what was sent, and replies with what they return. Which code a refusal has.
 - That an earlier release's data opens, and that the replay finds its true wear. That includes faults during the first start, and a rope whose replay can't be saved: it's served, takes posts, counts no haul twice, and is put right at the next start.
-- Which hauls a what-if replays, its `busiest` list, the order of sections that tie, the list of offcuts, the log's pages, and that the wear map joins neighbours of equal wear.
-- That an acknowledged haul survives crashes and disk faults. Retries, and callers who post at the same time.
+- Which hauls a what-if replays, its `busiest` list, the order of sections that tie, the list of offcuts, the pages of a list, and that the wear map joins neighbours of equal wear.
+- That an acknowledged haul survives crashes and disk faults. Retries by `idempotency-key`, and callers who post at the same time.
 - Which token has which role, who may read, and the largest sizes (test/largest.py).
 
 The logbook is also compared, after every post, with a model rope that's wound one piece at a time. That checks the terms in which the claims are written (src/history.stet).
