@@ -756,6 +756,51 @@ test "hauls and entries that are posted together leave the same stretches to ins
   })
 }
 
+// Posts a haul from a winch whose clock is four minutes fast, and returns its start.
+fn haul_ahead() -> Moment {
+  started = Clock.now() + 4m
+  expect haul_at(started, 50, 30, 150).status() == 201
+  started
+}
+
+// Posts an entry without `at`. Each kind of work has an idempotency key of its own.
+fn enter_now(work: Work) -> Reply {
+  keyed = foreman().with_header("idempotency-key", "{work.path}-1")
+  keyed.post("/ropes/main/{work.path}", "\{{work.fields.trim_suffix(",")}}")
+}
+
+fn log_size() -> Int { foreman().get("/ropes/main/log").int_at("entries.size") }
+
+test "an entry without a time waits until the clock has passed the rope's latest haul" {
+  with_past_day(() => {
+    expect post_rope("spare", "100").status() == 201
+    started = haul_ahead()
+    for work in Work.all {
+      refusal = enter_now(work)
+      expect refusal.status() == 409 and refusal.text_at("error") == "clock_behind"
+      expect refusal.contains("{started}") and refusal.contains("Check the clocks")
+    }
+
+    expect log_size() == 1 and wear() == "0-20=0 20-40=6 40-100=0"
+    expect foreman().post("/ropes/spare/reversals", "\{}").status() == 201
+
+    wait(5m)
+    expect enter_now(:reversal).status() == 201
+    expect wear() == "0-60=0 60-80=6 80-100=0"
+    expect next_inspections() == "60-70=6 70-80=6"
+  })
+}
+
+test "a failed inspection doesn't wait for the clock, and nor does an entry with a time" {
+  with_past_day(() => {
+    started = haul_ahead()
+    expect inspect(0, 5, "failed").status() == 201
+    expect flagged() == "0-5"
+    expect enter_at(started + 1s, "reversals").status() == 201
+    expect flagged() == "95-100" and wear() == "0-60=0 60-80=6 80-100=0"
+  })
+}
+
 // A release that didn't keep true wear saved this. test/upgrade.py lists what was posted to it.
 const old_data = embed "../test/old_data/"
 
