@@ -429,6 +429,15 @@ pub fn replay_and_enter(edit state: State, id: Str, stamp: Stamp, event: Event) 
   claim fails == not may_enter(old state, id, stamp, event)
   claim if succeeds { agreement.is_kept(old state, state) }
 
+  // Work that was done just now came after every saved haul, whatever the clocks say.
+  claim if succeeds and stamp.at is none {
+    (old state).ropes.row(id) is some(was)
+      and state.ropes.row(id) is some(now)
+      and every mark, piece in was.pieces {
+        now.pieces[mark].wear == piece.wear and now.pieces[mark].true_wear() == piece.true_wear()
+      }
+  }
+
   // This is what `State.rules` needs of the two steps together.
   claim if succeeds {
     (old state).ropes.row(id) is some(was)

@@ -801,6 +801,31 @@ test "a failed inspection doesn't wait for the clock, and nor does an entry with
   })
 }
 
+// How far the server's clock is set back, in minutes.
+type Setback = Int where 0 <= it <= 3_000
+
+test "an entry without a time is taken just if the clock is past every haul" (
+  work: Work,
+  minutes: Setback,
+) {
+  with_past_day(() => {
+    hauled("08:00", 70, 60, 50)
+    started = Clock.now()
+    expect haul_at(started, 50, 30, 150).status() == 201
+    wait(90s)
+    scenarios.move_clock(-1m * minutes)
+
+    reply = enter_now(work)
+    if minutes <= 1 {
+      expect reply.status() == 201 and log_size() == 2
+    } else {
+      expect reply.status() == 409 and reply.text_at("error") == "clock_behind"
+      expect reply.contains("{started}") and log_size() == 1
+      expect wear() == "0-20=0 20-40=6 40-50=0 50-60=1 60-100=0"
+    }
+  })
+}
+
 // A release that didn't keep true wear saved this. test/upgrade.py lists what was posted to it.
 const old_data = embed "../test/old_data/"
 
