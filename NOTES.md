@@ -8,7 +8,6 @@ SPEC.md is a brief, so these were decided without the owner.
 - **Do pulleys move?** Here each stays at one distance from the drum, along the rope, until the next layout. A carriage's own sheaves aren't modelled.
 - **Can a rope be cut in the middle and spliced?** Here it can only be cut from an end.
 - **Can a mistaken entry be taken back?** Not here, since wear never decreases and a flag stays. That includes a cut or a failed inspection with the wrong figures.
-- **Can the clocks be trusted?** Here they are. If the last entry is ahead of the server's clock, one without `at` takes that entry's time. So after a clock has been wrong, a cut or reversal can put hauls on the wrong pieces, with no warning. Refusing it would stop the log until the clock caught up.
 - **How often does the winch take a reading?** Here it's taken to be about once a second. At ten a second, the limit on late entries is under 6 hours of hauling, so a morning's reversal couldn't be given its own time that evening. A higher limit keeps other posts waiting longer.
 - **Can work be written up out of order?** Not here. Even a failed inspection is refused if the log has a later entry, and has to be posted again as the rope now lies. A rope that's registered without `at` can never take earlier hauls. Allowing either means counting the log again.
 - **Can the same work be done twice at one `at`?** Here that's a retry. So if 0 m to 5 m fails, the rope is reversed, and 0 m to 5 m fails again, all with one `at` and note, the second is refused and that end isn't flagged. Requiring keys would tell the two apart.
@@ -26,6 +25,7 @@ SPEC.md is a brief, so these were decided without the owner.
 7. Only a foreman changes the rope or its rigging. Asking "what if" changes nothing.
 8. The wear since a piece was last inspected doesn't depend on the order in which things were posted. It's the wear from the hauls that started at or after its latest inspection, or from all hauls if it has had none. So a late entry can lower it.
 9. A late entry never raises a piece's wear above its true wear.
+10. An entry without `at` never changes any piece's wear.
 
 ## Other rules
 - Between two readings of a haul, the rope is taken to run straight from one to the other, at the higher of their tensions. Movement between one haul and the next isn't counted.
@@ -35,6 +35,7 @@ SPEC.md is a brief, so these were decided without the owner.
 - A haul is refused whole if it started before the rope was installed, or pays out more rope than there was.
 - A time that's over 5 minutes ahead of the server's clock is refused.
 - The foreman's entries for a rope have to be posted in order of time. One that repeats another's `at` and contents gets 409 `already_entered`, whatever has been entered since.
+- An entry without `at` takes the server's time, or the last entry's if that's later. If a saved haul of that rope started at or after then, the entry gets 409 `clock_behind`, before its contents are tried on the rope or any haul is counted again. A failed inspection is the one exception.
 - An entry's `idempotency-key` belongs to the foreman who sent it. Their repeat gets the first reply, however late it comes, and another request with that key gets 409 `key_reused`.
 - If an entry is dated before hauls that are already posted, those are counted again. Each piece, on the rope or in an offcut, is left with the greater of the wear that it showed and its true wear. So one that was wrongly given wear keeps it.
 - Such an entry is refused if those hauls have over 200,000 steps between readings, even if it's an inspection, or if it's a cut that leaves too little rope for them.

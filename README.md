@@ -78,6 +78,11 @@ A what-if replays the latest `hauls` (20) over today's pulleys. For each rope, `
 
 A refusal is JSON with an `error` code and a `message`.
 
+## Clocks
+An entry without `at` takes the server's time, or the last entry's if that's later. If the rope already has a haul that started at or after then, some clock is wrong, and the entry gets 409 `clock_behind` with the latest haul's start. Check the winch's clock and the server's. Then send the entry again once the server's has passed that start, or give it an `at` that's after the hauls that came before the work. A failed inspection is never refused for this.
+
+**Clocks are otherwise trusted,** up to 5 minutes ahead of the server's. A wrong `at` or `started_at`, or a wrong server clock when the hauls are posted later, can put a haul on the wrong side of an entry, with no warning. The haul then wears the wrong pieces, or goes by the wrong pulleys or table, for good. Or it counts as inspected when it wasn't, and `next-inspections` misses it.
+
 ## What's proved, and what's tested
 The proofs take the store's word for what it saves and reads. They don't rule out a panic, which fails its request and saves nothing.
 
@@ -99,6 +104,7 @@ Those three hold on a new server, and each change keeps them. That an earlier re
 - A haul wears just the pieces that passed a pulley, by what the table says. A heavier load or a smaller pulley never costs less.
 - A haul adds its full wear to every piece that it bent, and one that's sent again changes nothing.
 - An entry is refused as a repeat just if the log has one with its `at` and contents.
+- An entry without `at` changes no piece's wear or true wear. It's refused for the clock just if it isn't a failed inspection, and a saved haul of that rope started at or after the time that it would take.
 - A new rope, an entry or a haul that has been read is refused just for the reasons in NOTES.md. That leaves out the server's limits on time, memory and disk.
 - Each `flagged` list covers just the flagged pieces that are still on the rope, and the wear map gives every piece its own wear.
 - Every piece is in a section, whose figures are those of its pieces. Before it's cut to `count`, `worst` has every worn or failed piece, with the failed sections first and then by peak wear. Likewise `next-inspections` has every piece that hasn't failed and has wear since its last inspection, with the most first.

@@ -32,6 +32,10 @@ pub type Event =
 
 pub Event is Json { tag = :member("type") }
 
+pub fn Event.is_failed_inspection(self) -> Bool {
+  self is :inspection(inspection) and inspection.verdict is :failed
+}
+
 // All that decides which pieces a haul wears, and by how much.
 pub data Setup { lay: Lay, rigging: Rigging }
 

@@ -7,7 +7,7 @@ import server/verbs { Verbs }
 import ./access { Foreman }
 import ./entries { Cut, Event, Inspection, Layout, Note }
 import ./lay { Side }
-import ./logbook { AlreadyEntered, Stamp }
+import ./logbook { AlreadyEntered, ClockBehind, Stamp }
 import ./rigging { Pulleys, Rigging, WearLimit, WearRows, WearTable }
 import ./rope { Verdict }
 import ./state { database, RopeId }
@@ -43,8 +43,16 @@ fn install(caller: Foreman, request: Request, new: NewRope) -> Response {
 fn enter(caller: Foreman, request: Request, id: Str, at: Moment?, event: Event) -> Response {
   database.write(request, caller, (state, tx) => {
     stamp = Stamp { by: tx.user_id, at, now: tx.now }
-    logbook.replay_and_enter(edit state, id, stamp, event) catch AlreadyEntered {} {
-      fail error.conflict("That was already entered for that time.", code: "already_entered")
+    logbook.replay_and_enter(edit state, id, stamp, event) catch e {
+      fail match e {
+        AlreadyEntered(_) =>
+          error.conflict("That was already entered for that time.", code: "already_entered")
+        ClockBehind(behind) => error.conflict(
+          "Check the clocks. The server's hasn't passed the latest haul's start, {behind.latest_haul}.",
+          code: "clock_behind",
+        )
+        error.Error(refusal) => refusal
+      }
     }
 
     http.json_of(201, views.summary(id, logbook.find_rope(state, id)))

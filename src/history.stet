@@ -185,10 +185,13 @@ pub spec fn adds_entry(before: State, after: State, key: EntryKey, entry: Entry)
     and takes_entry(was, now, last.setup, entry, runs_since(before.hauls, id, at))
 }
 
+pub spec fn has_haul_since(hauls: Hauls, id: Str, at: Moment) -> Bool {
+  any key: HaulKey { key.0 == id and key.1 >= at and hauls.row(key) is not none }
+}
+
 // Whether an entry at or after that time could change which pieces some haul wore.
 pub spec fn may_move_hauls(hauls: Hauls, id: Str, at: Moment, event: Event) -> Bool {
-  event is not :inspection(_)
-    and any key: HaulKey { key.0 == id and key.1 >= at and hauls.row(key) is not none }
+  event is not :inspection(_) and has_haul_since(hauls, id, at)
 }
 
 spec fn cut_off(lay: Lay, event: Event) -> [Span] {

@@ -111,6 +111,7 @@ spec fn may_enter(state: State, id: Str, stamp: Stamp, event: Event) -> Bool {
     or last_at <= at <= stamp.now + 5m and not history.has_event(state.entries, id, at, event)
 
   is_timely
+    and not is_clock_behind(state, id, stamp, event)
     and later.size <= 200_000
     and every run in later { run.longer <= setup.lay.length() }
     and setup.rigging.has_row_for_each_pulley()
@@ -124,6 +125,16 @@ spec fn was_entered(state: State, id: Str, stamp: Stamp, event: Event) -> Bool {
     and history.has_event(state.entries, id, at, event)
 }
 
+pub data ClockBehind { latest_haul: Moment }
+
+spec fn is_clock_behind(state: State, id: Str, stamp: Stamp, event: Event) -> Bool {
+  state.ropes.row(id) is not none
+    and stamp.at is none
+    and not (event is :inspection(inspection) and inspection.verdict is :failed)
+    and history.last_of(state.entries, id) is some(((_, last_at, _), _))
+    and history.has_haul_since(state.hauls, id, max(stamp.now, last_at))
+}
+
 // Enters something that was done to a rope after it was installed.
 fn enter(edit state: State, id: Str, stamp: Stamp, event: Event) {
   require event is not :installed
@@ -131,6 +142,7 @@ fn enter(edit state: State, id: Str, stamp: Stamp, event: Event) {
   // A foreman who retries is told whether it's in the log, and so has no cause to enter it twice.
   claim (fails AlreadyEntered) == was_entered(old state, id, stamp, event)
 
+  claim (fails ClockBehind) == is_clock_behind(old state, id, stamp, event)
   claim fails == not may_enter(old state, id, stamp, event)
   claim if succeeds {
     history.last_of((old state).entries, id) is some(((_, last_at, _), _))
@@ -143,10 +155,12 @@ fn enter(edit state: State, id: Str, stamp: Stamp, event: Event) {
 
   claim if succeeds { agreement.is_kept(old state, state) }
   claim if succeeds
-      and not history.may_move_hauls((old state).hauls, id, stamp.at else stamp.now, event) {
+      and not (stamp.at is some(at) and history.may_move_hauls((old state).hauls, id, at, event)) {
     (old state).ropes.row(id) is some(was)
       and state.ropes.row(id) is some(now)
-      and every mark, piece in was.pieces { now.pieces[mark].wear == piece.wear }
+      and every mark, piece in was.pieces {
+        now.pieces[mark].wear == piece.wear and now.pieces[mark].true_wear() == piece.true_wear()
+      }
   }
 
   var rope = find_rope(state, id)
@@ -154,6 +168,12 @@ fn enter(edit state: State, id: Str, stamp: Stamp, event: Event) {
 
   ((_, last_at, last_number), last_setup) = last_entry(state, id)
   at = time_of_entry(stamp, last_at)
+
+  // Nobody can tell which clock is right, so the entry has to wait. A flag mustn't.
+  if stamp.at is none and not event.is_failed_inspection() {
+    if latest_haul_since(state, id, at) is some(latest_haul) { fail ClockBehind { latest_haul } }
+  }
+
   entry = carry_out(edit rope, last_setup, stamp.by, event, runs_since(state, id, at))
   key: EntryKey = (id, at, last_number + 1)
   add_entry(edit state, key, entry)
@@ -425,6 +445,7 @@ pub fn replay_and_enter(edit state: State, id: Str, stamp: Stamp, event: Event) 
   require event is not :installed
 
   claim (fails AlreadyEntered) == was_entered(old state, id, stamp, event)
+  claim (fails ClockBehind) == is_clock_behind(old state, id, stamp, event)
 
   claim fails == not may_enter(old state, id, stamp, event)
   claim if succeeds { agreement.is_kept(old state, state) }
@@ -468,8 +489,11 @@ fn replay_if_late(edit state: State, id: Str, stamp: Stamp, event: Event) {
       and now.offcuts == was.offcuts
       and now.pieces.size == was.pieces.size
       and (now == was or now.knows_true_wear and not was.knows_true_wear)
-      and (now.knows_true_wear
-        or not history.may_move_hauls(state.hauls, id, stamp.at else stamp.now, event))
+      and (if stamp.at is some(at) {
+        now.knows_true_wear or not history.may_move_hauls(state.hauls, id, at, event)
+      } else {
+        now == was
+      })
       and every mark, piece in was.pieces {
         now.pieces[mark].wear == piece.wear and now.pieces[mark].has_failed == piece.has_failed
       }
@@ -477,7 +501,8 @@ fn replay_if_late(edit state: State, id: Str, stamp: Stamp, event: Event) {
 
   rope = find_rope(state, id)
   if rope.knows_true_wear or event is :inspection(_) { return }
-  if not has_haul_since(state, id, stamp.at else stamp.now) { return }
+  at = stamp.at else return
+  if latest_haul_since(state, id, at) is none { return }
   replayed = replay(state, id)
   for mark, piece in rope.pieces {
     if replayed[mark].wear > piece.wear { panic("no release has missed any wear") }
@@ -486,11 +511,15 @@ fn replay_if_late(edit state: State, id: Str, stamp: Stamp, event: Event) {
   take_replay(edit state, id, replayed)
 }
 
-fn has_haul_since(state: State, id: Str, at: Moment) -> Bool {
-  claim result == any key: HaulKey {
-    key.0 == id and key.1 >= at and state.hauls.row(key) is not none
+// Returns the start of a rope's latest haul, if that's at or after this time.
+fn latest_haul_since(state: State, id: Str, at: Moment) -> Moment? {
+  claim (result is not none) == history.has_haul_since(state.hauls, id, at)
+  claim if result is some(latest) {
+    state.hauls.row((id, latest)) is not none and every key: HaulKey {
+      if key.0 == id and state.hauls.row(key) is not none { key.1 <= latest }
+    }
   }
 
-  for _ in state.hauls.all().under(id).from((id, at)) { return true }
-  false
+  for row in state.hauls.all().under(id).from((id, at)).reversed() { return row.key().1 }
+  none
 }

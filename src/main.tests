@@ -826,6 +826,41 @@ test "an entry without a time is taken just if the clock is past every haul" (
   })
 }
 
+test "an entry without a time goes by the last entry's, if that's ahead of the clock" {
+  with_past_day(() => {
+    started = haul_ahead()
+
+    // A haul comes after an entry with the very same time.
+    expect enter_at(started, "layouts", "\"pulleys\":{block_at(10)},").status() == 201
+    expect reverse_rope().text_at("error") == "clock_behind"
+    expect enter_at(started + 1s, "layouts", `"pulleys":[],`).status() == 201
+    expect reverse_rope().status() == 201
+    expect wear() == "0-60=0 60-80=6 80-100=0"
+  })
+}
+
+test "a wrong clock is reported with the latest haul, before any is counted again" {
+  with_past_day(() => {
+    latest = haul_ahead()
+    expect haul_at(latest - 1m, 95, 90).status() == 201
+    refusal = cut("drum", "10")
+    expect refusal.text_at("error") == "clock_behind" and refusal.contains("{latest}")
+  })
+}
+
+test "when a fast clock's haul and a reversal are posted together, only one stretch wears" {
+  with_past_day(() => {
+    started = Clock.now() + 4m
+    replies = simulate(only: [], () => tasks.map_index(2, i => {
+      if i == 0 { haul_at(started, 50, 30, 150) } else { reverse_rope() }
+    }))
+
+    expect replies[0].status() == 201
+    expect replies[1].status() == 201 or replies[1].text_at("error") == "clock_behind"
+    expect wear() == "0-20=0 20-40=6 40-100=0"
+  })
+}
+
 // A release that didn't keep true wear saved this. test/upgrade.py lists what was posted to it.
 const old_data = embed "../test/old_data/"
 
@@ -901,6 +936,14 @@ test "a late entry doesn't count a haul twice on a rope that's still to be repla
     rigged("07:30", block_at(20))
     expect wear() == "0-10=0 10-40=6 40-50=0 50-60=1 60-90=0"
     expect next_inspections() == "10-20=6 20-30=6"
+  })
+}
+
+test "a wrong clock is reported on a rope that's still to be replayed" {
+  with_unreplayed_rope(() => {
+    _ = haul_ahead()
+    expect reverse_rope().text_at("error") == "clock_behind"
+    expect next_inspections() == "20-30=12 30-40=12 10-20=6 50-60=1"
   })
 }
 

@@ -70,6 +70,14 @@ def fill():
     call("/ropes/main/hauls", haul(-1), token=WINCH)
     assert call("/ropes/main/next-inspections")["stretches"][0]["since_inspection"] == unseen
 
+    # There are too many of these to count again, but it's the clock that's wrong.
+    ahead = datetime.datetime.now(datetime.timezone.utc) + datetime.timedelta(minutes=4)
+    call("/ropes", rope | {"id": "spare"})
+    for number in range(21):
+        started = (ahead + datetime.timedelta(seconds=number)).isoformat()
+        call("/ropes/spare/hauls", haul(number) | {"started_at": started}, token=WINCH)
+    assert call("/ropes/spare/reversals", {}, 409)["error"] == "clock_behind"
+
 
 def read():
     finest = "section_m=0.1&count=1000"
