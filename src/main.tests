@@ -756,6 +756,40 @@ test "hauls and entries that are posted together leave the same stretches to ins
   })
 }
 
+// Writes a what-if's `hauls_left` and `hauls_out_of_reach`, as it is and then changed.
+fn prospects(query: Str) -> Text {
+  reply = what_if(query)
+  ["as_is", "changed"]
+    .map(rope => {
+      reply.json_at("{rope}.hauls_left") + "/" + reply.json_at("{rope}.hauls_out_of_reach")
+    })
+    .join(" ")
+}
+
+fn haul_far_and_near() {
+  hauled("08:00", 90, 70, 150)
+  hauled("09:00", 50, 30, 50)
+}
+
+test "a trim that puts a haul out of reach leaves no hauls" {
+  with_past_day(() => {
+    haul_far_and_near()
+    expect prospects("trim_drum_m=10") == "331/0 331/0"
+    expect prospects("trim_drum_m=10.1") == "331/0 0/1"
+    expect prospects("trim_drum_m=60") == "331/0 0/2"
+    expect prospects("trim_drum_m=10.1&hauls=1") == "999/0 999/0"
+  })
+}
+
+test "a haul that's already out of reach doesn't count against a trim" {
+  with_past_day(() => {
+    haul_far_and_near()
+    expect cut("drum", "15").status() == 201
+    expect prospects("trim_drum_m=35") == "999/1 999/1"
+    expect prospects("trim_drum_m=35.1") == "999/1 0/2"
+  })
+}
+
 // Posts a haul from a winch whose clock is four minutes fast, and returns its start.
 fn haul_ahead() -> Moment {
   started = Clock.now() + 4m
