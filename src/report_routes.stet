@@ -11,7 +11,7 @@ import ./rope { NothingLeft }
 import ./state { database }
 import ./survey { Section }
 import ./units { Distance, Length, pieces_in }
-import ./views { Details, Outlook, Ranking, Scope, Summary, WearMap }
+import ./views { Details, Ranking, Scope, Summary, WearMap, WhatIf }
 
 pub fn add_routes(edit router: http.Router<Text>) {
   router.read("GET /ropes", list)
@@ -100,8 +100,6 @@ data Question is http.Query {
   count: Count = usual_count,
 }
 
-data WhatIf is Json { hauls_replayed: Int, as_is: Outlook, changed: Outlook }
-
 fn show_what_if(_: Crew, request: Request, id: Str, question: Question) -> WhatIf {
   scope = Scope { section_length: pieces_in(question.section_m), count: question.count }
   plan = Plan {
@@ -112,16 +110,10 @@ fn show_what_if(_: Crew, request: Request, id: Str, question: Question) -> WhatI
 
   database.read(request, state => {
     rope = find_rope(state, id)
-    changed = plan.applied_to(rope) catch NothingLeft {} {
-      fail error.conflict("A trim has to leave some rope.", code: "nothing_left")
-    }
-
     rigging = current_setup(state, id).rigging
     hauls = latest_hauls(state, id, question.hauls)
-    WhatIf {
-      hauls_replayed: hauls.size,
-      as_is: views.outlook(rope, rigging, hauls, scope),
-      changed: views.outlook(changed, rigging, hauls, scope),
+    views.what_if(rope, plan, rigging, hauls, scope) catch NothingLeft {} {
+      fail error.conflict("A trim has to leave some rope.", code: "nothing_left")
     }
   })
 }

@@ -1,7 +1,7 @@
 // What replies say of a rope, in metres.
 import format { Flat }
 import json { Json }
-import ./forecast
+import ./forecast { Plan }
 import ./haul { Haul }
 import ./lay { End, Lay, Span }
 import ./rigging { Pulley, Rigging, WearTable }
@@ -216,7 +216,7 @@ pub data Outlook {
 pub Outlook is Json { writes_null = true }
 
 // Describes a rope, and how it would wear if these hauls were made again.
-pub fn outlook(rope: Rope, rigging: Rigging, hauls: [Haul], scope: Scope) -> Outlook {
+fn outlook(rope: Rope, rigging: Rigging, hauls: [Haul], scope: Scope) -> Outlook {
   claim result.hauls_left == forecast.replay(rope, rigging, hauls).hauls_left
   claim result.hauls_out_of_reach == forecast.replay(rope, rigging, hauls).hauls_out_of_reach
   claim result.worst == ranking(rope, rigging.wear_table, scope, survey.worst).stretches
@@ -233,4 +233,29 @@ pub fn outlook(rope: Rope, rigging: Rigging, hauls: [Haul], scope: Scope) -> Out
     worst: worst.stretches,
     busiest: busiest(rope, replayed.added, scope),
   }
+}
+
+pub data WhatIf is Json { hauls_replayed: Int, as_is: Outlook, changed: Outlook }
+
+pub fn what_if(rope: Rope, plan: Plan, rigging: Rigging, hauls: [Haul], scope: Scope) -> WhatIf {
+  spec trimmed_length = rope.lay.length() - plan.trim_working - plan.trim_drum
+  spec does_same_work = every haul in hauls {
+    if haul.fits(rope.lay.length()) { haul.fits(trimmed_length) }
+  }
+
+  claim fails == (trimmed_length <= 0)
+  claim if succeeds { result.as_is == outlook(rope, rigging, hauls, scope) }
+
+  // No haul is promised to a rope that the trim makes too short for the work.
+  claim if succeeds and not does_same_work { result.changed.hauls_left == 0 }
+
+  // Apart from that, it's described as any other rope would be.
+  claim if succeeds and plan.applied_to(rope) returns trimmed {
+    alone = outlook(trimmed, rigging, hauls, scope)
+    result.changed == Outlook { ..alone, hauls_left: result.changed.hauls_left }
+      and (if does_same_work { result.changed.hauls_left == alone.hauls_left })
+  }
+
+  changed = outlook(plan.applied_to(rope), rigging, hauls, scope)
+  WhatIf { hauls_replayed: hauls.size, as_is: outlook(rope, rigging, hauls, scope), changed }
 }
