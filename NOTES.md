@@ -12,7 +12,6 @@ SPEC.md is a brief, so these were decided without the owner.
 - **Can work be written up out of order?** Not here. Even a failed inspection is refused if the log has a later entry, and has to be posted again as the rope now lies. A rope that's registered without `at` can never take earlier hauls. Allowing either means counting the log again.
 - **Can the same work be done twice at one `at`?** Here that's a retry. So if 0 m to 5 m fails, the rope is reversed, and 0 m to 5 m fails again, all with one `at` and note, the second is refused and that end isn't flagged. Requiring keys would tell the two apart.
 - **Should reports show true wear too?** Here they don't. After a late cut or reversal, rope that never bent can be among the worst, be called worn out, and make `hauls_left` 0.
-- **What should a what-if say of a rope that's too short for the work?** Here it leaves out the hauls that it can't reach, so trimming too much can raise `hauls_left`, or make it null. It could be 0 instead.
 - **Who may post?** Here there's one crew, with tokens for its foremen and its winches.
 
 ## Rules that must always hold
@@ -26,6 +25,7 @@ SPEC.md is a brief, so these were decided without the owner.
 8. The wear since a piece was last inspected doesn't depend on the order in which things were posted. It's the wear from the hauls that started at or after its latest inspection, or from all hauls if it has had none. So a late entry can lower it.
 9. A late entry never raises a piece's wear above its true wear.
 10. An entry without `at` never changes any piece's wear.
+11. A what-if never promises a haul to a rope that its trim makes too short for the replayed work.
 
 ## Other rules
 - Between two readings of a haul, the rope is taken to run straight from one to the other, at the higher of their tensions. Movement between one haul and the next isn't counted.
@@ -48,7 +48,7 @@ SPEC.md is a brief, so these were decided without the owner.
 - A section's `since_inspection` is the highest among its pieces that haven't failed.
 - A failed piece is never suggested for inspection, and nor is one with no wear since its last. A section with no wear and no flag isn't among the worst.
 - Sections are counted from the working end. Those that tie in a ranking go by peak wear, and then the nearer comes first.
-- A what-if trims the ends as they are now, and then reverses. Its `hauls_left` is null if the replayed hauls wear nothing. A failed or worn-out piece makes it 0, even one that would stay on the drum.
+- A what-if trims the ends as they are now, and then reverses. Its `hauls_left` is null if the replayed hauls wear nothing. A failed or worn-out piece makes it 0, even one that would stay on the drum, and so does a trim that puts a haul out of reach, even a slack one.
 - A what-if's `hauls_replayed` includes those that are out of reach.
 - An unknown field is refused in a body, but ignored in a query, so `what-if?reverse=true` reverses nothing.
 - The largest sizes are a rope of 10 km, 16 pulleys, 100 bytes in a pulley's name, 4,000 bytes in a note, 64 table rows, 10,000 readings in a haul, 50 hauls in a what-if and 1,000 sections in a report.

@@ -74,7 +74,7 @@ Hauls may be posted late and in any order, and sending one again is harmless. Ea
 
 The last three take `section_m` (10) and `count` (5). The last four also list every `flagged` stretch on the rope. If a list has `next`, pass that as `?from=` for its next page.
 
-A what-if replays the latest `hauls` (20) over today's pulleys. For each rope, `worst` is where today's wear would lie, `busiest` is where new wear would fall, and `hauls_left` is how many more such hauls it would take, on average, before a piece passed `discard_at`. Hauls that the rope is too short for are left out, and counted in `hauls_out_of_reach`.
+A what-if replays the latest `hauls` (20) over today's pulleys. For each rope, `worst` is where today's wear would lie, `busiest` is where new wear would fall, and `hauls_left` is how many more such hauls it would take, on average, before a piece passed `discard_at`. Hauls that the rope is too short for are left out, and counted in `hauls_out_of_reach`. But `changed.hauls_left` is 0 if the trim puts a haul out of reach that the rope can reach as it is. One that's already out of reach makes neither figure 0.
 
 A refusal is JSON with an `error` code and a `message`.
 
@@ -108,7 +108,7 @@ Those three hold on a new server, and each change keeps them. That an earlier re
 - A new rope, an entry or a haul that has been read is refused just for the reasons in NOTES.md. That leaves out the server's limits on time, memory and disk.
 - Each `flagged` list covers just the flagged pieces that are still on the rope, and the wear map gives every piece its own wear.
 - Every piece is in a section, whose figures are those of its pieces. Before it's cut to `count`, `worst` has every worn or failed piece, with the failed sections first and then by peak wear. Likewise `next-inspections` has every piece that hasn't failed and has wear since its last inspection, with the most first.
-- A what-if trims the ends that it names, and then reverses. Its `worst` is ranked as above. Given the hauls to replay, `hauls_left` is never too many or too few, and is 0 while the rope has a failed or worn-out piece.
+- A what-if trims the ends that it names, and then reverses. Its `worst` is ranked as above. Given the hauls to replay, `hauls_left` is 0 while the rope has a failed or worn-out piece, or if the trim puts one of those hauls out of reach. Otherwise it's never too many or too few.
 
 **Only tested:**
 - That each route hands those functions what was sent, and replies with what they return. Which code a refusal has.

@@ -575,9 +575,11 @@ test "a what-if says when a trim leaves a failed stretch, or too little rope" {
     expect what_if("trim_working_m=19.9").int_at("changed.hauls_left") == 0
 
     reply = what_if("trim_working_m=20")
-    expect listed(reply, "changed.flagged") == "" and reply.int_at("changed.hauls_left") == 100
+    expect listed(reply, "changed.flagged") == "" and reply.int_at("changed.hauls_left") == 0
     expect reply.int_at("as_is.hauls_out_of_reach") == 0
     expect reply.int_at("changed.hauls_out_of_reach") == 1
+    expect what_if("trim_working_m=19.9&hauls=1").int_at("changed.hauls_left") == 0
+    expect what_if("trim_working_m=20&hauls=1").int_at("changed.hauls_left") == 100
     expect what_if("trim_working_m=60&trim_drum_m=40").text_at("error") == "nothing_left"
   })
 }

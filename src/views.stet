@@ -256,6 +256,11 @@ pub fn what_if(rope: Rope, plan: Plan, rigging: Rigging, hauls: [Haul], scope: S
       and (if does_same_work { result.changed.hauls_left == alone.hauls_left })
   }
 
-  changed = outlook(plan.applied_to(rope), rigging, hauls, scope)
+  planned = plan.applied_to(rope)
+  var changed = outlook(planned, rigging, hauls, scope)
+  if hauls.any(haul => haul.fits(rope.lay.length()) and not haul.fits(planned.lay.length())) {
+    changed.hauls_left = 0
+  }
+
   WhatIf { hauls_replayed: hauls.size, as_is: outlook(rope, rigging, hauls, scope), changed }
 }
