@@ -604,6 +604,40 @@ test "a what-if replays its own rope's latest hauls by time, with the busiest st
   })
 }
 
+fn is_unknown_name(reply: Reply, name: Str) -> Bool {
+  reply.status() == 400
+    and reply.text_at("error") == "unknown_name"
+    and reply.text_at("field") == name
+}
+
+test "a misspelt question is refused, once the token has been checked" {
+  with_server(() => {
+    register()
+    for (question, name) in [
+      ("what-if?reverse=true", "reverse"),
+      ("worst?count=2&sections_m=5", "sections_m"),
+      ("wear?count=2", "count"),
+    ] {
+      expect is_unknown_name(foreman().get("/ropes/main/{question}"), name)
+      expect anonymous().get("/ropes/main/{question}").status() == 401
+    }
+
+    expect what_if("reversed=true").status() == 200
+  })
+}
+
+test "a post with a query is refused, and doesn't use up its key" {
+  with_server(() => {
+    register()
+    keyed = foreman().with_header("idempotency-key", "reversal-1")
+    path = "/ropes/main/reversals?at=2027-01-05T06:00:00Z"
+    expect is_unknown_name(keyed.post(path, "\{}"), "at")
+    expect winch().post(path, "\{}").status() == 403
+    expect foreman().get("/ropes/main").text_at("working_end") == "a"
+    expect keyed.post("/ropes/main/reversals", "\{}").text_at("working_end") == "b"
+  })
+}
+
 // The next scenes post one past day's work out of order. That's 2027-01-05, as in `old_data`.
 const past_day = Moment.epoch() + 24h * 20_823
 
