@@ -638,6 +638,48 @@ test "a post with a query is refused, and doesn't use up its key" {
   })
 }
 
+// The query names that README.md gives each route.
+table names_taken(method: Str, pattern: Str) -> Str {
+  "GET" | "/ropes" or "/ropes/:id/log" => "from"
+  "GET" | "/ropes/:id/worst" or "/ropes/:id/next-inspections" => "section_m count"
+  "GET" | "/ropes/:id/what-if"         => "section_m count hauls trim_working_m trim_drum_m reversed"
+  _     | _                            => ""
+}
+
+// Every route's names, and some that none takes.
+const query_pairs = [
+  "from=", "section_m=5", "count=2", "hauls=3", "trim_working_m=1", "trim_drum_m=1",
+  "reversed=true", "at=2027-01-05T06:00:00Z", "id=main", "Count=2", "reverse",
+]
+
+type Pick = Int where 0 <= it < query_pairs.size
+type Picks = List<Pick> where it.size <= 4
+
+// This asks the server for its routes, so it covers any that are added.
+test "each route under /ropes refuses the first query name that it doesn't take" (picks: Picks) {
+  pairs = Set.of(picks).keys().map(pick => query_pairs[pick])
+  with_server(() => {
+    register()
+    routes = scenarios.served_routes().filter(((_, pattern)) => pattern.starts_with("/ropes"))
+    expect routes.size >= 14
+    for (method, pattern) in routes {
+      target = "{pattern.replace(":id", "main")}?{pairs.join("&")}"
+      body = if method == "GET" { "" } else { "\{}" }
+      names = pairs.map(pair => pair.cut('=').0)
+      if names.first_where(name => not names_taken(method, pattern).words().has(name))
+          is some(name) {
+        expect is_unknown_name(foreman().call(method, target, body), name)
+        expect anonymous().call(method, target, body).status() == 401
+      } else if method == "GET" {
+        expect foreman().get(target).status() == 200
+      }
+    }
+
+    expect foreman().get("/ropes/main/log").int_at("entries.size") == 1
+    expect anonymous().get("/healthz?{pairs.join("&")}").status() == 200
+  })
+}
+
 // The next scenes post one past day's work out of order. That's 2027-01-05, as in `old_data`.
 const past_day = Moment.epoch() + 24h * 20_823
 
