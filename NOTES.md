@@ -50,5 +50,5 @@ SPEC.md is a brief, so these were decided without the owner.
 - Sections are counted from the working end. Those that tie in a ranking go by peak wear, and then the nearer comes first.
 - A what-if trims the ends as they are now, and then reverses. Its `hauls_left` is null if the replayed hauls wear nothing. A failed or worn-out piece makes it 0, even one that would stay on the drum, and so does a trim that puts a haul out of reach, even a slack one.
 - A what-if's `hauls_replayed` includes those that are out of reach.
-- An unknown field is refused in a body, but ignored in a query, so `what-if?reverse=true` reverses nothing.
+- An unknown query name is refused after the token and its role are checked, and before the query's values, the body or the rope's id.
 - The largest sizes are a rope of 10 km, 16 pulleys, 100 bytes in a pulley's name, 4,000 bytes in a note, 64 table rows, 10,000 readings in a haul, 50 hauls in a what-if and 1,000 sections in a report.

@@ -76,7 +76,7 @@ The last three take `section_m` (10) and `count` (5). The last four also list ev
 
 A what-if replays the latest `hauls` (20) over today's pulleys. For each rope, `worst` is where today's wear would lie, `busiest` is where new wear would fall, and `hauls_left` is how many more such hauls it would take, on average, before a piece passed `discard_at`. Hauls that the rope is too short for are left out, and counted in `hauls_out_of_reach`. But `changed.hauls_left` is 0 if the trim puts a haul out of reach that the rope can reach as it is. One that's already out of reach makes neither figure 0.
 
-A refusal is JSON with an `error` code and a `message`.
+A refusal is JSON with an `error` code and a `message`. Every route under `/ropes` refuses a name that it doesn't take, in a body or a query, with 400 `unknown_name` and the first such name in `field`. A post takes no query.
 
 ## Clocks
 An entry without `at` takes the server's time, or the last entry's if that's later. If the rope already has a haul that started at or after then, some clock is wrong, and the entry gets 409 `clock_behind` with the latest haul's start. Check the winch's clock and the server's. Then send the entry again once the server's has passed that start, or give it an `at` that's after the hauls that came before the work. A failed inspection is never refused for this.
@@ -115,6 +115,6 @@ Those three hold on a new server, and each change keeps them. That an earlier re
 - That an earlier release's data opens, and that the replay finds its true wear. That includes faults during the first start, and a rope whose replay can't be saved: it's served, takes posts, counts no haul twice, and is put right at the next start.
 - Which hauls a what-if replays, its `busiest` list, the order of sections that tie, the list of offcuts, the pages of a list, and that the wear map joins neighbours of equal wear.
 - That an acknowledged haul survives crashes and disk faults. Retries by `idempotency-key`, and callers who post at the same time.
-- Which token has which role, who may read, and the largest sizes (test/largest.py).
+- That unknown query names are refused, which token has which role, who may read, and the largest sizes (test/largest.py).
 
 The logbook is also compared, after every post, with a model rope that's wound one piece at a time. That checks the terms in which the claims are written (src/history.stet).

@@ -8,6 +8,7 @@ import ./access { Foreman }
 import ./entries { Cut, Event, Inspection, Layout, Note }
 import ./lay { Side }
 import ./logbook { AlreadyEntered, ClockBehind, Stamp }
+import ./query { NoQuery }
 import ./rigging { Pulleys, Rigging, WearLimit, WearRows, WearTable }
 import ./rope { Verdict }
 import ./state { database, RopeId }
@@ -31,7 +32,7 @@ data NewRope is Json {
   at: Moment?,
 }
 
-fn install(caller: Foreman, request: Request, new: NewRope) -> Response {
+fn install(caller: Foreman, _: NoQuery, request: Request, new: NewRope) -> Response {
   database.write(request, caller, (state, tx) => {
     rigging = Rigging { pulleys: new.pulleys, wear_table: new.wear_table }
     stamp = Stamp { by: tx.user_id, at: new.at, now: tx.now }
@@ -61,13 +62,19 @@ fn enter(caller: Foreman, request: Request, id: Str, at: Moment?, event: Event) 
 
 data NewLayout is Json { pulleys: Pulleys, at: Moment? }
 
-fn set_layout(caller: Foreman, request: Request, id: Str, new: NewLayout) -> Response {
+fn set_layout(caller: Foreman, _: NoQuery, request: Request, id: Str, new: NewLayout) -> Response {
   enter(caller, request, id, new.at, :layout(Layout { pulleys: new.pulleys }))
 }
 
 data NewWearTable is Json { rows: WearRows, discard_at: WearLimit, at: Moment? }
 
-fn set_wear_table(caller: Foreman, request: Request, id: Str, new: NewWearTable) -> Response {
+fn set_wear_table(
+  caller: Foreman,
+  _: NoQuery,
+  request: Request,
+  id: Str,
+  new: NewWearTable,
+) -> Response {
   enter(caller, request, id, new.at, :wear_table(WearTable {
     rows: new.rows,
     discard_at: new.discard_at,
@@ -76,13 +83,19 @@ fn set_wear_table(caller: Foreman, request: Request, id: Str, new: NewWearTable)
 
 data NewCut is Json { end: Side, length_m: Length, at: Moment? }
 
-fn cut(caller: Foreman, request: Request, id: Str, new: NewCut) -> Response {
+fn cut(caller: Foreman, _: NoQuery, request: Request, id: Str, new: NewCut) -> Response {
   enter(caller, request, id, new.at, :cut(Cut { end: new.end, length_m: new.length_m }))
 }
 
 data NewReversal is Json { at: Moment? }
 
-fn reverse_rope(caller: Foreman, request: Request, id: Str, new: NewReversal) -> Response {
+fn reverse_rope(
+  caller: Foreman,
+  _: NoQuery,
+  request: Request,
+  id: Str,
+  new: NewReversal,
+) -> Response {
   enter(caller, request, id, new.at, :reversal)
 }
 
@@ -94,7 +107,7 @@ data NewInspection is Json {
   at: Moment?,
 }
 
-fn inspect(caller: Foreman, request: Request, id: Str, new: NewInspection) -> Response {
+fn inspect(caller: Foreman, _: NoQuery, request: Request, id: Str, new: NewInspection) -> Response {
   NewInspection { from_m, to_m, verdict, note, at } = new
   if from_m >= to_m { fail error.bad_request("to_m must be more than from_m.") }
   enter(caller, request, id, at, :inspection(Inspection { from_m, to_m, verdict, note }))

@@ -617,6 +617,7 @@ test "a misspelt question is refused, once the token has been checked" {
       ("what-if?reverse=true", "reverse"),
       ("worst?count=2&sections_m=5", "sections_m"),
       ("wear?count=2", "count"),
+      ("worst?count=0&se%63tion=5", "section"),
     ] {
       expect is_unknown_name(foreman().get("/ropes/main/{question}"), name)
       expect anonymous().get("/ropes/main/{question}").status() == 401

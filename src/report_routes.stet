@@ -7,6 +7,7 @@ import ./access { Crew }
 import ./entries { Event }
 import ./forecast { Plan }
 import ./logbook { current_setup, find_rope, latest_hauls }
+import ./query { NoQuery, Only }
 import ./rope { NothingLeft }
 import ./state { database }
 import ./survey { Section }
@@ -28,7 +29,7 @@ const page_size = 100
 data Cursor is http.Query { from: Text = "" }
 data Ropes is Json { ropes: List<Summary>, next: Text? }
 
-fn list(_: Crew, request: Request, cursor: Cursor) -> Ropes {
+fn list(_: Crew, _: Only<Cursor>, request: Request, cursor: Cursor) -> Ropes {
   database.read(request, state => {
     page =
       state.ropes.all().page(cursor.from, page_size, (id, rope) => some(views.summary(id, rope)))
@@ -36,7 +37,7 @@ fn list(_: Crew, request: Request, cursor: Cursor) -> Ropes {
   })
 }
 
-fn show(_: Crew, request: Request, id: Str) -> Details {
+fn show(_: Crew, _: NoQuery, request: Request, id: Str) -> Details {
   database.read(request, state => {
     rope = find_rope(state, id)
     views.details(id, rope, current_setup(state, id).rigging)
@@ -46,7 +47,7 @@ fn show(_: Crew, request: Request, id: Str) -> Details {
 data LoggedEvent { at: Moment, by: Text, event: Event }
 data LogPage is Json { entries: List<LoggedEvent>, next: Text? }
 
-fn show_log(_: Crew, request: Request, id: Str, cursor: Cursor) -> LogPage {
+fn show_log(_: Crew, _: Only<Cursor>, request: Request, id: Str, cursor: Cursor) -> LogPage {
   database.read(request, state => {
     if not state.ropes.has(id) { fail error.not_found() }
     page = state.entries.all().under(id).page(cursor.from, page_size, ((_, at, _), entry) => {
@@ -57,7 +58,7 @@ fn show_log(_: Crew, request: Request, id: Str, cursor: Cursor) -> LogPage {
   })
 }
 
-fn show_wear(_: Crew, request: Request, id: Str) -> WearMap {
+fn show_wear(_: Crew, _: NoQuery, request: Request, id: Str) -> WearMap {
   database.read(request, state => views.wear_map(find_rope(state, id)))
 }
 
@@ -81,11 +82,17 @@ fn show_ranking(
   })
 }
 
-fn show_worst(_: Crew, request: Request, id: Str, wanted: Wanted) -> Ranking {
+fn show_worst(_: Crew, _: Only<Wanted>, request: Request, id: Str, wanted: Wanted) -> Ranking {
   show_ranking(request, id, wanted, survey.worst)
 }
 
-fn show_next_inspections(_: Crew, request: Request, id: Str, wanted: Wanted) -> Ranking {
+fn show_next_inspections(
+  _: Crew,
+  _: Only<Wanted>,
+  request: Request,
+  id: Str,
+  wanted: Wanted,
+) -> Ranking {
   show_ranking(request, id, wanted, survey.to_inspect)
 }
 
@@ -100,7 +107,13 @@ data Question is http.Query {
   count: Count = usual_count,
 }
 
-fn show_what_if(_: Crew, request: Request, id: Str, question: Question) -> WhatIf {
+fn show_what_if(
+  _: Crew,
+  _: Only<Question>,
+  request: Request,
+  id: Str,
+  question: Question,
+) -> WhatIf {
   scope = Scope { section_length: pieces_in(question.section_m), count: question.count }
   plan = Plan {
     trim_working: pieces_in(question.trim_working_m),

@@ -6,6 +6,7 @@ import server/verbs { Verbs }
 import ./access { Crew }
 import ./haul { Haul, Readings }
 import ./logbook
+import ./query { NoQuery }
 import ./state { database }
 
 pub fn add_routes(edit router: http.Router<Text>) {
@@ -16,7 +17,7 @@ pub fn add_routes(edit router: http.Router<Text>) {
 data NewHaul is Json { started_at: Moment, readings: Readings }
 data Receipt is Json { started_at: Moment, readings: Int }
 
-fn add_haul(caller: Crew, request: Request, id: Str, new: NewHaul) -> Response {
+fn add_haul(caller: Crew, _: NoQuery, request: Request, id: Str, new: NewHaul) -> Response {
   // A haul is known by its start. Keys are kept for good, so a winch that used one again would have
   // a new haul refused.
   database.write(request, rules.caller(caller).ignore_idempotency_key(), (state, tx) => {
