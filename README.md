@@ -78,6 +78,17 @@ A what-if replays the latest `hauls` (20) over today's pulleys. For each rope, `
 
 A refusal is JSON with an `error` code and a `message`. Every route under `/ropes` refuses a name that it doesn't take, in a body or a query, with 400 `unknown_name` and the first such name in `field`. A post takes no query.
 
+## If an inspection is refused
+A refused inspection flags nothing, so don't leave it there.
+
+| 409 | Why | What to do |
+|-|-|-|
+| `already_entered` | The log has the same contents with the same `at` | If it really is new work, such as failing 0 m to 5 m again after a reversal, give it a later `at` |
+| `out_of_order` | The log has a later entry | Post the inspection again without `at`, measured as the rope now lies |
+| `too_late` | The hauls since then have over 200,000 steps between readings. That's about 55 hours of hauling at one reading a second, and 5.5 hours at ten | Post a failed inspection again without `at`. If it had none, check the clocks |
+
+An inspection that's posted again without `at` counts as made now, so `next-inspections` takes it to have seen the hauls in between.
+
 ## Clocks
 An entry without `at` takes the server's time, or the last entry's if that's later. If the rope already has a haul that started at or after then, some clock is wrong, and the entry gets 409 `clock_behind` with the latest haul's start. Check the winch's clock and the server's. Then send the entry again once the server's has passed that start, or give it an `at` that's after the hauls that came before the work. A failed inspection is never refused for this.
 

@@ -46,8 +46,10 @@ fn enter(caller: Foreman, request: Request, id: Str, at: Moment?, event: Event) 
     stamp = Stamp { by: tx.user_id, at, now: tx.now }
     logbook.replay_and_enter(edit state, id, stamp, event) catch e {
       fail match e {
-        AlreadyEntered(_) =>
-          error.conflict("That was already entered for that time.", code: "already_entered")
+        AlreadyEntered(_) => error.conflict(
+          "That was already entered for that time. If it really is new work, give it a later `at`.",
+          code: "already_entered",
+        )
         ClockBehind(behind) => error.conflict(
           "Check the clocks. The server's hasn't passed the latest haul's start, {behind.latest_haul}.",
           code: "clock_behind",

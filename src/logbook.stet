@@ -233,7 +233,10 @@ fn time_of_entry(stamp: Stamp, last_at: Moment) -> Moment {
   at = stamp.at else return max(stamp.now, last_at)  // The clock may have been set back.
   refuse_future(at, stamp.now)
   if at < last_at {
-    fail error.conflict("The log already has a later entry.", code: "out_of_order")
+    fail error.conflict(
+      "The log already has a later entry. Post an inspection again without `at`, measured as the rope now lies.",
+      code: "out_of_order",
+    )
   }
 
   at
@@ -267,7 +270,10 @@ fn runs_since(state: State, id: Str, at: Moment) -> List<Run> {
     prove runs == history.runs_among(all[..done], id, at)
     if runs.size > max_later_runs {
       proof history.runs_split(all, id, at, done)
-      fail error.conflict("Too many hauls have been posted since that time.", code: "too_late")
+      fail error.conflict(
+        "Too many hauls have been posted since that time. Post a failed inspection again without `at`. If it had none, check the clocks.",
+        code: "too_late",
+      )
     }
   }
 

@@ -835,6 +835,31 @@ test "hauls and entries that are posted together leave the same stretches to ins
   })
 }
 
+const first_five_failed = `"from_m":0,"to_m":5,"verdict":"failed",`
+
+test "new work that looks like a repeat is told to take a later time, and is then flagged" {
+  with_past_day(() => {
+    entered("08:00", "inspections", first_five_failed)
+    entered("08:00", "reversals")
+    refusal = enter_at(past("08:00"), "inspections", first_five_failed)
+    expect refusal.status() == 409 and refusal.text_at("error") == "already_entered"
+    expect refusal.contains("new work, give it a later `at`")
+    expect enter_at(past("08:00") + 1s, "inspections", first_five_failed).status() == 201
+    expect flagged() == "0-5 95-100"
+  })
+}
+
+test "an inspection that's out of order is told to go in as the rope now lies" {
+  with_past_day(() => {
+    entered("09:00", "reversals")
+    refusal = enter_at(past("08:00"), "inspections", first_five_failed)
+    expect refusal.status() == 409 and refusal.text_at("error") == "out_of_order"
+    expect refusal.contains("again without `at`, measured as the rope now lies")
+    expect inspect(95, 100, "failed").status() == 201
+    expect foreman().get("/ropes/main").json_at("flagged.0.marks") == `{"from_m":0.0,"to_m":5.0}`
+  })
+}
+
 // Writes a what-if's `hauls_left` and `hauls_out_of_reach`, as it is and then changed.
 fn prospects(query: Str) -> Text {
   reply = what_if(query)

@@ -57,13 +57,16 @@ def fill():
 
     # The last 20 hauls are as many as can be counted again.
     assert call("/ropes/main/reversals", {"at": minute(30)}, 409)["error"] == "too_late"
+    failed = {"from_m": 1, "to_m": 2, "verdict": "failed"}
+    refusal = call("/ropes/main/inspections", failed | {"at": minute(30)}, 409)
+    assert refusal["error"] == "too_late" and "failed inspection again without `at`" in refusal["message"]
     at = {"at": minute(31)}
     call("/ropes/main/reversals", at)
     call("/ropes/main/cuts", {"end": "drum", "length_m": 0.1} | at)
     call("/ropes/main/layouts", {"pulleys": pulleys[::-1]} | at)
     call("/ropes/main/wear-tables", table | {"rows": rows[::-1]} | at)
     call("/ropes/main/inspections", {"from_m": 0, "to_m": 9999.9, "verdict": "passed", "note": "n" * 4000} | at)
-    call("/ropes/main/inspections", {"from_m": 1, "to_m": 2, "verdict": "failed"})
+    call("/ropes/main/inspections", failed)
 
     # This one comes before every other haul, entry and inspection.
     unseen = call("/ropes/main/next-inspections")["stretches"][0]["since_inspection"]
@@ -77,6 +80,8 @@ def fill():
         started = (ahead + datetime.timedelta(seconds=number)).isoformat()
         call("/ropes/spare/hauls", haul(number) | {"started_at": started}, token=WINCH)
     assert call("/ropes/spare/reversals", {}, 409)["error"] == "clock_behind"
+    refusal = call("/ropes/spare/inspections", failed, 409)
+    assert refusal["error"] == "too_late" and "check the clocks" in refusal["message"]
 
 
 def read():
