@@ -26,6 +26,7 @@ SPEC.md is a brief, so these were decided without the owner.
 9. A late entry never raises a piece's wear above its true wear.
 10. An entry without `at` never changes any piece's wear.
 11. A what-if never promises a haul to a rope that its trim makes too short for the replayed work.
+12. A refused request changes nothing, and doesn't use up its `idempotency-key`.
 
 ## Other rules
 - Between two readings of a haul, the rope is taken to run straight from one to the other, at the higher of their tensions. Movement between one haul and the next isn't counted.

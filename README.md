@@ -125,7 +125,7 @@ Those three hold on a new server, and each change keeps them. That an earlier re
 - That each route hands those functions what was sent, and replies with what they return. Which code a refusal has.
 - That an earlier release's data opens, and that the replay finds its true wear. That includes faults during the first start, and a rope whose replay can't be saved: it's served, takes posts, counts no haul twice, and is put right at the next start.
 - Which hauls a what-if replays, its `busiest` list, the order of sections that tie, the list of offcuts, the pages of a list, and that the wear map joins neighbours of equal wear.
-- That an acknowledged haul survives crashes and disk faults. Retries by `idempotency-key`, and callers who post at the same time.
+- That an acknowledged haul survives crashes and disk faults. That a refused request changes nothing and leaves its key unused. Retries by `idempotency-key`, and callers who post at the same time.
 - That unknown query names are refused, which token has which role, who may read, and the largest sizes (test/largest.py).
 
 The logbook is also compared, after every post, with a model rope that's wound one piece at a time. That checks the terms in which the claims are written (src/history.stet).

@@ -939,6 +939,43 @@ test "a failed inspection doesn't wait for the clock, and nor does an entry with
   })
 }
 
+// Each of these is refused by the scene below, with the code that's its name.
+table Refused     | path: Str                           | body: Str {
+  unknown_name    | "reversals?at=2027-01-05T10:00:00Z" | `{}`
+  bad_request     | "cuts"                              | `{"end":"drum"}`
+  clock_behind    | "reversals"                         | `{}`
+  already_entered | "reversals"                         | `{"at":"2027-01-05T08:00:00Z"}`
+  out_of_order    | "reversals"                         | `{"at":"2027-01-05T07:00:00Z"}`
+  in_future       | "reversals"                         | `{"at":"2099-01-01T00:00:00Z"}`
+  nothing_left    | "cuts"                              | `{"end":"drum","length_m":100,"at":"2027-01-05T10:00:00Z"}`
+  rope_too_short  | "cuts"                              | `{"end":"drum","length_m":60,"at":"2027-01-05T10:00:00Z"}`
+  no_wear_row     | "layouts"                           | large_block_at_ten
+}
+
+const large_block_at_ten = `{"pulleys":[{"name":"block","from_drum_m":20,"diameter_mm":700}],`
+  + `"at":"2027-01-05T10:00:00Z"}`
+
+fn all_reports() -> List<Text> {
+  ["", "/log", "/wear", "/next-inspections"].map(
+    report => foreman().get("/ropes/main{report}").body
+  )
+}
+
+test "a refused request changes nothing, and doesn't use up its key" {
+  with_past_day(() => {
+    entered("08:00", "reversals")
+    _ = haul_ahead()
+    (before, keyed) = (all_reports(), foreman().with_header("idempotency-key", "work-1"))
+    for refused in Refused.all {
+      expect keyed.post("/ropes/main/{refused.path}", refused.body).text_at("error") == refused.name
+      expect all_reports() == before
+    }
+
+    wait(5m)
+    expect keyed.post("/ropes/main/cuts", `{"end":"drum","length_m":1}`).status() == 201
+  })
+}
+
 // How far the server's clock is set back, in minutes.
 type Setback = Int where 0 <= it <= 3_000
 
