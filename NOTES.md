@@ -1,18 +1,7 @@
 # Notes
 
 ## Open questions
-SPEC.md is a brief, so these were decided without the owner.
-
-- **What does the crew's table look like?** Here it's rows of pulley size, tension and whole wear points for one bend. A bend costs the most of the rows that apply, so a heavier load or a smaller pulley never costs less, even if the table says so. The direction and angle of a bend aren't counted.
-- **What is paid-out length measured from?** Here it's the rope between the drum and the working end. So the winch's counter has to be set again after a cut at that end.
-- **Do pulleys move?** Here each stays at one distance from the drum, along the rope, until the next layout. A carriage's own sheaves aren't modelled.
-- **Can a rope be cut in the middle and spliced?** Here it can only be cut from an end.
-- **Can a mistaken entry be taken back?** Not here, since wear never decreases and a flag stays. That includes a cut or a failed inspection with the wrong figures.
-- **How often does the winch take a reading?** Here it's taken to be about once a second. At ten a second, the limit on late entries is under 6 hours of hauling, so a morning's reversal couldn't be given its own time that evening. A higher limit keeps other posts waiting longer.
-- **Can work be written up out of order?** Not here. Even a failed inspection is refused if the log has a later entry, and has to be posted again as the rope now lies. A rope that's registered without `at` can never take earlier hauls. Allowing either means counting the log again.
-- **Can the same work be done twice at one `at`?** Here that's a retry. So if 0 m to 5 m fails, the rope is reversed, and 0 m to 5 m fails again, all with one `at` and note, the second is refused and that end isn't flagged. Requiring keys would tell the two apart.
-- **Should reports show true wear too?** Here they don't. After a late cut or reversal, rope that never bent can be among the worst, be called worn out, and make `hauls_left` 0.
-- **Who may post?** Here there's one crew, with tokens for its foremen and its winches.
+- **Should a failed inspection without `at` ever get `too_late`?** Here it does, if the saved hauls that are ahead of the server's clock have over 200,000 steps. In practice that takes a server clock that's been set back by hours, and the flag then waits until it's put right. Taking it anyway means counting those hauls while other posts wait, or overstating the wear since that inspection.
 
 ## Rules that must always hold
 1. Wear stays with the same physical piece of rope through every cut and reversal.
@@ -29,13 +18,20 @@ SPEC.md is a brief, so these were decided without the owner.
 12. A refused request changes nothing, and doesn't use up its `idempotency-key`.
 
 ## Other rules
+- There's one crew, and all of its tokens reach every rope.
+- The direction and angle of a bend aren't counted. A heavier load or a smaller pulley never costs less, even if the table says so.
+- A pulley stays at one distance from the drum until the next layout. A carriage's own sheaves aren't modelled.
+- Paid-out length goes to the working end as it is now, so the winch's counter has to be set again after a cut at that end.
+- A rope can only be cut from an end, and is never spliced.
+- No entry can be taken back, even a cut or a failed inspection with the wrong figures.
+- Reports don't show true wear. So after a late cut or reversal, rope that never bent can be among the worst, be called worn out, and make `hauls_left` 0.
 - Between two readings of a haul, the rope is taken to run straight from one to the other, at the higher of their tensions. Movement between one haul and the next isn't counted.
 - A paid-out length is rounded to the nearest 0.1 m. A number with more places than README.md allows is refused.
 - A haul is known by its rope and `started_at`. A repeat gets 200, and other readings for the same time get 409. Its `idempotency-key` is ignored.
 - A haul goes by the rope, pulleys and table in force when it started. An entry with the very same time comes before it.
 - A haul is refused whole if it started before the rope was installed, or pays out more rope than there was.
 - A time that's over 5 minutes ahead of the server's clock is refused.
-- The foreman's entries for a rope have to be posted in order of time. One that repeats another's `at` and contents gets 409 `already_entered`, whatever has been entered since.
+- The foreman's entries for a rope have to be posted in order of time, even a failed inspection. One that repeats another's `at` and contents gets 409 `already_entered`, whatever has been entered since.
 - An entry without `at` takes the server's time, or the last entry's if that's later. If a saved haul of that rope started at or after then, the entry gets 409 `clock_behind`, before its contents are tried on the rope or any haul is counted again. A failed inspection is the one exception.
 - An entry's `idempotency-key` belongs to the foreman who sent it. Their repeat gets the first reply, however late it comes, and another request with that key gets 409 `key_reused`.
 - If an entry is dated before hauls that are already posted, those are counted again. Each piece, on the rope or in an offcut, is left with the greater of the wear that it showed and its true wear. So one that was wrongly given wear keeps it.

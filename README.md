@@ -60,6 +60,8 @@ Every route but `GET /healthz` needs a token. A winch may read, and post hauls. 
 | `/ropes/ID/reversals` | `{}` |
 | `/ropes/ID/inspections` | `from_m`, `to_m`, `verdict` (`passed` or `failed`), and a `note` if wanted |
 
+**A rope takes no haul from before its `at`,** which is the time of the post if it's left out. So register one that's already at work with the time that it was installed.
+
 Hauls may be posted late and in any order, and sending one again is harmless. Each of the foreman's bodies may have `at`, the time that the work was done. **To retry one of those safely, send the same `at` or the same `idempotency-key` header,** or the rope is cut or reversed twice. Keys never expire, so make a new random one for each entry.
 
 | GET | Reply |
