@@ -33,6 +33,7 @@
 - A time that's over 5 minutes ahead of the server's clock is refused.
 - The foreman's entries for a rope have to be posted in order of time, even a failed inspection. One that repeats another's `at` and contents gets 409 `already_entered`, whatever has been entered since.
 - An entry without `at` takes the server's time, or the last entry's if that's later. If a saved haul of that rope started at or after then, the entry gets 409 `clock_behind`, before its contents are tried on the rope or any haul is counted again. A failed inspection is the one exception.
+- While the server runs, its time stands still if its clock is set back to within a minute before the last change. It follows a larger step.
 - An entry's `idempotency-key` belongs to the foreman who sent it. Their repeat gets the first reply, however late it comes, and another request with that key gets 409 `key_reused`.
 - If an entry is dated before hauls that are already posted, those are counted again. Each piece, on the rope or in an offcut, is left with the greater of the wear that it showed and its true wear. So one that was wrongly given wear keeps it.
 - Such an entry is refused if those hauls have over 200,000 steps between readings, even if it's an inspection, or if it's a cut that leaves too little rope for them.

@@ -985,9 +985,11 @@ test "an entry without a time is taken just if the clock is past every haul" (
 ) {
   with_past_day(() => {
     hauled("08:00", 70, 60, 50)
-    started = Clock.now()
+
+    // The store's time stands still if the clock lands up to a minute before its last change. So
+    // this haul is older than that.
+    started = Clock.now() - 90s
     expect haul_at(started, 50, 30, 150).status() == 201
-    wait(90s)
     scenarios.move_clock(-1m * minutes)
 
     reply = enter_now(work)
