@@ -1,21 +1,24 @@
 # Notes
 
 ## Open questions
-- **Should a failed inspection without `at` ever get `too_late`?** Here it does, if the saved hauls that are ahead of the server's clock have over 200,000 steps. In practice that takes a server clock that's been set back by hours, and the flag then waits until it's put right. Taking it anyway means counting those hauls while other posts wait, or overstating the wear since that inspection.
+None.
 
 ## Rules that must always hold
-1. Wear stays with the same physical piece of rope through every cut and reversal.
+1. Wear stays with the same physical piece of rope through every cut, reversal and refit.
 2. No piece's wear ever goes down, or is less than its true wear. That's what it would have if all that has been accepted had been posted in order of time.
 3. The rope that's left and the lengths that were cut off add up exactly to the original.
 4. A stretch that failed inspection stays flagged, whatever its wear, and whatever later inspections find.
 5. A haul wears just the pieces that ran over a pulley, by what the crew's table says.
 6. A haul that was acknowledged is never lost, and one that's sent twice counts once.
-7. Only a foreman changes the rope or its rigging. Asking "what if" changes nothing.
+7. Only a foreman changes the rope or its rigging. Asking "what if", or for trim plans, changes nothing.
 8. The wear since a piece was last inspected doesn't depend on the order in which things were posted. It's the wear from the hauls that started at or after its latest inspection, or from all hauls if it has had none. So a late entry can lower it.
 9. A late entry never raises a piece's wear above its true wear.
 10. An entry without `at` never changes any piece's wear.
 11. A what-if never promises a haul to a rope that its trim makes too short for the replayed work.
 12. A refused request changes nothing, and doesn't use up its `idempotency-key`.
+13. A suggested plan never keeps failed or worn-out rope, or leaves too little for `keep_m` or for a replayed haul that the rope can reach now.
+14. What-if gives a suggested plan the same `hauls_left`. No plan that counts beats it, and null means that there's none.
+15. A refit happens whole or not at all, so no haul is counted on a half-refitted rope. One without `at` leaves the rope's length, wear and flags just as what-if showed them.
 
 ## Other rules
 - There's one crew, and all of its tokens reach every rope.
@@ -24,7 +27,7 @@
 - Paid-out length goes to the working end as it is now, so the winch's counter has to be set again after a cut at that end.
 - A rope can only be cut from an end, and is never spliced.
 - No entry can be taken back, even a cut or a failed inspection with the wrong figures.
-- Reports don't show true wear. So after a late cut or reversal, rope that never bent can be among the worst, be called worn out, and make `hauls_left` 0.
+- Reports don't show true wear. So after a late cut, reversal or refit, rope that never bent can be among the worst, be called worn out, and make `hauls_left` 0.
 - Between two readings of a haul, the rope is taken to run straight from one to the other, at the higher of their tensions. Movement between one haul and the next isn't counted.
 - A paid-out length is rounded to the nearest 0.1 m. A number with more places than README.md allows is refused.
 - A haul is known by its rope and `started_at`. A repeat gets 200, and other readings for the same time get 409. Its `idempotency-key` is ignored.
@@ -36,17 +39,22 @@
 - While the server runs, its time stands still if its clock is set back to within a minute before the last change. It follows a larger step.
 - An entry's `idempotency-key` belongs to the foreman who sent it. Their repeat gets the first reply, however late it comes, and another request with that key gets 409 `key_reused`.
 - If an entry is dated before hauls that are already posted, those are counted again. Each piece, on the rope or in an offcut, is left with the greater of the wear that it showed and its true wear. So one that was wrongly given wear keeps it.
-- Such an entry is refused if those hauls have over 200,000 steps between readings, even if it's an inspection, or if it's a cut that leaves too little rope for them.
+- Such an entry is refused if those hauls have over 200,000 steps between readings, even if it's an inspection, or if it's a cut or a refit that leaves too little rope for them.
+- That limit holds for a failed inspection without `at` too. It gets 409 `too_late` if the saved hauls that are ahead of the server's clock have over 200,000 steps, and the flag then waits until the clock is put right.
 - A haul adds its full wear to each piece that it bent, whenever it's posted, and even if the piece's wear is overstated.
 - On starting, the service replays the log of each rope that was saved without its true wear, once. That corrects `since_inspection`, and lowers no wear. If it can't, as on a full disk, it logs that, serves the rope with figures that may be too high, and tries again at the next start.
-- If such a rope gets a cut, reversal, layout or table that's dated at or before one of its hauls, it's replayed first, so that no haul counts twice. If that takes over about a second, the entry is refused, and can be posted after a restart.
+- If such a rope gets a cut, reversal, refit, layout or table that's dated at or before one of its hauls, it's replayed first, so that no haul counts twice. If that takes over about a second, the entry is refused, and can be posted after a restart.
 - A layout or a table is refused if it would leave a pulley larger than every row.
-- A cut has to leave some rope, and an inspection has to be of rope that's there.
+- A cut or a refit has to leave some rope, and an inspection has to be of rope that's there.
+- A refit has to trim or reverse the rope, or it gets 400. It needn't be a plan that counts, so it may leave a failed stretch on the rope.
+- A refit only repeats another refit. A cut or a reversal with the same `at` and the same effect is other work, and both are done.
 - A rope is never deleted, and its id is never used again. A post for an unknown id gets 404.
 - A section's `since_inspection` is the highest among its pieces that haven't failed.
 - A failed piece is never suggested for inspection, and nor is one with no wear since its last. A section with no wear and no flag isn't among the worst.
 - Sections are counted from the working end. Those that tie in a ranking go by peak wear, and then the nearer comes first.
 - A what-if trims the ends as they are now, and then reverses. Its `hauls_left` is null if the replayed hauls wear nothing. A failed or worn-out piece makes it 0, even one that would stay on the drum, and so does a trim that puts a haul out of reach, even a slack one.
 - A what-if's `hauls_replayed` includes those that are out of reach.
+- Trim plans go by the wear that reports show, as a what-if does. A `hauls_left` of null is more than any number, so it meets any `want_hauls`.
+- Trim plans are refused with 409 `step_too_small` if the remaining rope is over 2,000 steps long, whatever `keep_m` is.
 - An unknown query name is refused after the token and its role are checked, and before the query's values, the body or the rope's id.
 - The largest sizes are a rope of 10 km, 16 pulleys, 100 bytes in a pulley's name, 4,000 bytes in a note, 64 table rows, 10,000 readings in a haul, 50 hauls in a what-if and 1,000 sections in a report.
