@@ -1,5 +1,6 @@
 // What a rope's logbook holds.
 import json { Json }
+import ./forecast { Plan }
 import ./lay { Lay, Side, Span }
 import ./rigging { Pulleys, Rigging, Run, WearTable }
 import ./rope { Verdict, Wear }
@@ -7,6 +8,26 @@ import ./units { Distance, Length, pieces_in }
 
 pub data Layout { pulleys: Pulleys }
 pub data Cut { end: Side, length_m: Length }
+
+// Trims of the ends as they were, and then perhaps a reversal, with no haul in between.
+pub data Refit { trim_working_m: Distance, trim_drum_m: Distance, reversed: Bool }
+  where trim_working_m > 0 or trim_drum_m > 0 or reversed
+
+pub fn Refit.plan(self) -> Plan {
+  Plan {
+    trim_working: pieces_in(@trim_working_m),
+    trim_drum: pieces_in(@trim_drum_m),
+    reverses: @reversed,
+  }
+}
+
+// Returns the lay after a refit, and the marks that were cut off. That's none if it leaves no rope.
+pub spec fn Refit.done_to(self, lay: Lay) -> (Lay, [Span])? {
+  if @trim_working_m.units + @trim_drum_m.units >= lay.length() { return none }
+  (shorter, first) = lay.trimmed(:working, @trim_working_m.units)
+  (shortest, second) = shorter.trimmed(:drum, @trim_drum_m.units)
+  (if @reversed { shortest.reversed() } else { shortest }, first + second)
+}
 
 pub type Note = Text where it.size <= 4_000
 
@@ -29,6 +50,7 @@ pub type Event =
   | cut(Cut)
   | reversal
   | inspection(Inspection)
+  | refit(Refit)
 
 pub Event is Json { tag = :member("type") }
 
@@ -77,6 +99,7 @@ pub spec fn Setup.after(self, event: Event) -> Setup? {
     }
     :reversal => Setup { ..self, lay: @lay.reversed() }
     :inspection(inspection) => if inspection.to_m.units <= @lay.length() { self } else { none }
+    :refit(refit) => Setup { ..self, lay: (try refit.done_to(@lay)).0 }
   }
 }
 

@@ -195,6 +195,7 @@ pub spec fn may_move_hauls(hauls: Hauls, id: Str, at: Moment, event: Event) -> B
 }
 
 spec fn cut_off(lay: Lay, event: Event) -> [Span] {
+  if event is :refit(refit) and refit.done_to(lay) is some((_, offcuts)) { return offcuts }
   :cut(cut) = event else return []
   if cut.length_m.units < lay.length() { [lay.split(cut.end, cut.length_m.units).1] } else { [] }
 }

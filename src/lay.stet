@@ -120,3 +120,12 @@ pub fn Lay.split(self, side: Side, length: Int) -> (Lay, Span) {
     (Lay { ..self, kept: Span { from, to: to - length } }, Span { from: to - length, to })
   }
 }
+
+// Like `split`, but a trim of nothing makes no offcut.
+pub spec fn Lay.trimmed(self, side: Side, length: Int) -> (Lay, [Span]) {
+  require 0 <= length < @length()
+
+  if length == 0 { return (self, []) }
+  (lay, offcut) = @split(side, length)
+  (lay, [offcut])
+}

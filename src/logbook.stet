@@ -219,6 +219,9 @@ fn carry_out(
     }
     :reversal => rope.reverse()
     :inspection(inspection) => inspect(edit rope, inspection, counted)
+    :refit(refit) => rope = refit.plan().applied_to(copy rope) catch NothingLeft {} {
+      fail error.conflict("A refit has to leave some rope.", code: "nothing_left")
+    }
   }
 
   setup = Setup { lay: rope.lay, rigging }

@@ -1,6 +1,6 @@
 // Compares the logbook with a model that handles the rope as the crew does. It's a list that's
 // really cut and turned round, and is wound past the pulleys one piece at a time.
-import ./entries { Cut, Layout }
+import ./entries { Cut, Layout, Refit }
 import ./haul { FineMetres, Reading }
 import ./lay { Side }
 import ./rigging { Pulley, WearRow, WearTable }
@@ -11,6 +11,7 @@ const new_length = 16
 
 type Spot = Int where 0 <= it <= new_length
 type Short = Int where 1 <= it <= 4
+type Trim = Int where 0 <= it <= 4
 type Factor = Int where 1 <= it <= 3
 
 table Load | kn: Int | cost: Int {
@@ -21,6 +22,7 @@ table Load | kn: Int | cost: Int {
 
 data Block { out: Spot, is_small: Bool }
 data Sample { out: Spot, load: Load }
+data Trims { working: Trim, drum: Trim, reverses: Bool } where working > 0 or drum > 0 or reverses
 
 type Step =
   | haul(Sample, Sample, Sample)
@@ -29,6 +31,7 @@ type Step =
   | layout(Block, Block)
   | wear_table(Factor)
   | inspection(Spot, Short, Verdict)
+  | refit(Trims)
 
 data Strand { mark: Int, wear: Int = 0, unseen: Int = 0, has_failed: Bool = false }
 
@@ -81,6 +84,12 @@ fn Model.take_step(edit self, step: Step) -> Bool {
         @strands[at].unseen = 0
         if verdict is :failed { @strands[at].has_failed = true }
       }
+    }
+    :refit(trims) => {
+      if trims.working + trims.drum >= @strands.size { return false }
+      for _ in 0..trims.working { @removed.push(@strands.remove(0)) }
+      for _ in 0..trims.drum { @removed.push(@strands.remove(@strands.size - 1)) }
+      if trims.reverses { @strands.reverse() }
     }
   }
 
@@ -135,6 +144,11 @@ fn post(edit state: State, minute: Int, step: Step) {
       to_m: metres(from + length),
       verdict,
       note: "",
+    })
+    :refit(trims) => :refit(Refit {
+      trim_working_m: metres(trims.working),
+      trim_drum_m: metres(trims.drum),
+      reversed: trims.reverses,
     })
   }
 
