@@ -5,7 +5,7 @@ import json { Json }
 import server/http { Request, Response }
 import server/verbs { Verbs }
 import ./access { Foreman }
-import ./entries { Cut, Event, Inspection, Layout, Note }
+import ./entries { Cut, Event, Inspection, Layout, Note, Refit }
 import ./lay { Side }
 import ./logbook { AlreadyEntered, ClockBehind, Stamp }
 import ./query { NoQuery }
@@ -21,6 +21,7 @@ pub fn add_routes(edit router: http.Router<Text>) {
   router.write("POST /ropes/:id/wear-tables", set_wear_table)
   router.write("POST /ropes/:id/cuts", cut)
   router.write("POST /ropes/:id/reversals", reverse_rope)
+  router.write("POST /ropes/:id/refits", refit)
   router.write("POST /ropes/:id/inspections", inspect)
 }
 
@@ -99,6 +100,22 @@ fn reverse_rope(
   new: NewReversal,
 ) -> Response {
   enter(caller, request, id, new.at, :reversal)
+}
+
+data NewRefit is Json {
+  trim_working_m: Distance = 0,
+  trim_drum_m: Distance = 0,
+  reversed: Bool = false,
+  at: Moment?,
+}
+
+fn refit(caller: Foreman, _: NoQuery, request: Request, id: Str, new: NewRefit) -> Response {
+  NewRefit { trim_working_m, trim_drum_m, reversed, at } = new
+  if trim_working_m == 0 and trim_drum_m == 0 and not reversed {
+    fail error.bad_request("A refit has to trim or reverse the rope.")
+  }
+
+  enter(caller, request, id, at, :refit(Refit { trim_working_m, trim_drum_m, reversed }))
 }
 
 data NewInspection is Json {

@@ -115,7 +115,7 @@ test "a rope needs a plain id, and a length in tenths of a metre" {
 
 test "only a foreman changes a rope" {
   with_server(() => {
-    entries = ["layouts", "wear-tables", "cuts", "reversals", "inspections"]
+    entries = ["layouts", "wear-tables", "cuts", "reversals", "refits", "inspections"]
     for path in ["/ropes"] + entries.map(kind => "/ropes/main/{kind}") {
       expect winch().post(path, "\{}").status() == 403
       expect anonymous().post(path, "\{}").status() == 401
@@ -441,6 +441,7 @@ test "a cut that's sent again is known as a repeat, even after a later entry" {
 table Work   | path: Str     | fields: Str {
   cut        | "cuts"        | `"end":"working","length_m":10,`
   reversal   | "reversals"   | ""
+  refit      | "refits"      | `"trim_working_m":10,"trim_drum_m":5,"reversed":true,`
   layout     | "layouts"     | `"pulleys":[],`
   inspection | "inspections" | `"from_m":0,"to_m":5,"verdict":"passed",`
   wear_table | "wear-tables" | flat_table
@@ -662,7 +663,7 @@ test "each route under /ropes refuses the first query name that it doesn't take"
   with_server(() => {
     register()
     routes = scenarios.served_routes().filter(((_, pattern)) => pattern.starts_with("/ropes"))
-    expect routes.size >= 14
+    expect routes.size >= 15
     for (method, pattern) in routes {
       target = "{pattern.replace(":id", "main")}?{pairs.join("&")}"
       body = if method == "GET" { "" } else { "\{}" }
@@ -690,12 +691,13 @@ fn past(time: Str) -> Moment {
 }
 
 // Installs a rope of 100 m at 06:00. A bend costs 1 from 20 kN, and 6 from 120 kN.
-fn with_past_day(scene: fn()) {
+fn with_past_day(discard_at: Int = 1000, scene: fn()) {
   with_server(() => {
     rows = `[{"pulleys_up_to_mm":600,"from_kn":20,"wear":1},`
       + `{"pulleys_up_to_mm":600,"from_kn":120,"wear":6}]`
 
-    rigging = "\"pulleys\":{block_at(10)},\"wear_table\":\{\"rows\":{rows},\"discard_at\":1000}"
+    wear_table = "\{\"rows\":{rows},\"discard_at\":{discard_at}}"
+    rigging = "\"pulleys\":{block_at(10)},\"wear_table\":{wear_table}"
     rope = "\{\"id\":\"main\",\"length_m\":100,{rigging},\"at\":\"{past("06:00")}\"}"
     expect foreman().post("/ropes", rope).status() == 201
     scene()
@@ -1038,6 +1040,136 @@ test "when a fast clock's haul and a reversal are posted together, only one stre
   })
 }
 
+fn refit(body: Str) -> Reply { foreman().post("/ropes/main/refits", body) }
+
+// On the past day's rope, these put 60 points on 20 m to 30 m, and 30 on 30 m to 40 m.
+fn ten_hauls() {
+  for _ in 0..5 { haul(50, 30, tension: 150) }
+  for _ in 0..5 { haul(40, 30, tension: 150) }
+}
+
+fn fail_near_both_ends() {
+  for stretch in [`"from_m":3.5,"to_m":4.5`, `"from_m":92.3,"to_m":93`] {
+    body = "\{{stretch},\"verdict\":\"failed\"}"
+    expect foreman().post("/ropes/main/inspections", body).status() == 201
+  }
+}
+
+test "a refit trims both ends and reverses, in one entry that survives a restart" {
+  with_past_day(discard_at: 100, () => {
+    ten_hauls()
+    fail_near_both_ends()
+    reply = refit(`{"trim_working_m":5,"trim_drum_m":8,"reversed":true}`)
+    expect reply.status() == 201 and reply.text_at("working_end") == "b"
+    expect reply.json_at("remaining_m") == "87.0" and reply.json_at("removed_m") == "13.0"
+
+    for _ in 0..2 {
+      rope = foreman().get("/ropes/main")
+      expect rope.int_at("offcuts.size") == 2
+      expect rope.json_at("offcuts.0")
+        == `{"marks":{"from_m":0.0,"to_m":5.0},"length_m":5.0,"peak_wear":0,"flagged":true}`
+      expect rope.json_at("offcuts.1")
+        == `{"marks":{"from_m":92.0,"to_m":100.0},"length_m":8.0,"peak_wear":0,"flagged":true}`
+      expect flagged() == "" and wear() == "0-52=0 52-62=30 62-72=60 72-87=0"
+      expect log_size() == 4
+      expect foreman().get("/ropes/main/log").json_at("entries.3.event")
+        == `{"type":"refit","trim_working_m":5.0,"trim_drum_m":8.0,"reversed":true}`
+      power_loss()
+      start([])
+    }
+  })
+}
+
+test "a refit trims the ends as they lie, and a trim of nothing makes no offcut" {
+  with_past_day(() => {
+    expect refit(`{"reversed":true}`).text_at("working_end") == "b"
+    expect refit(`{"trim_working_m":3,"trim_drum_m":0}`).text_at("working_end") == "b"
+    expect refit(`{"trim_drum_m":0.1}`).json_at("remaining_m") == "96.9"
+    rope = foreman().get("/ropes/main")
+    expect rope.int_at("offcuts.size") == 2
+    expect rope.json_at("offcuts.0.marks") == `{"from_m":97.0,"to_m":100.0}`
+    expect rope.json_at("offcuts.1.marks") == `{"from_m":0.0,"to_m":0.1}`
+    expect foreman().get("/ropes/main/log").json_at("entries.1.event")
+      == `{"type":"refit","trim_working_m":0.0,"trim_drum_m":0.0,"reversed":true}`
+  })
+}
+
+test "a late refit counts no haul on a half-refitted rope" {
+  with_past_day(discard_at: 100, () => {
+    hauled("10:00", 50, 30, 150)
+    entered("07:00", "refits", Work.refit.fields)
+    expect wear() == "0-20=0 20-40=6 40-55=0 55-75=6 75-85=0"
+    expect next_inspections() == "20-30=6 30-40=6"
+    again = enter_at(past("07:00"), "refits", Work.refit.fields)
+    expect again.status() == 409 and again.text_at("error") == "already_entered"
+  })
+}
+
+test "a refit that's refused does none of its work" {
+  with_past_day(discard_at: 100, () => {
+    hauled("10:00", 50, 30, 150)
+    for body in [
+      `{}`,
+      `{"trim_working_m":0,"trim_drum_m":0,"reversed":false}`,
+      `{"trim_working_m":-1,"reversed":true}`,
+      `{"trim_drum_m":1.05}`,
+      `{"trim_drum_m":10000.1}`,
+    ] {
+      expect refit(body).status() == 400
+    }
+
+    expect is_unknown_name(refit(`{"trim_drum_m":1,"reverse":true}`), "reverse")
+    expect foreman().post("/ropes/other/refits", `{"reversed":true}`).status() == 404
+    expect winch().post("/ropes/main/refits", `{"reversed":true}`).status() == 403
+
+    var conflicts: List<Reply> = [
+      refit(`{"trim_working_m":60,"trim_drum_m":40}`),
+      enter_at(past("07:00"), "refits", `"trim_working_m":30,"trim_drum_m":20.1,`),
+      enter_at(past("05:00"), "refits", `"reversed":true,`),
+      enter_at(Clock.now() + 6m, "refits", `"reversed":true,`),
+    ]
+
+    _ = haul_ahead()
+    conflicts.push(refit(`{"reversed":true}`))
+    expect conflicts.all(reply => reply.status() == 409)
+    expect conflicts.map(reply => reply.text_at("error")).join(" ")
+      == "nothing_left rope_too_short out_of_order in_future clock_behind"
+
+    rope = foreman().get("/ropes/main")
+    expect rope.json_at("remaining_m") == "100.0" and rope.text_at("working_end") == "a"
+    expect rope.int_at("offcuts.size") == 0 and log_size() == 1
+  })
+}
+
+test "whatever fails, a refit is made whole or not at all, and a retry doesn't repeat it" {
+  with_past_day(() => {
+    _ = simulate(() => enter_now(:refit))
+    rope = foreman().get("/ropes/main")
+    (length, end) = (rope.json_at("remaining_m"), rope.text_at("working_end"))
+    expect "{length} {end} {rope.int_at("offcuts.size")} {log_size()}" is "100.0 a 0 1"
+      | "85.0 b 2 2"
+
+    expect enter_now(:refit).json_at("remaining_m") == "85.0" and log_size() == 2
+  })
+}
+
+test "when a haul and two tries at the refit before it are posted together, it's made once" {
+  with_past_day(() => {
+    statuses = simulate(only: [], () => tasks.map_index(3, i => {
+      if i == 0 {
+        haul_at(past("10:00"), 50, 30, 150).status()
+      } else {
+        enter_at(past("07:00"), "refits", Work.refit.fields).status()
+      }
+    }))
+
+    // If the haul went first, the pieces that it was put on keep what they were given.
+    expect statuses[0] == 201 and statuses.sorted() == [201, 201, 409]
+    expect wear() is "0-20=0 20-40=6 40-85=0" | "0-20=0 20-40=6 40-55=0 55-75=6 75-85=0"
+    expect next_inspections() == "20-30=6 30-40=6"
+  })
+}
+
 // A release that didn't keep true wear saved this. test/upgrade.py lists what was posted to it.
 const old_data = embed "../test/old_data/"
 
@@ -1116,6 +1248,15 @@ test "a late entry doesn't count a haul twice on a rope that's still to be repla
   })
 }
 
+test "nor does a late refit count a haul twice on a rope that's still to be replayed" {
+  with_unreplayed_rope(() => {
+    // This moves the 10:00 haul from marks 30 m to 50 m, onto 35 m to 55 m.
+    entered("07:30", "refits", `"trim_working_m":5,"trim_drum_m":5,`)
+    expect wear() == "0-5=0 5-40=6 40-45=0 45-55=1 55-80=0"
+    expect next_inspections() == "20-30=6 30-40=6"
+  })
+}
+
 test "a wrong clock is reported on a rope that's still to be replayed" {
   with_unreplayed_rope(() => {
     _ = haul_ahead()
@@ -1144,6 +1285,7 @@ fn set_up_crew(_name: Str) -> Customer {
   _ = foreman().post("/ropes/main/layouts", "\{\"pulleys\":{fairlead}}")
   _ = foreman().post("/ropes/main/wear-tables", crew_table)
   _ = reverse_rope()
+  _ = refit(`{"trim_working_m":1,"trim_drum_m":1,"reversed":true}`)
   Customer { people: [foreman(), winch()] }
 }
 
