@@ -6,6 +6,8 @@ import ./rope { Piece, Rope }
 // Lengths to trim from the ends as they are now, in pieces, and whether to reverse the rope then.
 pub data Plan { trim_working: Size, trim_drum: Size, reverses: Bool }
 
+pub fn Plan.removed(self) -> Int { @trim_working + @trim_drum }
+
 pub fn Plan.applied_to(self, take rope: Rope) -> Rope {
   claim fails == (@trim_working + @trim_drum >= rope.lay.length())
   claim if succeeds {
@@ -53,6 +55,8 @@ pub fn replay(rope: Rope, rigging: Rigging, hauls: [Haul]) -> Forecast {
   Forecast { added, hauls_out_of_reach: hauls.size - in_reach.size, hauls_left: left }
 }
 
+pub fn is_spent(piece: Piece, limit: WearLimit) -> Bool { piece.has_failed or piece.wear >= limit }
+
 // Returns how many more hauls the rope can take, if every `hauls` of them wear it by `added`.
 // That's none if they don't wear it at all.
 fn hauls_left(pieces: [Piece], added: [Int], hauls: Size, limit: WearLimit) -> Int? {
@@ -77,7 +81,14 @@ fn hauls_left(pieces: [Piece], added: [Int], hauls: Size, limit: WearLimit) -> I
     }
   }
 
-  if pieces.any(piece => piece.has_failed or piece.wear >= limit) { return 0 }
+  if pieces.any(piece => is_spent(piece, limit)) { return 0 }
+  hauls_to_limit(pieces, added, hauls, limit)
+}
+
+// Like `hauls_left`, for pieces of which none is spent.
+pub fn hauls_to_limit(pieces: [Piece], added: [Int], hauls: Size, limit: WearLimit) -> Int? {
+  require added.size == pieces.size
+
   var fewest: Int? = none
   for at, piece in pieces {
     if added[at] <= 0 { continue }
