@@ -126,7 +126,7 @@ test "only a foreman changes a rope" {
 test "only the crew reads" {
   with_server(() => {
     register()
-    reports = ["log", "wear", "worst", "next-inspections", "what-if"]
+    reports = ["log", "wear", "worst", "next-inspections", "what-if", "trim-plans"]
     for path in ["/ropes", "/ropes/main"] + reports.map(report => "/ropes/main/{report}") {
       expect winch().get(path).status() == 200
       expect anonymous().get(path).status() == 401
@@ -645,13 +645,15 @@ table names_taken(method: Str, pattern: Str) -> Str {
   "GET" | "/ropes" or "/ropes/:id/log" => "from"
   "GET" | "/ropes/:id/worst" or "/ropes/:id/next-inspections" => "section_m count"
   "GET" | "/ropes/:id/what-if"         => "section_m count hauls trim_working_m trim_drum_m reversed"
+  "GET" | "/ropes/:id/trim-plans"      => "hauls step_m keep_m want_hauls"
   _     | _                            => ""
 }
 
 // Every route's names, and some that none takes.
 const query_pairs = [
   "from=", "section_m=5", "count=2", "hauls=3", "trim_working_m=1", "trim_drum_m=1",
-  "reversed=true", "at=2027-01-05T06:00:00Z", "id=main", "Count=2", "reverse",
+  "reversed=true", "step_m=2", "keep_m=5", "want_hauls=4", "at=2027-01-05T06:00:00Z", "id=main",
+  "Count=2", "reverse",
 ]
 
 type Pick = Int where 0 <= it < query_pairs.size
@@ -663,7 +665,7 @@ test "each route under /ropes refuses the first query name that it doesn't take"
   with_server(() => {
     register()
     routes = scenarios.served_routes().filter(((_, pattern)) => pattern.starts_with("/ropes"))
-    expect routes.size >= 15
+    expect routes.size >= 16
     for (method, pattern) in routes {
       target = "{pattern.replace(":id", "main")}?{pairs.join("&")}"
       body = if method == "GET" { "" } else { "\{}" }
@@ -1055,6 +1057,129 @@ fn fail_near_both_ends() {
   }
 }
 
+fn trim_plans(query: Str = "") -> Reply { foreman().get("/ropes/main/trim-plans?{query}") }
+
+// Writes one kind's `least_cut` and `most_hauls`, each as "WORKING,DRUM,HAULS" or "null".
+fn plans(kind: Str, query: Str = "") -> Text {
+  reply = trim_plans(query)
+  ["least_cut", "most_hauls"]
+    .map(best => {
+      if reply.json_at("{kind}.{best}") == "null" { return "null" }
+      ["trim_working_m", "trim_drum_m", "hauls_left"]
+        .map(field => "{reply.json_at("{kind}.{best}.{field}").trim_suffix(".0")}")
+        .join(",")
+    })
+    .join(" ")
+}
+
+fn all_four_plans_are(plan: Str, query: Str = "") -> Bool {
+  ["unreversed", "reversed"].all(kind => plans(kind, query) == "{plan} {plan}")
+}
+
+test "trim plans give the least cut for the hauls that are wanted, and the most hauls" {
+  with_past_day(discard_at: 100, () => {
+    ten_hauls()
+    before = all_reports()
+    reply = trim_plans()
+    expect reply.int_at("hauls_replayed") == 10 and reply.int_at("hauls_left") == 6
+    expect reply.json_at("unreversed.most_hauls")
+      == `{"trim_working_m":20.0,"trim_drum_m":0.0,"reversed":false,"remaining_m":80.0,"hauls_left":16}`
+    expect reply.json_at("reversed.least_cut.reversed") == "true"
+    expect plans("unreversed") == "0,0,6 20,0,16" and plans("reversed") == "0,0,16 0,0,16"
+    expect plans("unreversed", "want_hauls=7") == "10,0,11 20,0,16"
+    expect plans("unreversed", "want_hauls=12") == "20,0,16 20,0,16"
+    expect plans("unreversed", "want_hauls=17") == "null 20,0,16"
+    expect plans("reversed", "want_hauls=17") == "null 0,0,16"
+
+    // The last five hauls only wear 20 m to 30 m.
+    expect trim_plans("hauls=5").int_at("hauls_replayed") == 5
+    expect plans("unreversed", "hauls=5&want_hauls=12") == "20,0,16 20,0,16"
+    expect all_reports() == before
+  })
+}
+
+test "trim plans go by the step, and keep the rope that's needed" {
+  with_past_day(discard_at: 100, () => {
+    ten_hauls()
+    expect plans("unreversed", "step_m=7&want_hauls=7") == "14,0,11 21,0,16"
+    expect plans("unreversed", "step_m=10000") == "0,0,6 0,0,6"
+    expect plans("unreversed", "keep_m=90") == "0,0,6 10,0,11"
+    expect plans("unreversed", "keep_m=90.1") == "0,0,6 0,0,6"
+    expect all_four_plans_are("null", "keep_m=100.1")
+  })
+}
+
+test "trim plans cut off the failed stretches at both ends" {
+  with_past_day(discard_at: 100, () => {
+    ten_hauls()
+    fail_near_both_ends()
+    expect trim_plans().int_at("hauls_left") == 0
+    expect listed(trim_plans(), "flagged") == "3.5-4.5 92.3-93"
+    expect plans("unreversed") == "5,8,6 20,8,16" and plans("reversed") == "5,8,16 5,8,16"
+    expect plans("unreversed", "step_m=0.5") == "4.5,8,6 20,8,16"
+    expect plans("reversed", "step_m=0.5") == "4.5,8,16 4.5,8,16"
+  })
+}
+
+test "trim plans keep a sound side only if it's long enough for the work" {
+  with_past_day(discard_at: 100, () => {
+    ten_hauls()
+    expect inspect(45, 46, "failed").status() == 201
+    expect all_four_plans_are("46,0,16")
+    expect inspect(60, 61, "failed").status() == 201
+    expect all_four_plans_are("null")
+  })
+}
+
+test "trim plans cut off rope that's worn out" {
+  with_past_day(discard_at: 100, () => {
+    ten_hauls()
+    for _ in 0..7 { haul(40, 30, tension: 150) }
+    expect all_four_plans_are("30,0,16")
+  })
+}
+
+test "a haul that's already out of reach doesn't rule out a trim plan" {
+  with_past_day(() => {
+    haul_far_and_near()
+    expect cut("drum", "15").status() == 201
+    expect inspect(50, 51, "failed").status() == 201
+    expect trim_plans().int_at("hauls_replayed") == 2
+    expect trim_plans().int_at("hauls_out_of_reach") == 1
+    expect plans("unreversed") == "0,35,999 0,35,999"
+  })
+}
+
+test "with no hauls, any sound rope will do, and a tie goes to the smaller working trim" {
+  with_past_day(discard_at: 100, () => {
+    expect trim_plans().json_at("hauls_left") == "null"
+    expect inspect(49, 51, "failed").status() == 201
+    expect all_four_plans_are("0,51,null", "want_hauls=500")
+  })
+}
+
+test "trim plans refuse a bad question, and say what step would do" {
+  with_server(() => {
+    expect trim_plans().status() == 404
+    expect post_rope("main", "200.1").status() == 201
+    refusal = trim_plans("step_m=0.1")
+    expect refusal.status() == 409 and refusal.text_at("error") == "step_too_small"
+    expect refusal.contains("0.2 m") and trim_plans("step_m=0.2").status() == 200
+    expect cut("drum", "0.1").status() == 201
+    expect trim_plans("step_m=0.1").status() == 200
+
+    expect trim_plans("hauls=50&step_m=10000&keep_m=10000&want_hauls=1000000000").status() == 200
+    for query in [
+      "step_m=0", "step_m=0.15", "step_m=10000.1", "keep_m=-1", "keep_m=10000.1", "want_hauls=0",
+      "want_hauls=1000000001", "hauls=0", "hauls=51",
+    ] {
+      expect trim_plans(query).status() == 400
+    }
+
+    expect is_unknown_name(trim_plans("keep=5"), "keep")
+  })
+}
+
 test "a refit trims both ends and reverses, in one entry that survives a restart" {
   with_past_day(discard_at: 100, () => {
     ten_hauls()
@@ -1072,6 +1197,7 @@ test "a refit trims both ends and reverses, in one entry that survives a restart
         == `{"marks":{"from_m":92.0,"to_m":100.0},"length_m":8.0,"peak_wear":0,"flagged":true}`
       expect flagged() == "" and wear() == "0-52=0 52-62=30 62-72=60 72-87=0"
       expect log_size() == 4
+      expect trim_plans().int_at("hauls_left") == 16 and plans("reversed") == "0,0,6 0,15,16"
       expect foreman().get("/ropes/main/log").json_at("entries.3.event")
         == `{"type":"refit","trim_working_m":5.0,"trim_drum_m":8.0,"reversed":true}`
       power_loss()

@@ -11,8 +11,9 @@ import ./query { NoQuery, Only }
 import ./rope { NothingLeft }
 import ./state { database }
 import ./survey { Section }
-import ./units { Distance, Length, pieces_in }
-import ./views { Details, Ranking, Scope, Summary, WearMap, WhatIf }
+import ./trims { Needs, StepTooSmall }
+import ./units { Distance, Length, metres, pieces_in }
+import ./views { Details, Ranking, Scope, Summary, TrimPlans, WearMap, WhatIf }
 
 pub fn add_routes(edit router: http.Router<Text>) {
   router.read("GET /ropes", list)
@@ -22,6 +23,7 @@ pub fn add_routes(edit router: http.Router<Text>) {
   router.read("GET /ropes/:id/worst", show_worst)
   router.read("GET /ropes/:id/next-inspections", show_next_inspections)
   router.read("GET /ropes/:id/what-if", show_what_if)
+  router.read("GET /ropes/:id/trim-plans", show_trim_plans)
 }
 
 const page_size = 100
@@ -98,11 +100,13 @@ fn show_next_inspections(
 
 type HaulCount = Int where 1 <= it <= 50
 
+const usual_hauls = 20
+
 data Question is http.Query {
   trim_working_m: Distance = 0,
   trim_drum_m: Distance = 0,
   reversed: Bool = false,
-  hauls: HaulCount = 20,
+  hauls: HaulCount = usual_hauls,
   section_m: Length = usual_section,
   count: Count = usual_count,
 }
@@ -127,6 +131,41 @@ fn show_what_if(
     hauls = latest_hauls(state, id, question.hauls)
     views.what_if(rope, plan, rigging, hauls, scope) catch NothingLeft {} {
       fail error.conflict("A trim has to leave some rope.", code: "nothing_left")
+    }
+  })
+}
+
+type WantedHauls = Int where 1 <= it <= 1_000_000_000
+
+data TrimQuestion is http.Query {
+  hauls: HaulCount = usual_hauls,
+  step_m: Length = 1,
+  keep_m: Distance = 0,
+  want_hauls: WantedHauls = 1,
+}
+
+fn show_trim_plans(
+  _: Crew,
+  _: Only<TrimQuestion>,
+  request: Request,
+  id: Str,
+  question: TrimQuestion,
+) -> TrimPlans {
+  needs = Needs {
+    step: pieces_in(question.step_m),
+    keep: pieces_in(question.keep_m),
+    hauls: question.want_hauls,
+  }
+
+  database.read(request, state => {
+    rope = find_rope(state, id)
+    rigging = current_setup(state, id).rigging
+    hauls = latest_hauls(state, id, question.hauls)
+    views.trim_plans(rope, rigging, hauls, needs) catch StepTooSmall { smallest } {
+      fail error.conflict(
+        "That step is too small for this rope. The smallest that will do is {metres(smallest)} m.",
+        code: "step_too_small",
+      )
     }
   })
 }

@@ -31,7 +31,15 @@ fn work_for(rope: Rope, rigging: Rigging, hauls: [Haul]) -> Work {
   }
 }
 
+// The search may read the whole rope for each step.
+const max_steps = 2_000
+
+pub data StepTooSmall { smallest: Int }
+
 pub fn advise(rope: Rope, rigging: Rigging, hauls: [Haul], needs: Needs) -> Advice {
+  smallest = rope.lay.length().ceil_div(max_steps)
+  if needs.step < smallest { fail StepTooSmall { smallest } }
+
   (pieces, work) = (rope.laid_out(), work_for(rope, rigging, hauls))
   Advice {
     unreversed: choose(offers(pieces, reverses: false, work, needs), needs.hauls),

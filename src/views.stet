@@ -7,6 +7,7 @@ import ./lay { End, Lay, Span }
 import ./rigging { Pulley, Rigging, WearTable }
 import ./rope { Piece, Rope, Wear }
 import ./survey { Section }
+import ./trims { Choice, Needs, Offer }
 import ./units { Metres, metres }
 
 pub data Summary is Json {
@@ -263,4 +264,59 @@ pub fn what_if(rope: Rope, plan: Plan, rigging: Rigging, hauls: [Haul], scope: S
   }
 
   WhatIf { hauls_replayed: hauls.size, as_is: outlook(rope, rigging, hauls, scope), changed }
+}
+
+pub data TrimPlan {
+  trim_working_m: Metres,
+  trim_drum_m: Metres,
+  reversed: Bool,
+  remaining_m: Metres,
+  hauls_left: Int?,
+}
+
+pub TrimPlan is Json { writes_null = true }
+
+fn trim_plan(rope: Rope, offer: Offer) -> TrimPlan {
+  TrimPlan {
+    trim_working_m: metres(offer.plan.trim_working),
+    trim_drum_m: metres(offer.plan.trim_drum),
+    reversed: offer.plan.reverses,
+    remaining_m: metres(rope.lay.length() - offer.plan.removed()),
+    hauls_left: offer.hauls_left,
+  }
+}
+
+pub data BestPlans { least_cut: TrimPlan?, most_hauls: TrimPlan? }
+pub BestPlans is Json { writes_null = true }
+
+fn best_plans(rope: Rope, choice: Choice) -> BestPlans {
+  BestPlans {
+    least_cut: choice.least_cut.map(offer => trim_plan(rope, offer)),
+    most_hauls: choice.most_hauls.map(offer => trim_plan(rope, offer)),
+  }
+}
+
+// The first four fields are of the rope as it is.
+pub data TrimPlans {
+  hauls_replayed: Int,
+  hauls_left: Int?,
+  hauls_out_of_reach: Int,
+  flagged: List<Place>,
+  unreversed: BestPlans,
+  reversed: BestPlans,
+}
+
+pub TrimPlans is Json { writes_null = true }
+
+pub fn trim_plans(rope: Rope, rigging: Rigging, hauls: [Haul], needs: Needs) -> TrimPlans {
+  advice = trims.advise(rope, rigging, hauls, needs)
+  as_is = forecast.replay(rope, rigging, hauls)
+  TrimPlans {
+    hauls_replayed: hauls.size,
+    hauls_left: as_is.hauls_left,
+    hauls_out_of_reach: as_is.hauls_out_of_reach,
+    flagged: flagged(rope),
+    unreversed: best_plans(rope, advice.unreversed),
+    reversed: best_plans(rope, advice.reversed),
+  }
 }
