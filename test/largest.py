@@ -1,5 +1,6 @@
 #!/usr/bin/env python3
 """Puts the largest rope, rigging and hauls through each route of the built server, and kills it."""
+import concurrent.futures
 import datetime
 import json
 import os
@@ -38,10 +39,10 @@ def minute(n):
     return (BEGAN + datetime.timedelta(minutes=n)).isoformat()
 
 
-def haul(number):
-    """Sweeps most of the rope between readings, and turns at a new place each time."""
+def haul(number, reach=9990):
+    """Sweeps most of its reach between readings, and turns at a new place each time."""
     turns = [(number * 5000 + i) * 7 % 49_000 / 10 for i in range(5000)]
-    outs = [out for turn in turns for out in (turn, round(9990 - turn, 1))]
+    outs = [out for turn in turns for out in (turn, round(reach - turn, 1))]
     readings = [{"paid_out_m": out, "tension_kn": 64 + i % 997 / 8} for i, out in enumerate(outs)]
     return {"started_at": minute(number + 1), "readings": readings}
 
@@ -83,10 +84,39 @@ def fill():
     refusal = call("/ropes/spare/inspections", failed, 409)
     assert refusal["error"] == "too_late" and "check the clocks" in refusal["message"]
 
+    # The search has the most to do when the hauls reach half of the rope, and none is worn out.
+    gentle = table | {"rows": [row | {"wear": row["wear"] // 100} for row in rows]}
+    call("/ropes", rope | {"id": "half", "wear_table": gentle})
+    for number in range(50):
+        call("/ropes/half/hauls", haul(number, reach=5000), token=WINCH)
+    refit = {"trim_working_m": 0.1, "trim_drum_m": 0.1, "reversed": True}
+    assert call("/ropes/half/refits", refit | {"at": minute(30)}, 409)["error"] == "too_late"
+    assert call("/ropes/half/refits", refit | at)["remaining_m"] == 9999.8
+
+
+def plan():
+    assert "5.0 m" in call("/ropes/half/trim-plans?step_m=4.9", status=409)["message"]
+    question = "/ropes/half/trim-plans?step_m=5&hauls=50"
+    began = time.monotonic()
+    plans = call(question)
+    assert time.monotonic() - began < 2
+    for kind in ("unreversed", "reversed"):
+        for best in plans[kind].values():
+            trims = "&".join(f"{name}={json.dumps(best[name])}" for name in ("trim_working_m", "trim_drum_m", "reversed"))
+            changed = call(f"/ropes/half/what-if?{trims}&hauls=50")["changed"]
+            assert (changed["hauls_left"], changed["remaining_m"]) == (best["hauls_left"], best["remaining_m"])
+
+    # Several people get the same answer while the winch is posting.
+    with concurrent.futures.ThreadPoolExecutor(4) as pool:
+        asked = [pool.submit(call, question) for _ in range(4)]
+        for number in range(5):
+            call("/ropes/spare/hauls", haul(number), token=WINCH)
+        assert all(each.result() == plans for each in asked)
+
 
 def read():
     finest = "section_m=0.1&count=1000"
-    assert call("/ropes")["ropes"][0]["remaining_m"] == 9999.9
+    assert call("/ropes")["ropes"][1]["remaining_m"] == 9999.9
     assert call("/ropes/main")["flagged"][0]["marks"] == {"from_m": 9998, "to_m": 9999}
     assert len(call("/ropes/main/log")["entries"]) == 7
     assert len(call(f"/ropes/main/worst?{finest}")["stretches"]) == 1000
@@ -101,6 +131,7 @@ def read():
 server = start()
 try:
     fill()
+    plan()
     wear = read()
     server.kill()
     server.wait()
