@@ -468,6 +468,17 @@ pub fn replay_and_enter(edit state: State, id: Str, stamp: Stamp, event: Event) 
       }
   }
 
+  // So a refit that's made now leaves the very rope that a what-if describes.
+  claim if succeeds and stamp.at is none and event is :refit(refit) {
+    (old state).ropes.row(id) is some(was)
+      and state.ropes.row(id) is some(now)
+      and if refit.plan().applied_to(was) returns planned {
+        now.lay == planned.lay and every mark, piece in planned.pieces {
+          now.pieces[mark].wear == piece.wear and now.pieces[mark].has_failed == piece.has_failed
+        }
+      }
+  }
+
   // This is what `State.rules` needs of the two steps together.
   claim if succeeds {
     (old state).ropes.row(id) is some(was)
