@@ -34,6 +34,46 @@ pub fn Plan.applied_to(self, take rope: Rope) -> Rope {
   changed
 }
 
+// What's left of a rope that's laid out as `pieces`, from its new working end.
+pub spec fn Plan.kept(self, pieces: [Piece]) -> [Piece] {
+  require @trim_working + @trim_drum <= pieces.size
+
+  middle = pieces[@trim_working..pieces.size - @trim_drum]
+  if @reverses { middle.reversed() } else { middle }
+}
+
+// The `changed.hauls_left` of a what-if, or 0 if it's refused.
+pub spec fn Plan.hauls_left(self, pieces: [Piece], rigging: Rigging, hauls: [Haul]) -> Int? {
+  opaque
+
+  (length, limit) = (pieces.size - @trim_working - @trim_drum, rigging.wear_table.discard_at)
+  reached = within_reach(hauls, pieces.size)
+  if length <= 0 or any haul in reached { not haul.fits(length) } { return 0 }
+  if any piece in @kept(pieces) { is_spent(piece, limit) } { return 0 }
+  fewest_hauls(@kept(pieces), added_by(reached, rigging, length), reached.size, limit)
+}
+
+pub spec fn within_reach(hauls: [Haul], length: Int) -> [Haul] {
+  hauls.filter(haul => haul.fits(length))
+}
+
+pub spec fn added_by(hauls: [Haul], rigging: Rigging, length: Int) -> [Int] {
+  runs = hauls.flat_map(haul => haul.as_runs())
+  range_list(0, length).map(distance => rigging.wear_at(runs, distance))
+}
+
+// How many hauls the piece that reaches the limit soonest can take. That's none if none is worn.
+pub spec fn fewest_hauls(pieces: [Piece], added: [Int], hauls: Int, limit: Int) -> Int? {
+  require added.size == pieces.size
+
+  if pieces.size == 0 { return none }
+  last = pieces.size - 1
+  others = fewest_hauls(pieces[..last], added[..last], hauls, limit)
+  if added[last] <= 0 { return others }
+  left = (limit - pieces[last].wear) * hauls / added[last]
+  min(others else left, left)
+}
+
 // `added` is the wear from the hauls that the rope is long enough for, by distance.
 pub data Forecast { added: List<Int>, hauls_out_of_reach: Int, hauls_left: Int? }
 
@@ -56,6 +96,28 @@ pub fn replay(rope: Rope, rigging: Rigging, hauls: [Haul]) -> Forecast {
 }
 
 pub fn is_spent(piece: Piece, limit: WearLimit) -> Bool { piece.has_failed or piece.wear >= limit }
+
+// A replay on the changed rope gives the plan's figure, so long as it can do the same work.
+pub proof fn replay_agrees(plan: Plan, rope: Rope, rigging: Rigging, hauls: [Haul]) {
+  claim if plan.applied_to(rope) returns planned {
+    plan.hauls_left(rope.laid_out(), rigging, hauls)
+      == if hauls.any(
+        haul => haul.fits(rope.lay.length()) and not haul.fits(planned.lay.length())
+      ) {
+        0
+      } else {
+        replay(planned, rigging, hauls).hauls_left
+      }
+  }
+
+  if plan.removed() >= rope.lay.length() { return }
+  planned = plan.applied_to(rope)
+  (length, reached) = (planned.lay.length(), within_reach(hauls, rope.lay.length()))
+  if hauls.any(haul => haul.fits(rope.lay.length()) and not haul.fits(length)) { return }
+  prove within_reach(hauls, length) == reached
+  prove planned.laid_out() == plan.kept(rope.laid_out())
+  prove replay(planned, rigging, hauls).added == added_by(reached, rigging, length)
+}
 
 // Returns how many more hauls the rope can take, if every `hauls` of them wear it by `added`.
 // That's none if they don't wear it at all.
@@ -81,6 +143,10 @@ fn hauls_left(pieces: [Piece], added: [Int], hauls: Size, limit: WearLimit) -> I
     }
   }
 
+  claim if not pieces.any(piece => is_spent(piece, limit)) {
+    result == fewest_hauls(pieces, added, hauls, limit)
+  }
+
   if pieces.any(piece => is_spent(piece, limit)) { return 0 }
   hauls_to_limit(pieces, added, hauls, limit)
 }
@@ -89,8 +155,12 @@ fn hauls_left(pieces: [Piece], added: [Int], hauls: Size, limit: WearLimit) -> I
 pub fn hauls_to_limit(pieces: [Piece], added: [Int], hauls: Size, limit: WearLimit) -> Int? {
   require added.size == pieces.size
 
+  claim result == fewest_hauls(pieces, added, hauls, limit)
+
   var fewest: Int? = none
   for at, piece in pieces {
+    invariant fewest == fewest_hauls(pieces[..at], added[..at], hauls, limit)
+
     if added[at] <= 0 { continue }
     left = (limit - piece.wear) * hauls / added[at]
     fewest = min(fewest else left, left)

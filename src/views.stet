@@ -257,7 +257,13 @@ pub fn what_if(rope: Rope, plan: Plan, rigging: Rigging, hauls: [Haul], scope: S
       and (if does_same_work { result.changed.hauls_left == alone.hauls_left })
   }
 
+  // Trim plans are held to the same figure.
+  claim if succeeds {
+    result.changed.hauls_left == plan.hauls_left(rope.laid_out(), rigging, hauls)
+  }
+
   planned = plan.applied_to(rope)
+  proof forecast.replay_agrees(plan, rope, rigging, hauls)
   var changed = outlook(planned, rigging, hauls, scope)
   if hauls.any(haul => haul.fits(rope.lay.length()) and not haul.fits(planned.lay.length())) {
     changed.hauls_left = 0
