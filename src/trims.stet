@@ -3,7 +3,9 @@
 // A haul wears a rope by distance from the working end, so a plan's `hauls_left` depends only on
 // the *near* trim, at the end that will be working. The *far* trim just has to take off whatever is
 // spent, and more than that gains nothing. So there's only one plan to try for each near trim.
-import ./forecast { Plan, hauls_to_limit, is_spent }
+part proofs/trims
+
+import ./forecast { Plan, added_by, fewest_hauls, hauls_to_limit, is_spent, within_reach }
 import ./haul { Haul }
 import ./rigging { Rigging, WearLimit }
 import ./rope { Piece, Rope }
@@ -17,10 +19,75 @@ pub data Offer { plan: Plan, hauls_left: Int? }
 pub data Choice { least_cut: Offer?, most_hauls: Offer? }
 pub data Advice { unreversed: Choice, reversed: Choice }
 
+// Whether the offer is a plan that counts, with the `hauls_left` that a what-if gives it.
+pub spec fn Offer.counts(
+  self,
+  pieces: [Piece],
+  rigging: Rigging,
+  hauls: [Haul],
+  needs: Needs,
+) -> Bool {
+  Plan { trim_working, trim_drum, .. } = @plan
+  trim_working % needs.step == 0
+    and trim_drum % needs.step == 0
+    and pieces.size - trim_working - trim_drum >= max(needs.keep, 1)
+    and @hauls_left == @plan.hauls_left(pieces, rigging, hauls)
+    and @hauls_left != 0
+}
+
+spec fn is_more(left: Int?, other: Int?) -> Bool {
+  other is some(fewer) and (left is none or left is some(more) and more > fewer)
+}
+
+spec fn Offer.beats_on_cut(self, other: Offer) -> Bool {
+  if @plan.removed() != other.plan.removed() { return @plan.removed() < other.plan.removed() }
+  @beats_on_hauls(other)
+}
+
+spec fn Offer.beats_on_hauls(self, other: Offer) -> Bool {
+  if @hauls_left != other.hauls_left { return is_more(@hauls_left, other.hauls_left) }
+  if @plan.removed() != other.plan.removed() { return @plan.removed() < other.plan.removed() }
+  @plan.trim_working < other.plan.trim_working
+}
+
+// Whether the choice has plans that are at least as good as this offer.
+spec fn Choice.matches(self, offer: Offer, wanted: Int) -> Bool {
+  @most_hauls is some(most)
+    and not offer.beats_on_hauls(most)
+    and (is_more(wanted, offer.hauls_left)
+      or @least_cut is some(least) and not offer.beats_on_cut(least))
+}
+
+// Whether these are the best of all the plans of their kind, and are none only if there are none.
+pub spec fn Choice.is_best(
+  self,
+  reverses: Bool,
+  pieces: [Piece],
+  rigging: Rigging,
+  hauls: [Haul],
+  needs: Needs,
+) -> Bool {
+  (if @most_hauls is some(most) {
+    most.plan.reverses == reverses and most.counts(pieces, rigging, hauls, needs)
+  })
+    and (if @least_cut is some(least) {
+      least.plan.reverses == reverses
+        and least.counts(pieces, rigging, hauls, needs)
+        and not is_more(needs.hauls, least.hauls_left)
+    })
+    and every offer: Offer {
+      if offer.plan.reverses == reverses and offer.counts(pieces, rigging, hauls, needs) {
+        @matches(offer, needs.hauls)
+      }
+    }
+}
+
 // The hauls that the rope can reach now. They need `added.size` of rope, and wear it by `added`.
 data Work { added: List<Int>, hauls: Size, limit: WearLimit }
 
 fn work_for(rope: Rope, rigging: Rigging, hauls: [Haul]) -> Work {
+  claim result.is_for(rope.lay.length(), rigging, hauls)
+
   in_reach = hauls.filter(haul => haul.fits(rope.lay.length()))
   runs = in_reach.flat_map(haul => haul.runs())
   reach = runs.map(run => run.longer).max() else 0
@@ -37,21 +104,43 @@ const max_steps = 2_000
 pub data StepTooSmall { smallest: Int }
 
 pub fn advise(rope: Rope, rigging: Rigging, hauls: [Haul], needs: Needs) -> Advice {
+  claim fails == (rope.lay.length() > 2_000 * needs.step)
+  claim if fails StepTooSmall { smallest } {
+    2_000 * (smallest - 1) < rope.lay.length() <= 2_000 * smallest
+  }
+
+  claim if succeeds {
+    result.unreversed.is_best(false, rope.laid_out(), rigging, hauls, needs)
+      and result.reversed.is_best(true, rope.laid_out(), rigging, hauls, needs)
+  }
+
   smallest = rope.lay.length().ceil_div(max_steps)
   if needs.step < smallest { fail StepTooSmall { smallest } }
 
   (pieces, work) = (rope.laid_out(), work_for(rope, rigging, hauls))
-  Advice {
-    unreversed: choose(offers(pieces, reverses: false, work, needs), needs.hauls),
-    reversed: choose(offers(pieces.reversed(), reverses: true, work, needs), needs.hauls),
-  }
+  straight = offers(pieces, reverses: false, work, needs)
+  turned = offers(pieces.reversed(), reverses: true, work, needs)
+  (unreversed, reversed) = (choose(straight, needs.hauls), choose(turned, needs.hauls))
+  proof no_plan_is_missed(unreversed, straight, false, pieces, work, rigging, hauls, needs)
+  proof no_plan_is_missed(reversed, turned, true, pieces, work, rigging, hauls, needs)
+  Advice { unreversed, reversed }
 }
 
 // Returns the best plan that counts for each near trim. `pieces` begins at the near end.
 fn offers(pieces: [Piece], reverses: Bool, work: Work, needs: Needs) -> List<Offer> {
+  claim are_enough(result, pieces, reverses, work, needs)
+
   sound_to = next_spent(pieces, work.limit)
   var found = List<Offer>()
-  for near in 0..pieces.size by needs.step {
+  for near in 0..pieces.size {
+    invariant every offer in found { offer.is_sound(pieces, reverses, work, needs) }
+    invariant every offer: Offer {
+      if offer.near() < near and offer.is_sound(pieces, reverses, work, needs) {
+        found.any(each => each.stands_in_for(offer))
+      }
+    }
+
+    if near % needs.step != 0 { continue }
     far = (pieces.size - sound_to[near]).round_up(needs.step)
     remaining = pieces.size - near - far
     if remaining <= 0 or remaining < needs.keep or remaining < work.added.size { continue }
@@ -68,8 +157,14 @@ fn offers(pieces: [Piece], reverses: Bool, work: Work, needs: Needs) -> List<Off
 
 // Returns where the first spent piece is, from each piece on. That's the rope's end if none is.
 fn next_spent(pieces: [Piece], limit: WearLimit) -> List<Int> {
+  claim result.size == pieces.size
+  claim every from, to in result { is_next_spent(pieces, limit, from, to) }
+
   var found = List.filled(pieces.size, 0), next = pieces.size
   for at, piece in reverse pieces {
+    invariant is_next_spent(pieces, limit, at, next)
+    invariant every from in at..pieces.size { is_next_spent(pieces, limit, from, found[from]) }
+
     if is_spent(piece, limit) { next = at }
     found[at] = next
   }
@@ -78,6 +173,8 @@ fn next_spent(pieces: [Piece], limit: WearLimit) -> List<Int> {
 }
 
 fn choose(offers: [Offer], wanted: Int) -> Choice {
+  claim result.is_best_of(offers, wanted)
+
   enough = offers.filter(
     offer => offer.hauls_left is none or offer.hauls_left is some(left) and left >= wanted
   )
