@@ -292,6 +292,55 @@ fn trim_plan(rope: Rope, offer: Offer) -> TrimPlan {
   }
 }
 
+spec fn shows_offer(shown: TrimPlan?, found: Offer?, rope: Rope) -> Bool {
+  offer = found else return shown is none
+  shown is some(plan)
+    and plan.trim_working_m.units == offer.plan.trim_working
+    and plan.trim_drum_m.units == offer.plan.trim_drum
+    and plan.reversed == offer.plan.reverses
+    and (plan.remaining_m + plan.trim_working_m + plan.trim_drum_m).units == rope.lay.length()
+    and plan.hauls_left == offer.hauls_left
+}
+
+// Whether a foreman who follows this plan is left with sound rope, and enough of it.
+spec fn is_safe(shown: TrimPlan?, rope: Rope, limit: Int, hauls: [Haul], keep: Int) -> Bool {
+  plan = shown else return true
+  (from, to) = (plan.trim_working_m.units, rope.lay.length() - plan.trim_drum_m.units)
+  0 <= from < to <= rope.lay.length()
+    and to - from >= keep
+    and every distance in from..to {
+      not piece_at(rope, distance).has_failed and piece_at(rope, distance).wear < limit
+    }
+    and every haul in hauls {
+      if haul.fits(rope.lay.length()) { haul.fits(to - from) }
+    }
+}
+
+proof fn is_safe_if_it_counts(
+  found: Offer?,
+  rope: Rope,
+  rigging: Rigging,
+  hauls: [Haul],
+  needs: Needs,
+) {
+  require if found is some(offer) { offer.counts(rope.laid_out(), rigging, hauls, needs) }
+
+  claim every shown: TrimPlan? {
+    if shows_offer(shown, found, rope) {
+      is_safe(shown, rope, rigging.wear_table.discard_at, hauls, needs.keep)
+    }
+  }
+
+  offer = found else return
+  (plan, pieces) = (offer.plan, rope.laid_out())
+  (from, to) = (plan.trim_working, pieces.size - plan.trim_drum)
+  prove every distance in from..to {
+    at = if plan.reverses { to - 1 - distance } else { distance - from }
+    plan.kept(pieces)[at] == piece_at(rope, distance)
+      and not forecast.is_spent(plan.kept(pieces)[at], rigging.wear_table.discard_at)
+  }
+}
+
 pub data BestPlans { least_cut: TrimPlan?, most_hauls: TrimPlan? }
 pub BestPlans is Json { writes_null = true }
 
@@ -315,7 +364,33 @@ pub data TrimPlans {
 pub TrimPlans is Json { writes_null = true }
 
 pub fn trim_plans(rope: Rope, rigging: Rigging, hauls: [Haul], needs: Needs) -> TrimPlans {
+  claim fails == (rope.lay.length() > 2_000 * needs.step)
+  claim if succeeds {
+    as_is = forecast.replay(rope, rigging, hauls)
+    result.hauls_left == as_is.hauls_left
+      and result.hauls_out_of_reach == as_is.hauls_out_of_reach
+      and shows_each_flag(result.flagged, rope)
+  }
+
+  claim if succeeds and trims.advise(rope, rigging, hauls, needs) returns advice {
+    shows_offer(result.unreversed.least_cut, advice.unreversed.least_cut, rope)
+      and shows_offer(result.unreversed.most_hauls, advice.unreversed.most_hauls, rope)
+      and shows_offer(result.reversed.least_cut, advice.reversed.least_cut, rope)
+      and shows_offer(result.reversed.most_hauls, advice.reversed.most_hauls, rope)
+  }
+
+  claim if succeeds {
+    every best in [result.unreversed, result.reversed] {
+      is_safe(best.least_cut, rope, rigging.wear_table.discard_at, hauls, needs.keep)
+        and is_safe(best.most_hauls, rope, rigging.wear_table.discard_at, hauls, needs.keep)
+    }
+  }
+
   advice = trims.advise(rope, rigging, hauls, needs)
+  proof is_safe_if_it_counts(advice.unreversed.least_cut, rope, rigging, hauls, needs)
+  proof is_safe_if_it_counts(advice.unreversed.most_hauls, rope, rigging, hauls, needs)
+  proof is_safe_if_it_counts(advice.reversed.least_cut, rope, rigging, hauls, needs)
+  proof is_safe_if_it_counts(advice.reversed.most_hauls, rope, rigging, hauls, needs)
   as_is = forecast.replay(rope, rigging, hauls)
   TrimPlans {
     hauls_replayed: hauls.size,
