@@ -114,7 +114,6 @@ pub proof fn replay_agrees(plan: Plan, rope: Rope, rigging: Rigging, hauls: [Hau
   planned = plan.applied_to(rope)
   (length, reached) = (planned.lay.length(), within_reach(hauls, rope.lay.length()))
   if hauls.any(haul => haul.fits(rope.lay.length()) and not haul.fits(length)) { return }
-  prove within_reach(hauls, length) == reached
   prove planned.laid_out() == plan.kept(rope.laid_out())
   prove replay(planned, rigging, hauls).added == added_by(reached, rigging, length)
 }

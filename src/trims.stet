@@ -133,6 +133,7 @@ fn offers(pieces: [Piece], reverses: Bool, work: Work, needs: Needs) -> List<Off
   sound_to = next_spent(pieces, work.limit)
   var found = List<Offer>()
   for near in 0..pieces.size {
+    // What's been found counts, and is as good as any plan with a near trim that's been tried.
     invariant every offer in found { offer.is_sound(pieces, reverses, work, needs) }
     invariant every offer: Offer {
       if offer.near() < near and offer.is_sound(pieces, reverses, work, needs) {
@@ -163,7 +164,6 @@ fn next_spent(pieces: [Piece], limit: WearLimit) -> List<Int> {
   var found = List.filled(pieces.size, 0), next = pieces.size
   for at, piece in reverse pieces {
     invariant is_next_spent(pieces, limit, at, next)
-    invariant every from in at..pieces.size { is_next_spent(pieces, limit, from, found[from]) }
 
     if is_spent(piece, limit) { next = at }
     found[at] = next

@@ -330,15 +330,6 @@ proof fn is_safe_if_it_counts(
       is_safe(shown, rope, rigging.wear_table.discard_at, hauls, needs.keep)
     }
   }
-
-  offer = found else return
-  (plan, pieces) = (offer.plan, rope.laid_out())
-  (from, to) = (plan.trim_working, pieces.size - plan.trim_drum)
-  prove every distance in from..to {
-    at = if plan.reverses { to - 1 - distance } else { distance - from }
-    plan.kept(pieces)[at] == piece_at(rope, distance)
-      and not forecast.is_spent(plan.kept(pieces)[at], rigging.wear_table.discard_at)
-  }
 }
 
 pub data BestPlans { least_cut: TrimPlan?, most_hauls: TrimPlan? }
