@@ -1,6 +1,6 @@
 # Wear along a logging rope
 
-An HTTP service that maps every haul onto the stretches of wire rope that bent under load, following the rope as it is trimmed and reversed. It reports the worst stretches, where to inspect next, and how a trim or a reversal would shift the wear.
+An HTTP service that maps every haul onto the stretches of wire rope that bent under load, following the rope as it is trimmed and reversed. It reports the worst stretches, where to inspect next, how a trim or a reversal would shift the wear, and which trim is best.
 
 ## Running it
 Build it with `stet build`. Each token setting is a list of `name:token` pairs, with commas between them. Use long random tokens.
@@ -11,10 +11,10 @@ Build it with `stet build`. Each token setting is a list of `name:token` pairs, 
 
 It listens on `HOST` and `PORT` (127.0.0.1:8080), and keeps its data in the folder `DATA` (data/). If it's reached by a host name, put that in `HOSTS`.
 
-The first start on data from an earlier release replays each rope's hauls, which takes about 10 seconds for 30,000 on the longest rope. That release can't open the data afterwards, so copy the folder first.
+The first start on data from a release that didn't keep true wear replays each rope's hauls, which takes about 10 seconds for 30,000 on the longest rope. That release can't open the data afterwards, so copy the folder first. Nor can a release from before refits open data that has one.
 
 ## An example
-Install a 600 m rope, post a haul, fail a stretch, and ask what a trim and a reversal would do.
+Install a 600 m rope, post a haul, fail a stretch, find the best trim, and enter it.
 
     foreman() { curl -H 'authorization: Bearer [REDACTED]' "127.0.0.1:8080$@"; }
     winch() { curl -H 'authorization: Bearer [REDACTED]' "127.0.0.1:8080$@"; }
@@ -31,12 +31,12 @@ Install a 600 m rope, post a haul, fail a stretch, and ask what a trim and a rev
 
     foreman /ropes/main/inspections --json '{"from_m": 4, "to_m": 6, "verdict": "failed"}'
     foreman '/ropes/main/worst?count=2'
-    foreman '/ropes/main/what-if?trim_working_m=10&reversed=true&count=1'
-    foreman /ropes/main/cuts --json '{"end": "working", "length_m": 10}'
-    foreman /ropes/main/reversals --json '{}'
+    foreman '/ropes/main/trim-plans?keep_m=400&want_hauls=3000'
+    foreman '/ropes/main/what-if?trim_working_m=6&reversed=true&count=1'
+    foreman /ropes/main/refits --json '{"trim_working_m": 6, "reversed": true}'
     foreman /ropes/main/wear
 
-The haul puts 6 points on the rope from 268 m to 298 m, and 1 point from 8 m to 268 m. After the cut and the reversal, the 6 points are at 302 m to 332 m.
+The haul puts 6 points on the rope from 268 m to 298 m, and 1 point from 8 m to 268 m. The failed stretch makes `hauls_left` 0. The least cut is 6 m from the working end, which gives 3,332 hauls, or 3,333 if the rope is reversed too. After that refit, the rope has no flag, and the 6 points are at 302 m to 332 m.
 
 ## Measurements
 - Lengths are in metres, to 0.1 m, and wear is kept for each 0.1 m. `paid_out_m` and tensions may have three places.
@@ -58,7 +58,10 @@ Every route but `GET /healthz` needs a token. A winch may read, and post hauls. 
 | `/ropes/ID/wear-tables` | `rows` and `discard_at`, for hauls from then on |
 | `/ropes/ID/cuts` | `end` (`working` or `drum`) and `length_m` |
 | `/ropes/ID/reversals` | `{}` |
+| `/ropes/ID/refits` | `trim_working_m` (0), `trim_drum_m` (0) and `reversed` (false) |
 | `/ropes/ID/inspections` | `from_m`, `to_m`, `verdict` (`passed` or `failed`), and a `note` if wanted |
+
+A refit trims the ends as they are, and then reverses. It's one entry, and each trim above 0 makes an offcut, the working end's first. **Enter work that was done together as one refit.** If separate cuts and a reversal are posted late, the later hauls are counted again after each, and the rope keeps wear for a way that it never lay. A refit that does nothing gets 400, and one that leaves no rope gets 409 `nothing_left`.
 
 **A rope takes no haul from before its `at`,** which is the time of the post if it's left out. So register one that's already at work with the time that it was installed.
 
@@ -73,12 +76,33 @@ Hauls may be posted late and in any order, and sending one again is harmless. Ea
 | `/ropes/ID/worst` | Sections that failed inspection, and then those with the highest peak wear |
 | `/ropes/ID/next-inspections` | Sections with the most wear since they were last inspected |
 | `/ropes/ID/what-if` | The rope `as_is`, and `changed` by `trim_working_m`, `trim_drum_m` and `reversed=true` |
+| `/ropes/ID/trim-plans` | The best trims, with and without a reversal |
 
-The last three take `section_m` (10) and `count` (5). The last four also list every `flagged` stretch on the rope. If a list has `next`, pass that as `?from=` for its next page.
+`worst`, `next-inspections` and `what-if` take `section_m` (10) and `count` (5). The last five list every `flagged` stretch on the rope. If a list has `next`, pass that as `?from=` for its next page.
 
 A what-if replays the latest `hauls` (20) over today's pulleys. For each rope, `worst` is where today's wear would lie, `busiest` is where new wear would fall, and `hauls_left` is how many more such hauls it would take, on average, before a piece passed `discard_at`. Hauls that the rope is too short for are left out, and counted in `hauls_out_of_reach`. But `changed.hauls_left` is 0 if the trim puts a haul out of reach that the rope can reach as it is. One that's already out of reach makes neither figure 0.
 
 A refusal is JSON with an `error` code and a `message`. Every route under `/ropes` refuses a name that it doesn't take, in a body or a query, with 400 `unknown_name` and the first such name in `field`. A post takes no query.
+
+## Finding the best trim
+`trim-plans` takes these, and changes nothing.
+
+| Name | If left out | Meaning |
+|-|-|-|
+| `hauls` | 20 | How many of the latest hauls to replay, up to 50 |
+| `step_m` | 1 | Each trim is a whole multiple of this, or 0. From 0.1 to 10,000 |
+| `keep_m` | 0 | The least rope that must remain, up to 10,000 |
+| `want_hauls` | 1 | How many more hauls are needed, up to 1,000,000,000 |
+
+A *plan* is a `trim_working_m`, a `trim_drum_m` and `reversed`, and doing nothing is a plan too. Its `hauls_left` is what-if's `changed.hauls_left`, and null ranks above every number. It *counts* if that isn't 0, and it leaves some rope and at least `keep_m`.
+
+The reply has `hauls_replayed`, and the rope's `hauls_left`, `hauls_out_of_reach` and `flagged` as it is. `unreversed` and `reversed` each hold two plans that count, with their `remaining_m` and `hauls_left`. Where there's no such plan, it's null.
+- `least_cut` removes the least rope among those that give at least `want_hauls`. Ties go to more hauls.
+- `most_hauls` gives the most hauls, whatever `want_hauls` is. Ties go to less rope removed.
+
+Any tie that's left goes to the smaller `trim_working_m`. If the remaining rope is over 2,000 steps long, the reply is 409 `step_too_small`, with the smallest step that would do. The largest request takes about 0.3 seconds.
+
+**`most_hauls` will give up any length of rope for one more haul,** down to `keep_m` or the longest replayed haul. So set `keep_m` to what the drum's wraps and the next setting need.
 
 ## If an inspection is refused
 A refused inspection flags nothing, so don't leave it there.
@@ -113,7 +137,7 @@ Those three hold on a new server, and each change keeps them. That an earlier re
 
 **Proved, of the functions that the routes call:**
 - Remaining and removed lengths add up exactly to the original.
-- A cut or a reversal shifts each piece's distance from the working end by just the right amount.
+- A cut, a reversal or a refit shifts each piece's distance from the working end by just the right amount.
 - A haul wears just the pieces that passed a pulley, by what the table says. A heavier load or a smaller pulley never costs less.
 - A haul adds its full wear to every piece that it bent, and one that's sent again changes nothing.
 - An entry is refused as a repeat just if the log has one with its `at` and contents.
@@ -122,12 +146,14 @@ Those three hold on a new server, and each change keeps them. That an earlier re
 - Each `flagged` list covers just the flagged pieces that are still on the rope, and the wear map gives every piece its own wear.
 - Every piece is in a section, whose figures are those of its pieces. Before it's cut to `count`, `worst` has every worn or failed piece, with the failed sections first and then by peak wear. Likewise `next-inspections` has every piece that hasn't failed and has wear since its last inspection, with the most first.
 - A what-if trims the ends that it names, and then reverses. Its `worst` is ranked as above. Given the hauls to replay, `hauls_left` is 0 while the rope has a failed or worn-out piece, or if the trim puts one of those hauls out of reach. Otherwise it's never too many or too few.
+- Given the hauls to replay, a suggested plan keeps no failed or worn-out rope, and leaves enough for `keep_m` and for each of those hauls that the rope can reach now. It has the `hauls_left` that a what-if gives it. No plan that counts beats it, ties included, and null means that there's none. The search is refused just if the rope is over 2,000 steps long.
+- A refit that's accepted makes one entry, and its offcuts in order. Each piece is left with the greater of the wear that it showed and its true wear under the whole refit. One without `at` leaves the length, wear and flags of the rope that a what-if describes.
 
 **Only tested:**
 - That each route hands those functions what was sent, and replies with what they return. Which code a refusal has.
 - That an earlier release's data opens, and that the replay finds its true wear. That includes faults during the first start, and a rope whose replay can't be saved: it's served, takes posts, counts no haul twice, and is put right at the next start.
 - Which hauls a what-if replays, its `busiest` list, the order of sections that tie, the list of offcuts, the pages of a list, and that the wear map joins neighbours of equal wear.
-- That an acknowledged haul survives crashes and disk faults. That a refused request changes nothing and leaves its key unused. Retries by `idempotency-key`, and callers who post at the same time.
-- That unknown query names are refused, which token has which role, who may read, and the largest sizes (test/largest.py).
+- That an acknowledged haul survives crashes and disk faults. That a refused request changes nothing and leaves its key unused, and that a crash never saves part of a refit. Retries by `idempotency-key`, and callers who post at the same time.
+- That unknown query names are refused, which token has which role, who may read, and the largest sizes and their speed (test/largest.py).
 
-The logbook is also compared, after every post, with a model rope that's wound one piece at a time. That checks the terms in which the claims are written (src/history.stet).
+The logbook is also compared, after every post, with a model rope that's wound one piece at a time. That checks the terms in which the claims are written (src/history.stet). The trim search is compared with asking what-if about every plan, on small ropes.
