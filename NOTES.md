@@ -1,7 +1,7 @@
 # Notes
 
 ## Open questions
-None.
+- Should a failed inspection make a rope's `condition` `stop`? The ticket only says what wear does to it. But `good` tells the driver to haul on, and a failed stretch stays flagged whatever its wear (rule 4). So a rope says `stop` while it has one, even at 0 percent, just as its `hauls_left` is 0.
 
 ## Rules that must always hold
 1. Wear stays with the same physical piece of rope through every cut, reversal and refit.
@@ -19,6 +19,8 @@ None.
 13. A suggested plan never keeps failed or worn-out rope, or leaves too little for `keep_m` or for a replayed haul that the rope can reach now.
 14. What-if gives a suggested plan the same `hauls_left`. No plan that counts beats it, and null means that there's none.
 15. A refit happens whole or not at all, so no haul is counted on a half-refitted rope. One without `at` leaves the rope's length, wear and flags just as what-if showed them.
+16. The list and a rope's own reply give the same `peak_wear`, `used_percent` and `condition`, and `peak_wear` is the highest wear on the wear map.
+17. A rope with a worn-out or failed piece on it always says `stop`.
 
 ## Other rules
 - There's one crew, and all of its tokens reach every rope.
@@ -27,7 +29,7 @@ None.
 - Paid-out length goes to the working end as it is now, so the winch's counter has to be set again after a cut at that end.
 - A rope can only be cut from an end, and is never spliced.
 - No entry can be taken back, even a cut or a failed inspection with the wrong figures.
-- Reports don't show true wear. So after a late cut, reversal or refit, rope that never bent can be among the worst, be called worn out, and make `hauls_left` 0.
+- Reports don't show true wear. So after a late cut, reversal or refit, rope that never bent can be among the worst, be called worn out, make `hauls_left` 0, and set the rope's `peak_wear` and `condition`.
 - Between two readings of a haul, the rope is taken to run straight from one to the other, at the higher of their tensions. Movement between one haul and the next isn't counted.
 - A paid-out length is rounded to the nearest 0.1 m. A number with more places than README.md allows is refused.
 - A haul is known by its rope and `started_at`. A repeat gets 200, and other readings for the same time get 409. Its `idempotency-key` is ignored.
@@ -56,5 +58,6 @@ None.
 - A what-if's `hauls_replayed` includes those that are out of reach.
 - Trim plans go by the wear that reports show, as a what-if does. A `hauls_left` of null is more than any number, so it meets any `want_hauls`.
 - Trim plans are refused with 409 `step_too_small` if the remaining rope is over 2,000 steps long, whatever `keep_m` is.
+- `used_percent` and `condition` go by the rope's last table, even if its `at` is still a few minutes ahead of the server's clock.
 - An unknown query name is refused after the token and its role are checked, and before the query's values, the body or the rope's id.
 - The largest sizes are a rope of 10 km, 16 pulleys, 100 bytes in a pulley's name, 4,000 bytes in a note, 64 table rows, 10,000 readings in a haul, 50 hauls in a what-if and 1,000 sections in a report.
