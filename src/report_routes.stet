@@ -13,7 +13,7 @@ import ./state { database }
 import ./survey { Section }
 import ./trims { Needs, StepTooSmall }
 import ./units { Distance, Length, metres, pieces_in }
-import ./views { Details, Ranking, Scope, Summary, TrimPlans, WearMap, WhatIf }
+import ./views { Details, Overview, Ranking, Scope, TrimPlans, WearMap, WhatIf }
 
 pub fn add_routes(edit router: http.Router<Text>) {
   router.read("GET /ropes", list)
@@ -29,12 +29,14 @@ pub fn add_routes(edit router: http.Router<Text>) {
 const page_size = 100
 
 data Cursor is http.Query { from: Text = "" }
-data Ropes is Json { ropes: List<Summary>, next: Text? }
+data Ropes is Json { ropes: List<Overview>, next: Text? }
 
 fn list(_: Crew, _: Only<Cursor>, request: Request, cursor: Cursor) -> Ropes {
   database.read(request, state => {
-    page =
-      state.ropes.all().page(cursor.from, page_size, (id, rope) => some(views.summary(id, rope)))
+    page = state.ropes.all().page(cursor.from, page_size, (id, rope) => {
+      some(views.overview(id, rope, current_setup(state, id).rigging.wear_table))
+    })
+
     Ropes { ropes: page.items, next: page.next }
   })
 }

@@ -1,6 +1,7 @@
 // What replies say of a rope, in metres.
 import format { Flat }
 import json { Json }
+import ./condition { Assessment, assess }
 import ./forecast { Plan }
 import ./haul { Haul }
 import ./lay { End, Lay, Span }
@@ -29,6 +30,19 @@ pub fn summary(id: Str, rope: Rope) -> Summary {
     remaining_m: metres(rope.lay.length()),
     removed_m: metres(rope.removed_length()),
     working_end: rope.lay.working_end,
+  }
+}
+
+// What the list says of a rope, and how its own reply begins. A post's reply has only the summary.
+pub data Overview is Json { summary: Flat<Summary>, assessment: Flat<Assessment> }
+
+pub fn overview(id: Str, rope: Rope, wear_table: WearTable) -> Overview {
+  claim result.summary.value == summary(id, rope)
+  claim result.assessment.value == assess(rope, wear_table.discard_at)
+
+  Overview {
+    summary: Flat(summary(id, rope)),
+    assessment: Flat(assess(rope, wear_table.discard_at)),
   }
 }
 
@@ -92,7 +106,7 @@ fn offcut(rope: Rope, marks: Span) -> Offcut {
 }
 
 pub data Details is Json {
-  summary: Flat<Summary>,
+  overview: Flat<Overview>,
   flagged: List<Place>,
   offcuts: List<Offcut>,
   pulleys: List<Pulley>,
@@ -101,9 +115,11 @@ pub data Details is Json {
 
 pub fn details(id: Str, rope: Rope, rigging: Rigging) -> Details {
   claim shows_each_flag(result.flagged, rope)
+  claim result.overview.value == overview(id, rope, result.wear_table)
+  claim result.wear_table == rigging.wear_table
 
   Details {
-    summary: Flat(summary(id, rope)),
+    overview: Flat(overview(id, rope, rigging.wear_table)),
     flagged: flagged(rope),
     offcuts: rope.offcuts.map(marks => offcut(rope, marks)),
     pulleys: rigging.pulleys,
