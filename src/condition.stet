@@ -31,6 +31,7 @@ pub fn assess(rope: Rope, limit: WearLimit) -> Assessment {
 
   // The order doesn't matter here, and laying out each rope of a list would copy them all.
   pieces = rope.pieces[rope.lay.kept.from..rope.lay.kept.to]
+  prove every at, piece in pieces { left[rope.lay.distance_of(rope.lay.kept.from + at)] == piece }
   peak_wear = survey.peak(pieces, piece => piece.wear)
   used_percent = 100 * peak_wear / limit
   has_failed = pieces.any(piece => piece.has_failed)

@@ -5,7 +5,7 @@ import ./condition { Assessment, assess }
 import ./forecast { Plan }
 import ./haul { Haul }
 import ./lay { End, Lay, Span }
-import ./rigging { Pulley, Rigging, WearTable }
+import ./rigging { Pulley, Rigging, WearLimit, WearTable }
 import ./rope { Piece, Rope, Wear }
 import ./survey { Section }
 import ./trims { Choice, Needs, Offer }
@@ -143,6 +143,10 @@ pub fn wear_map(rope: Rope) -> WearMap {
     }
   }
 
+  claim every stretch in result.stretches {
+    0 <= stretch.place.value.from_m.units < stretch.place.value.to_m.units <= rope.lay.length()
+  }
+
   pieces = rope.laid_out()
   stretches = survey.even_stretches(pieces).map(distances => EvenStretch {
     place: Flat(place(rope.lay, distances)),
@@ -150,6 +154,14 @@ pub fn wear_map(rope: Rope) -> WearMap {
   })
 
   WearMap { flagged: flagged(rope), stretches }
+}
+
+// A rope's `peak_wear` is the highest wear on its map.
+pub proof fn peak_agrees_with_map(rope: Rope, limit: WearLimit) {
+  claim if assess(rope, limit) returns assessment and wear_map(rope) returns map {
+    map.stretches.all(stretch => stretch.wear <= assessment.peak_wear)
+      and map.stretches.any(stretch => stretch.wear == assessment.peak_wear)
+  }
 }
 
 // How long a report's sections are, in pieces, and the most that it lists.
