@@ -93,6 +93,10 @@ def fill():
     assert call("/ropes/half/refits", refit | {"at": minute(30)}, 409)["error"] == "too_late"
     assert call("/ropes/half/refits", refit | at)["remaining_m"] == 9999.8
 
+    # The list looks at every piece of each rope on its page.
+    for number in range(100):
+        call("/ropes", rope | {"id": f"stock-{number:03}"})
+
 
 def plan():
     assert "5.0 m" in call("/ropes/half/trim-plans?step_m=4.9", status=409)["message"]
@@ -114,6 +118,19 @@ def plan():
         assert all(each.result() == plans for each in asked)
 
 
+def glance():
+    began = time.monotonic()
+    page = call("/ropes")
+    assert time.monotonic() - began < 2
+    assert len(page["ropes"]) == 100 and len(call(f"/ropes?from={page['next']}")["ropes"]) == 3
+
+    for listed, condition in zip(page["ropes"], ("good", "stop", "stop", "good")):
+        own = call(f"/ropes/{listed['id']}")
+        peak = max(each["wear"] for each in call(f"/ropes/{listed['id']}/wear")["stretches"])
+        assert listed.items() <= own.items()
+        assert (own["peak_wear"], own["used_percent"], own["condition"]) == (peak, peak // 10**10, condition)
+
+
 def read():
     finest = "section_m=0.1&count=1000"
     assert call("/ropes")["ropes"][1]["remaining_m"] == 9999.9
@@ -132,6 +149,7 @@ server = start()
 try:
     fill()
     plan()
+    glance()
     wear = read()
     server.kill()
     server.wait()
