@@ -1,6 +1,6 @@
 # Wear along a logging rope
 
-An HTTP service that maps every haul onto the stretches of wire rope that bent under load, following the rope as it is trimmed and reversed. It reports the worst stretches, where to inspect next, how a trim or a reversal would shift the wear, and which trim is best.
+An HTTP service that maps every haul onto the stretches of wire rope that bent under load, following the rope as it is trimmed and reversed. It reports each rope's condition, the worst stretches, where to inspect next, how a trim or a reversal would shift the wear, and which trim is best.
 
 ## Running it
 Build it with `stet build`. Each token setting is a list of `name:token` pairs, with commas between them. Use long random tokens.
@@ -30,13 +30,14 @@ Install a 600 m rope, post a haul, fail a stretch, find the best trim, and enter
       {"paid_out_m": 30, "tension_kn": 60}]}'
 
     foreman /ropes/main/inspections --json '{"from_m": 4, "to_m": 6, "verdict": "failed"}'
+    winch /ropes
     foreman '/ropes/main/worst?count=2'
     foreman '/ropes/main/trim-plans?keep_m=400&want_hauls=3000'
     foreman '/ropes/main/what-if?trim_working_m=6&reversed=true&count=1'
     foreman /ropes/main/refits --json '{"trim_working_m": 6, "reversed": true}'
     foreman /ropes/main/wear
 
-The haul puts 6 points on the rope from 268 m to 298 m, and 1 point from 8 m to 268 m. The failed stretch makes `hauls_left` 0. The least cut is 6 m from the working end, which gives 3,332 hauls, or 3,333 if the rope is reversed too. After that refit, the rope has no flag, and the 6 points are at 302 m to 332 m.
+The haul puts 6 points on the rope from 268 m to 298 m, and 1 point from 8 m to 268 m. The failed stretch makes the rope's `condition` `stop`, and `hauls_left` 0. The least cut is 6 m from the working end, which gives 3,332 hauls, or 3,333 if the rope is reversed too. After that refit, the rope has no flag and is `good`, and the 6 points are at 302 m to 332 m.
 
 ## Measurements
 - Lengths are in metres, to 0.1 m, and wear is kept for each 0.1 m. `paid_out_m` and tensions may have three places.
@@ -69,7 +70,7 @@ Hauls may be posted late and in any order, and sending one again is harmless. Ea
 
 | GET | Reply |
 |-|-|
-| `/ropes` | Each rope's original, remaining and removed lengths |
+| `/ropes` | Each rope's original, remaining and removed lengths, and its `peak_wear`, `used_percent` and `condition` |
 | `/ropes/ID` | Those, and its flagged stretches, offcuts, pulleys and wear table |
 | `/ropes/ID/log` | The foreman's entries, oldest first |
 | `/ropes/ID/wear` | The whole rope, in stretches of equal wear |
@@ -83,6 +84,22 @@ Hauls may be posted late and in any order, and sending one again is harmless. Ea
 A what-if replays the latest `hauls` (20) over today's pulleys. For each rope, `worst` is where today's wear would lie, `busiest` is where new wear would fall, and `hauls_left` is how many more such hauls it would take, on average, before a piece passed `discard_at`. Hauls that the rope is too short for are left out, and counted in `hauls_out_of_reach`. But `changed.hauls_left` is 0 if the trim puts a haul out of reach that the rope can reach as it is. One that's already out of reach makes neither figure 0.
 
 A refusal is JSON with an `error` code and a `message`. Every route under `/ropes` refuses a name that it doesn't take, in a body or a query, with 400 `unknown_name` and the first such name in `field`. A post takes no query.
+
+## A rope's condition
+`GET /ropes` and `GET /ropes/ID` give three fields for each rope, as it is when you ask. Replies to posts don't have them.
+- `peak_wear` is the highest wear on the wear map. Offcuts don't count.
+- `used_percent` is that as a percentage of `discard_at` in the rope's latest table. It's rounded down, and may be over 100.
+- `condition` is the word that the driver goes by.
+
+| `condition` | Meaning | When |
+|-|-|-|
+| `good` | Haul on | Under 80 percent, with no failed stretch |
+| `watch` | Plan a trim soon | From 80 to 99 percent, with no failed stretch |
+| `stop` | Fetch the foreman first | From 100 percent, or while a stretch that failed inspection is on the rope |
+
+**Go by the word, since a rope with a failed stretch says `stop` even at 0 percent.** `GET /ropes/ID` lists those stretches in `flagged`, and only cutting them off clears it. A cut, a refit or a new table can bring the percentage down.
+
+The word is only advice. A haul on a rope that says `stop` is still recorded.
 
 ## Finding the best trim
 `trim-plans` takes these, and changes nothing.
@@ -144,6 +161,7 @@ Those three hold on a new server, and each change keeps them. That an earlier re
 - An entry without `at` changes no piece's wear or true wear. It's refused for the clock just if it isn't a failed inspection, and a saved haul of that rope started at or after the time that it would take.
 - A new rope, an entry or a haul that has been read is refused just for the reasons in NOTES.md. That leaves out the server's limits on time, memory and disk.
 - Each `flagged` list covers just the flagged pieces that are still on the rope, and the wear map gives every piece its own wear.
+- A rope's `peak_wear` is the highest wear on its wear map. Given the table, `used_percent` is that over `discard_at`, rounded down. The rope says `stop` just if a piece that's still on it is worn out or has failed, and `good` just if none has failed or reached 80 percent.
 - Every piece is in a section, whose figures are those of its pieces. Before it's cut to `count`, `worst` has every worn or failed piece, with the failed sections first and then by peak wear. Likewise `next-inspections` has every piece that hasn't failed and has wear since its last inspection, with the most first.
 - A what-if trims the ends that it names, and then reverses. Its `worst` is ranked as above. Given the hauls to replay, `hauls_left` is 0 while the rope has a failed or worn-out piece, or if the trim puts one of those hauls out of reach. Otherwise it's never too many or too few.
 - Given the hauls to replay, a suggested plan keeps no failed or worn-out rope, and leaves enough for `keep_m` and for each of those hauls that the rope can reach now. It has the `hauls_left` that a what-if gives it. No plan that counts beats it, ties included, and null means that there's none. The search is refused just if the rope is over 2,000 steps long.
@@ -151,6 +169,7 @@ Those three hold on a new server, and each change keeps them. That an earlier re
 
 **Only tested:**
 - That each route hands those functions what was sent, and replies with what they return. Which code a refusal has.
+- That the list and a rope's own reply both go by its latest table, and so give the same three fields.
 - That an earlier release's data opens, and that the replay finds its true wear. That includes faults during the first start, and a rope whose replay can't be saved: it's served, takes posts, counts no haul twice, and is put right at the next start.
 - Which hauls a what-if replays, its `busiest` list, the order of sections that tie, the list of offcuts, the pages of a list, and that the wear map joins neighbours of equal wear.
 - That an acknowledged haul survives crashes and disk faults. That a refused request changes nothing and leaves its key unused, and that a crash never saves part of a refit. Retries by `idempotency-key`, and callers who post at the same time.
