@@ -1443,17 +1443,17 @@ test "a rope with a failed stretch says stop whatever its wear, until all of tha
 }
 
 test "a list that's read during a haul and a new table shows a state that the rope was in" {
-  with_past_day(discard_at: 100, () => {
-    haul_often(7, heavy)
-    replies = simulate(only: [], () => tasks.map_index(3, i => match i {
-      0 => haul_at(past("10:00"), 50, 30, heavy)
-      1 => enter_now(:wear_table)
-      else => winch().get("/ropes")
+  with_past_day(discard_at: 7, () => {
+    hauled("09:00", 50, 30, heavy)
+    replies = simulate(only: [], () => tasks.map_index(2, i => {
+      if i == 0 { return winch().get("/ropes") }
+      hauled("10:00", 50, 30, heavy)
+      enter_now(:wear_table)
     }))
 
-    expect three_fields(replies[2], "ropes.0.") is "42 42 good" | "48 48 good" | "42 84 watch"
-      | "48 96 watch"
-    expect at_a_glance() == "48 96 watch"
+    // The old wear with the new table would be "6 12 good".
+    expect three_fields(replies[0], "ropes.0.") is "6 85 watch" | "12 171 stop" | "12 24 good"
+    expect three_fields(winch().get("/ropes/main")) == "12 24 good"
   })
 }
 
