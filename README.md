@@ -138,41 +138,52 @@ An entry without `at` takes the server's time, or the last entry's if that's lat
 **Clocks are otherwise trusted,** up to 5 minutes ahead of the server's. A wrong `at` or `started_at`, or a wrong server clock when the hauls are posted later, can put a haul on the wrong side of an entry, with no warning. The haul then wears the wrong pieces, or goes by the wrong pulleys or table, for good. Or it counts as inspected when it wasn't, and `next-inspections` misses it.
 
 ## What's proved, and what's tested
-The proofs take the store's word for what it saves and reads. They don't rule out a panic, which fails its request and saves nothing.
+The proofs take the posted times and figures as right, and trust the store to keep what it's given. They don't rule out a panic, which fails its request and saves nothing. An *entry* is one of the foreman's posts, and a *piece* is 0.1 m of rope.
 
 **Proved for every route, and also checked at each change** (src/state.stet):
-- No change lowers a piece's wear, clears a flag, brings back rope that was cut off, rewrites an offcut, or edits or removes a saved haul or entry.
+- No change lowers a piece's wear, clears a flag, brings back rope that was cut off, or edits or removes a saved haul or entry.
+- An offcut always keeps the same pieces. Its wear can still rise, if something from before the cut is posted late.
 - A rope starts whole and unworn. Only an entry in its own log cuts, reverses or flags it, and only a foreman makes an entry.
-- Only a rope's own hauls and entries add to its wear, or the replay of a rope that an earlier release saved. Without a new haul, wear rises just as far as the true wear, and not at all on a rope that's still to be replayed.
+- Only a rope's own hauls and entries add to its wear. An entry never raises a piece's wear above its true wear.
 
 **Proved for every route, but not checked as the server runs** (src/agreement.stet):
-- A rope lies as its last entry says, and each entry's lay, pulleys and table are what its event makes of the one before.
-- A piece is flagged just if a failed inspection took it in, as the rope lay then.
-- A piece's true wear is the sum of what each saved haul did to it, under the rope, pulleys and table in force when that haul started. Its `since_inspection` is the part from the hauls that no later inspection saw. So wear stays with its piece, and neither figure depends on the order of posting. A rope that's still to be replayed may have more of each, but never less.
+- A rope's length, working end, pulleys and table are what the entries in its log make them, taken in order.
+- A piece is flagged just if a failed inspection covered it, as the rope lay then.
+- A piece's true wear is the sum of what each saved haul did to it, under the rope, pulleys and table in force when that haul started. So wear stays with its piece. Its `since_inspection` is the part from the hauls that no later inspection saw.
+- Those two figures don't depend on the order of posting. The wear that reports show does: it's never less than the true wear, but a late entry can leave it higher.
 
-Those three hold on a new server, and each change keeps them. That an earlier release's data starts out so is only tested. The last one leaves out the change that saves a replay, along with any late entry that sets one off.
-
-**Proved, of the functions that the routes call:**
+**Proved, of the functions that the routes call.** Hauls and entries:
 - Remaining and removed lengths add up exactly to the original.
 - A cut, a reversal or a refit shifts each piece's distance from the working end by just the right amount.
-- A haul wears just the pieces that passed a pulley, by what the table says. A heavier load or a smaller pulley never costs less.
+- A haul wears just the pieces that passed a pulley, by what the table says, once its readings are rounded to 0.1 m. A heavier load or a smaller pulley never costs less.
 - A haul adds its full wear to every piece that it bent, and one that's sent again changes nothing.
-- An entry is refused as a repeat just if the log has one with its `at` and contents.
-- An entry without `at` changes no piece's wear or true wear. It's refused for the clock just if it isn't a failed inspection, and a saved haul of that rope started at or after the time that it would take.
-- A new rope, an entry or a haul that has been read is refused just for the reasons in NOTES.md. That leaves out the server's limits on time, memory and disk.
+- An entry is refused as a repeat just if it gives an `at`, and the log has one with that time and the same contents.
+- An entry without `at` changes no piece's wear. It gets `clock_behind` just if it isn't a failed inspection, and a saved haul of that rope started at or after the time that it would take.
+- A refit that's accepted makes one entry, and its offcuts in order. Each piece is left with the greater of the wear that it showed and its true wear under the whole refit. One without `at` leaves the length, wear and flags that a what-if describes.
+- A well-formed rope, entry or haul is refused just for the reasons in NOTES.md, apart from the server's limits on time, memory and disk.
+
+Reports:
 - Each `flagged` list covers just the flagged pieces that are still on the rope, and the wear map gives every piece its own wear.
-- A rope's `peak_wear` is the highest wear on its wear map. Given the table, `used_percent` is that over `discard_at`, rounded down. The rope says `stop` just if a piece that's still on it is worn out or has failed, and `good` just if none has failed or reached 80 percent.
-- Every piece is in a section, whose figures are those of its pieces. Before it's cut to `count`, `worst` has every worn or failed piece, with the failed sections first and then by peak wear. Likewise `next-inspections` has every piece that hasn't failed and has wear since its last inspection, with the most first.
-- A what-if trims the ends that it names, and then reverses. Its `worst` is ranked as above. Given the hauls to replay, `hauls_left` is 0 while the rope has a failed or worn-out piece, or if the trim puts one of those hauls out of reach. Otherwise it's never too many or too few.
-- Given the hauls to replay, a suggested plan keeps no failed or worn-out rope, and leaves enough for `keep_m` and for each of those hauls that the rope can reach now. It has the `hauls_left` that a what-if gives it. No plan that counts beats it, ties included, and null means that there's none. The search is refused just if the rope is over 2,000 steps long.
-- A refit that's accepted makes one entry, and its offcuts in order. Each piece is left with the greater of the wear that it showed and its true wear under the whole refit. One without `at` leaves the length, wear and flags of the rope that a what-if describes.
+- A rope's `peak_wear` is the highest wear on its wear map, and `used_percent` is that as a percentage of `discard_at`, rounded down.
+- A rope says `stop` just if a piece that's still on it is worn out or has failed, and `good` just if none has failed or reached 80 percent.
+- Every piece is in a section, whose figures are those of its pieces.
+- `worst` ranks every section that has wear or a flag, with the failed ones first and then by peak wear. `next-inspections` ranks every section in which a piece that hasn't failed has wear since its last inspection, with the most first. Each shows the first `count`.
+
+What-ifs and trim plans:
+- A what-if trims the ends that it names, and then reverses. Its `worst` is ranked as above.
+- `hauls_left` is 0 while the rope has a failed or worn-out piece, or if the trim puts a replayed haul out of reach.
+- Otherwise it's the most hauls that would take no piece past `discard_at`, if each did the average wear of the replayed hauls that are in reach. **So it's a forecast, and real hauls can wear the rope out sooner.** It's null if those hauls wear nothing, or none is in reach, even on a rope that's nearly worn out.
+- A suggested plan keeps no failed or worn-out rope. It leaves enough for `keep_m`, and for each replayed haul that the rope can reach now.
+- A suggested plan has the `hauls_left` that a what-if gives it. No plan that counts beats it, ties included, and a null plan means that there's none.
+- Trim plans are refused for their step just if the rope is over 2,000 steps long.
 
 **Only tested:**
 - That each route hands those functions what was sent, and replies with what they return. Which code a refusal has.
-- That the list and a rope's own reply both go by its latest table, and so give the same three fields.
-- That an earlier release's data opens, and that the replay finds its true wear. That includes faults during the first start, and a rope whose replay can't be saved: it's served, takes posts, counts no haul twice, and is put right at the next start.
-- Which hauls a what-if replays, its `busiest` list, the order of sections that tie, the list of offcuts, the pages of a list, and that the wear map joins neighbours of equal wear.
-- That an acknowledged haul survives crashes and disk faults. That a refused request changes nothing and leaves its key unused, and that a crash never saves part of a refit. Retries by `idempotency-key`, and callers who post at the same time.
+- That reports go by the rope's latest pulleys and table, so that the list and a rope's own reply give the same three fields. That what-ifs and trim plans replay its latest hauls.
+- A what-if's `busiest` list, the order of sections that tie, the list of offcuts, the pages of a list, and that the wear map joins neighbours of equal wear.
+- That an acknowledged haul survives crashes and simulated disk faults. That a refused request changes nothing and leaves its key unused, and that a crash never saves part of a refit. Retries by `idempotency-key`, and callers who post at the same time.
 - That unknown query names are refused, which token has which role, who may read, and the largest sizes and their speed (test/largest.py).
+
+**The proofs cover less of an earlier release's data.** They show that each change keeps a rope in step with its log. That old data opens, and starts out in step, is only tested. If a rope was saved without its true wear, the service works that out once from the log, which may raise its wear. Until then, its figures may be too high, but never too low. That it's worked out correctly is only tested, as is a late entry that sets that work off. The tests include faults during the first start, and a rope whose result can't be saved: it's served, takes posts, counts no haul twice, and is put right at the next start.
 
 The logbook is also compared, after every post, with a model rope that's wound one piece at a time. That checks the terms in which the claims are written (src/history.stet). The trim search is compared with asking what-if about every plan, on small ropes.
