@@ -26,3 +26,26 @@ Worst first. Each starts from a new 100 m rope, installed at 06:00, with a 500 m
 10. **A failed inspection can be refused, and then flags nothing.** With 21 hauls of 10,000 readings dated ahead of the clock, one without `at` gets `too_late`, and the rope stays `good`. Failing 0 m to 5 m, reversing, and failing 0 m to 5 m again, all with one `at`, gets `already_entered`. The owner has settled both, but that was before the driver had a word to go by.
 
 NOTES.md's open question, on whether a failed stretch should make a rope say `stop`, still stands. It does today, which is the safer answer.
+
+## 2027-01-09, a second look, at a081c5f
+**No bug was found.** This review looked where the one above didn't. Cases 11 to 18 break no rule in README.md or NOTES.md, but could hurt a user.
+
+### What was tried
+All of it went through the built server, except case 11, which was a scene on a simulated clock.
+- Upgrades. Three earlier releases were built (631f062, aa56dd1 and b5b6c40), and 240 ropes were carried through them to this one, with 10,800 random posts. Wear, flags and `since_inspection` were checked against a separately written model. Idempotency keys lasted, and each old release refused the newer data. A first start on 10,000 old hauls was killed three times, and changed no wear.
+- 5,981 random what-ifs and `worst` lists, with sections of 0.1 m to 50 m. Each `worst`, `busiest` and `hauls_left` matched the model.
+- 72,000 hauls of 601 readings, with 256 MB of memory and six kills. Every piece's wear was exact. The files that hold those hauls were then removed, cut short and swapped, and each time the server refused to start. For a changed bit, see case 14.
+- Memory that's full, a disk that takes no more, 5,000 cuts of one rope, and 48 of the largest reports at once while hauls were posted. With 256 MB or less, over half of those reports were refused. No acknowledged post was lost.
+- Chunked, pipelined, compressed and cut-off requests. Ids that begin alike, one key on two ropes, a changed token, a leap second, the hour that repeats when daylight saving ends, and dates before 1970.
+
+### For the owner to decide
+Worst first. Each starts from the same rope, and has the same haul, as the cases above.
+
+11. **One entry made while the server's clock is far ahead spoils a rope until that date.** With the clock a year fast, pass 0 m to 100 m without `at`, and put the clock right. A reversal with its own `at` now gets `out_of_order`. Without `at` it gets 201, but is dated next year, so later hauls ignore it. Ten of them put 60 points on 60 m to 80 m, none on 20 m to 40 m where the rope bent, and `next-inspections` is empty. A restart and another month don't help. This is case 5 without its 5-minute limit. Should an entry be refused, or the reports warn, while the log is far ahead of the clock?
+12. **A mistaken cut clears a flag for good.** Fail 92 m to 93 m, cut 6 m off the drum end, and type that as 60. The rope goes from `stop` to `good` with the failed stretch still on it, and its next haul gets `rope_too_short`. Or fail 0 m to 8 m, and let two foremen each write up the same 5 m cut of the working end, with `at` a minute apart. Both get 201, and the rope says `good` with 3 m of failed rope on it. The owner has settled that no entry is taken back, but the only way to get the length back is a new id, with no wear or flags. Should the last cut be open to correction?
+13. **A load that's below every row wears nothing, without a warning.** If the winch sends tonnes, 20 hauls at 15.3 leave the rope at 0 points and `good`, where 150 kN gives 120 and `stop`. Or use an 800 mm pulley, with one more row for up to 900 mm from 200 kN. That's accepted, and a haul adds nothing. Also, 20 slack hauls on a rope at 91 percent turn `hauls_left` from 1 to null, which meets `want_hauls=1000000`. Unlike case 3, `hauls_out_of_reach` is then 0. Should reports count the hauls that wore nothing?
+14. **`/healthz` says `ok` while no haul can be saved.** With the server's file size capped, 300 hauls in a row got 507. With one bit changed in a `.table` file, it started and took 30,867 more hauls. Then hauls got 503, even after a restart, and so did a failed inspection with an `idempotency-key`, which left its rope `good`. `/healthz` was 200 in both cases. The store's log says to restore that file from a backup, which README.md doesn't say to keep (case 8). Should `/healthz` fail then?
+15. **A winch's counter that isn't set again after a cut misplaces the wear.** Cut 10 m off the working end. The usual haul now reads 60 m to 40 m, gets 201, and wears 30 m to 50 m in place of 20 m to 40 m. Only NOTES.md says to set the counter again. Should README.md, or the reply to the cut, say so?
+16. **A typing slip in a table wears out sound rope.** Post a table with `wear` 600 for 6, one haul, and then the right table with the same `at`. The rope stays at 600 points and `stop`, though its true wear is 6, and the least cut is 40 m. That follows the rule that wear never goes down. Should reports show true wear beside it?
+17. **A suggested plan can leave no rope on the drum.** Post ten hauls, and fail 50 m to 51 m. Without `keep_m`, all four plans leave exactly 50 m, for hauls that pay out 50 m. README.md's warning names only `most_hauls`, but `least_cut` does it too. Should `keep_m` be required, or have a margin?
+18. **A retry that differs a little counts twice.** A haul that's sent with `started_at` 08:00:00.250, and again with 08:00:00, leaves 12 points and not 6. A cut that's retried by its key, after its foreman is renamed in `FOREMAN_TOKENS`, is made again. Should the same readings within a second be a repeat, and README.md say to keep the names?
