@@ -869,6 +869,41 @@ test "an inspection that's out of order is told to go in as the rope now lies" {
   })
 }
 
+test "work that's out of order is told the last entry's time, and how to keep a flag" {
+  with_past_day(discard_at: 100, () => {
+    entered("08:00", "inspections", first_five_failed)
+    passed("09:00", 50, 60)
+    for work in [Work.cut, Work.reversal, Work.refit] {
+      refusal = enter_at(past("07:00"), work.path, work.fields)
+      expect refusal.status() == 409 and refusal.text_at("error") == "out_of_order"
+      expect refusal.text_at("message")
+        == "The log's last entry is later, at 2027-01-05T09:00:00.000Z."
+          + " Post the work again with that `at`, naming the ends as they were then."
+          + " 1 failed inspection is dated after the work, so fail that stretch again afterwards,"
+          + " without `at`, measured as the rope now lies."
+    }
+
+    tied = enter_at(past("08:00"), "cuts", Work.cut.fields).text_at("message")
+    expect tied.contains("T09:00:00") and not tied.contains("inspection")
+
+    trimmed("09:00", 10)
+    expect inspect(0, 5, "failed").status() == 201
+    expect at_a_glance() == "0 0 stop" and flagged() == "0-5"
+    expect foreman().get("/ropes/main").json_at("flagged.0.marks") == `{"from_m":10.0,"to_m":15.0}`
+  })
+}
+
+test "a layout or a table that's out of order isn't told to fail anything again" {
+  with_past_day(() => {
+    entered("08:00", "inspections", first_five_failed)
+    for work in [Work.layout, Work.wear_table, Work.inspection] {
+      expect enter_at(past("07:00"), work.path, work.fields).text_at("message")
+        == "The log already has a later entry."
+          + " Post an inspection again without `at`, measured as the rope now lies."
+    }
+  })
+}
+
 // Writes a what-if's `hauls_left` and `hauls_out_of_reach`, as it is and then changed.
 fn prospects(query: Str) -> Text {
   reply = what_if(query)
