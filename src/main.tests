@@ -904,6 +904,65 @@ test "a layout or a table that's out of order isn't told to fail anything again"
   })
 }
 
+// When an inspection was made, in microseconds from some work that wasn't written up.
+table Timing | micros: Int {
+  earlier    | -60_000_000
+  tied       | 0
+  just_after | 1
+  later      | 3_600_123_456
+}
+
+type Metre = Int where 0 <= it < 85
+data Finding { timing: Timing, metre: Metre, has_failed: Bool, is_of_spare: Bool }
+type Findings = List<Finding> where it.size <= 5
+
+test "a foreman who does as a refusal says leaves every failed stretch flagged" (
+  work: Work,
+  findings: Findings,
+) {
+  if work is :layout | :inspection | :wear_table { return }
+  with_past_day(() => {
+    install_on_past_day("spare", discard_at: 100)
+    var failed_since = List<Int>(), last_at = past("07:00")
+    for number, finding in findings.sorted_by(finding => finding.timing.micros) {
+      at = past("07:00") + 1us * finding.timing.micros
+      body = json.object()
+        .put("from_m", finding.metre)
+        .put("to_m", finding.metre + 1)
+        .put("verdict", if finding.has_failed { "failed" } else { "passed" })
+        .put("note", "{number}")
+        .put("at", at)
+      id = if finding.is_of_spare { "spare" } else { "main" }
+      expect foreman().post("/ropes/{id}/inspections", body.finish()).status() == 201
+      if finding.is_of_spare or at <= past("07:00") { continue }
+      last_at = at
+      if finding.has_failed { failed_since.push(finding.metre) }
+    }
+
+    reply = enter_at(past("07:00"), work.path, work.fields)
+    if last_at == past("07:00") {
+      expect reply.status() == 201
+      return
+    }
+
+    words = reply.text_at("message").words().list()
+    told_at = words.first_where(word => word.starts_with("2027-"))?.trim_suffix(".") else ""
+    told_count = words.filter_map(word => word.to_int()).first() else 0
+    expect told_at == "{last_at}" and told_count == failed_since.size
+    again = foreman().post("/ropes/main/{work.path}", "\{{work.fields}\"at\":\"{told_at}\"}")
+    expect again.status() == 201
+    for metre in failed_since.last_items(told_count) {
+      expect inspect(metre, metre + 1, "failed").status() == 201
+    }
+
+    // The crew found these on the rope as it now lies, so a driver must be warned of each.
+    stretches = foreman().get("/ropes/main/worst?section_m=1&count=1000")
+    for metre in failed_since {
+      expect listed(stretches, "stretches", ["flagged"]).words().has("{metre}-{metre + 1}=true")
+    }
+  })
+}
+
 // Writes a what-if's `hauls_left` and `hauls_out_of_reach`, as it is and then changed.
 fn prospects(query: Str) -> Text {
   reply = what_if(query)
