@@ -37,6 +37,7 @@
 - A haul is refused whole if it started before the rope was installed, or pays out more rope than there was.
 - A time that's over 5 minutes ahead of the server's clock is refused.
 - The foreman's entries for a rope have to be posted in order of time, even a failed inspection. One that repeats another's `at` and contents gets 409 `already_entered`, whatever has been entered since.
+- Only a cut, a reversal or a refit is given the last entry's time in `out_of_order`. A failed inspection with the very `at` that was refused isn't among those to post again.
 - An entry without `at` takes the server's time, or the last entry's if that's later. If a saved haul of that rope started at or after then, the entry gets 409 `clock_behind`, before its contents are tried on the rope or any haul is counted again. A failed inspection is the one exception.
 - While the server runs, its time stands still if its clock is set back to within a minute before the last change. It follows a larger step.
 - An entry's `idempotency-key` belongs to the foreman who sent it. Their repeat gets the first reply, however late it comes, and another request with that key gets 409 `key_reused`.

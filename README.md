@@ -121,6 +121,13 @@ Any tie that's left goes to the smaller `trim_working_m`. If the remaining rope 
 
 **`most_hauls` will give up any length of rope for one more haul,** down to `keep_m` or the longest replayed haul. So set `keep_m` to what the drum's wraps and the next setting need.
 
+## If a cut, reversal or refit is out of order
+It gets 409 `out_of_order` if the log has a later entry. **Don't just leave out `at`,** or a flag can go with the offcut, and the rope say `good` with the failed stretch still on it.
+1. Post the work again, with the last entry's time as its `at`. The message gives that time. Name the ends as they were then, by the log: if it has a reversal since the work, they've changed places.
+2. If failed inspections are dated after the `at` that was refused, the message says how many, and `/ropes/ID/log` lists them. Fail those stretches again afterwards, without `at`, measured as the rope now lies.
+
+**The hauls and inspections in between stay on the rope as it was before the work.** So their wear and flags may be on the wrong pieces, for good. To avoid that, write up the work before any later entry.
+
 ## If an inspection is refused
 A refused inspection flags nothing, so don't leave it there.
 
@@ -179,6 +186,7 @@ What-ifs and trim plans:
 
 **Only tested:**
 - That each route hands those functions what was sent, and replies with what they return. Which code a refusal has.
+- The time and the count that `out_of_order` gives, and that following its steps flags each failed stretch.
 - That reports go by the rope's latest pulleys and table, so that the list and a rope's own reply give the same three fields. That what-ifs and trim plans replay its latest hauls.
 - A what-if's `busiest` list, the order of sections that tie, the list of offcuts, the pages of a list, and that the wear map joins neighbours of equal wear.
 - That an acknowledged haul survives crashes and simulated disk faults. That a refused request changes nothing and leaves its key unused, and that a crash never saves part of a refit. Retries by `idempotency-key`, and callers who post at the same time.

@@ -7,7 +7,7 @@ import server/verbs { Verbs }
 import ./access { Foreman }
 import ./entries { Cut, Event, Inspection, Layout, Note, Refit }
 import ./lay { Side }
-import ./logbook { AlreadyEntered, ClockBehind, Stamp }
+import ./logbook { AlreadyEntered, ClockBehind, OutOfOrder, Stamp }
 import ./query { NoQuery }
 import ./rigging { Pulleys, Rigging, WearLimit, WearRows, WearTable }
 import ./rope { Verdict }
@@ -55,12 +55,29 @@ fn enter(caller: Foreman, request: Request, id: Str, at: Moment?, event: Event) 
           "Check the clocks. The server's hasn't passed the latest haul's start, {behind.latest_haul}.",
           code: "clock_behind",
         )
+        OutOfOrder(late) => error.conflict(how_to_post_again(event, late), code: "out_of_order")
         error.Error(refusal) => refusal
       }
     }
 
     http.json_of(201, views.summary(id, logbook.find_rope(state, id)))
   })
+}
+
+// Work that goes in after a failed inspection moves its flag, or cuts it off, though the crew
+// measured that stretch on the rope as the work had left it. So they have to fail it again.
+fn how_to_post_again(event: Event, late: OutOfOrder) -> error.Sentence {
+  if event is not :cut(_) | :reversal | :refit(_) {
+    return "The log already has a later entry. Post an inspection again without `at`, measured as the rope now lies."
+  }
+
+  first_step: error.Sentence = "The log's last entry is later, at {late.last_at}. Post the work again with that `at`, naming the ends as they were then."
+
+  match late.failed_since {
+    0 => first_step
+    1 => "{first_step} 1 failed inspection is dated after the work, so fail that stretch again afterwards, without `at`, measured as the rope now lies."
+    else => "{first_step} {late.failed_since} failed inspections are dated after the work, so fail those stretches again afterwards, without `at`, measured as the rope now lies."
+  }
 }
 
 data NewLayout is Json { pulleys: Pulleys, at: Moment? }

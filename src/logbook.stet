@@ -135,6 +135,9 @@ spec fn is_clock_behind(state: State, id: Str, stamp: Stamp, event: Event) -> Bo
     and history.has_haul_since(state.hauls, id, max(stamp.now, last_at))
 }
 
+// `failed_since` counts the failed inspections that are dated after the refused entry.
+pub data OutOfOrder { last_at: Moment, failed_since: Int }
+
 // Enters something that was done to a rope after it was installed.
 fn enter(edit state: State, id: Str, stamp: Stamp, event: Event) {
   require event is not :installed
@@ -167,7 +170,7 @@ fn enter(edit state: State, id: Str, stamp: Stamp, event: Event) {
   if stamp.at is some(dated) and is_repeat(state, id, dated, event) { fail AlreadyEntered {} }
 
   ((_, last_at, last_number), last_setup) = last_entry(state, id)
-  at = time_of_entry(stamp, last_at)
+  at = time_of_entry(state, id, stamp, last_at)
 
   // Nobody can tell which clock is right, so the entry has to wait. A flag mustn't.
   if stamp.at is none and not event.is_failed_inspection() {
@@ -230,19 +233,27 @@ fn carry_out(
 }
 
 // An entry is measured on the rope as the one before left it, so none can go in between two others.
-fn time_of_entry(stamp: Stamp, last_at: Moment) -> Moment {
+fn time_of_entry(state: State, id: Str, stamp: Stamp, last_at: Moment) -> Moment {
   claim if succeeds { result >= last_at }
 
   at = stamp.at else return max(stamp.now, last_at)  // The clock may have been set back.
   refuse_future(at, stamp.now)
   if at < last_at {
-    fail error.conflict(
-      "The log already has a later entry. Post an inspection again without `at`, measured as the rope now lies.",
-      code: "out_of_order",
-    )
+    fail OutOfOrder { last_at, failed_since: failed_after(state, id, at) }
   }
 
   at
+}
+
+// Returns how many of a rope's failed inspections are dated after that time.
+fn failed_after(state: State, id: Str, at: Moment) -> Int {
+  var count = 0
+  for row in state.entries.all().under(id).reversed() {
+    if row.key().1 <= at { break }
+    if row.value().event.is_failed_inspection() { count += 1 }
+  }
+
+  count
 }
 
 // Other writers wait while hauls are counted again. At one reading a second, this is over 50 hours.
