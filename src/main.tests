@@ -1551,6 +1551,60 @@ test "a list that's read during a haul and a new table shows a state that the ro
   })
 }
 
+// Posts a haul on the past day. Each reading is a length and a tension, as they're written in JSON.
+fn post_readings(time: Str, readings: [(Text, Text)], id: Str = "main") -> Reply {
+  items = readings.map(((out, tension)) => "\{\"paid_out_m\":{out},\"tension_kn\":{tension}}")
+  body = "\{\"started_at\":\"{past(time)}\",\"readings\":[{items.join(",")}]}"
+  winch().post("/ropes/{id}/hauls", body)
+}
+
+// The same, for lengths that are all at 150 kN, with spaces between them.
+fn post_lengths(time: Str, lengths: Str, id: Str = "main") -> Reply {
+  post_readings(time, lengths.words().map(out => ("{out}", "150")), id)
+}
+
+test "a reading is rounded to thousandths, and a foreman's figure isn't" {
+  with_past_day(discard_at: 100, () => {
+    noisy: List<(Text, Text)> = [("50", "150.00000000000003"), ("30.000000000000004", "150")]
+    expect post_readings("08:00", noisy).status() == 201
+    expect post_lengths("08:00", "50 30").status() == 200
+    expect post_lengths("08:00", "50 30.01").text_at("error") == "haul_differs"
+    expect wear() == "0-20=0 20-40=6 40-100=0"
+
+    expect cut("working", "5.05").status() == 400
+    fine_table = flat_table.replace(`"from_kn":0`, `"from_kn":0.0001`)
+    expect enter_at(past("09:00"), "wear-tables", fine_table).status() == 400
+  })
+}
+
+test "a length from -1 m to 0 is taken as 0" {
+  with_past_day(discard_at: 100, () => {
+    expect post_lengths("08:00", "30 -0.02").status() == 201
+    for zero in ["-1", "0", "3.5e-15", "-1.0004", "-0.0", "1e-400", "-1e-99999999999999999999"] {
+      expect post_lengths("08:00", "30 {zero}").status() == 200
+    }
+
+    expect post_lengths("08:00", "30 -1.001").status() == 400
+    expect post_lengths("09:00", "50 100.05").text_at("error") == "rope_too_short"
+    expect wear() == "0-20=6 20-100=0"
+  })
+}
+
+test "a reading has to be a number that's in range once it's rounded" {
+  with_past_day(() => {
+    for bad in ["10000.0006", "-10000.0006", "9.2e15", "1e999", "null", "true", `"NaN"`, `""`] {
+      (length, tension) =
+        (post_lengths("08:00", "30 {bad}"), post_readings("08:00", [("30", "{bad}"), ("0", "0")]))
+      expect length.status() == 400 and length.text_at("field") == "readings[1].paid_out_m"
+      expect tension.status() == 400 and tension.text_at("field") == "readings[0].tension_kn"
+    }
+
+    expect post_lengths("08:00", "30").status() == 400
+    expect post_lengths("08:00", "30 10000.0004").text_at("error") == "rope_too_short"
+    expect post_readings("08:00", [("30", "10000.0004"), ("0", "-10000.0004")]).status() == 201
+  })
+}
+
 // A release that didn't keep true wear saved this. test/upgrade.py lists what was posted to it.
 const old_data = embed "../test/old_data/"
 
