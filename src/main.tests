@@ -1605,6 +1605,50 @@ test "a reading has to be a number that's in range once it's rounded" {
   })
 }
 
+// Digits that follow a number's thousandths, and whether they take it to the next one from zero.
+table Noise   | digits: Str                | rounds_away: Bool {
+  clean       | ""                         | false
+  trace       | "000000000004"             | false
+  nearly_half | "499999999999999999999999" | false
+  over_half   | "500000000000000000000001" | true
+  nearly_one  | "999999999996"             | true
+}
+
+type Style = plain | quoted | small_exponent | large_exponent
+type Thousandths = Int where -999 <= it <= 99_000
+data Noisy { thousandths: Thousandths, noise: Noise, style: Style }
+
+fn Noisy.as_sent(self) -> Text {
+  (sign, size) = (if @thousandths < 0 { "-" } else { "" }, @thousandths.abs())
+  plain = "{sign}{size / 1000}.{(size % 1000).zero_pad(3)}{@noise.digits}"
+  match @style {
+    :plain => plain
+    :quoted => "\"{plain}\""
+    :small_exponent => "{sign}{size}.{@noise.digits}0e-3"
+    :large_exponent => "{sign}0.{size.zero_pad(200)}{@noise.digits}E+197"
+  }
+}
+
+fn Noisy.nearest(self) -> Int {
+  if not @noise.rounds_away { return @thousandths }
+  if @thousandths < 0 { @thousandths - 1 } else { @thousandths + 1 }
+}
+
+test "however its numbers are written, a haul is taken as the nearest tidy one" (
+  length: Noisy,
+  tension: Noisy,
+) {
+  with_past_day(() => {
+    expect post_readings("08:00", [(length.as_sent(), tension.as_sent()), ("0", "0")]).status()
+      == 201
+    (millimetres, newtons) = (max(length.nearest(), 0), tension.nearest())
+    for (more_length, more_tension, status) in [(0, 0, 200), (1, 0, 409), (0, 1, 409)] {
+      tidy = ("{millimetres + more_length}e-3", "{newtons + more_tension}e-3")
+      expect post_readings("08:00", [tidy, ("0", "0")]).status() == status
+    }
+  })
+}
+
 // A release that didn't keep true wear saved this. test/upgrade.py lists what was posted to it.
 const old_data = embed "../test/old_data/"
 
