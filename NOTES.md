@@ -31,7 +31,8 @@
 - No entry can be taken back, even a cut or a failed inspection with the wrong figures.
 - Reports don't show true wear. So after a late cut, reversal or refit, rope that never bent can be among the worst, be called worn out, make `hauls_left` 0, and set the rope's `peak_wear` and `condition`.
 - Between two readings of a haul, the rope is taken to run straight from one to the other, at the higher of their tensions. Movement between one haul and the next isn't counted.
-- A paid-out length is rounded to the nearest 0.1 m. A number with more places than README.md allows is refused.
+- A paid-out length is rounded to the nearest 0.1 m. A foreman's figure with more places than README.md allows is refused.
+- A reading's range is checked once it's rounded to thousandths. That's up to 10,000 m, and 10,000 kN either side of 0.
 - A haul is known by its rope and `started_at`. A repeat gets 200, and other readings for the same time get 409. Its `idempotency-key` is ignored.
 - A haul goes by the rope, pulleys and table in force when it started. An entry with the very same time comes before it.
 - A haul is refused whole if it started before the rope was installed, or pays out more rope than there was.

@@ -40,7 +40,8 @@ Install a 600 m rope, post a haul, fail a stretch, find the best trim, and enter
 The haul puts 6 points on the rope from 268 m to 298 m, and 1 point from 8 m to 268 m. The failed stretch makes the rope's `condition` `stop`, and `hauls_left` 0. The least cut is 6 m from the working end, which gives 3,332 hauls, or 3,333 if the rope is reversed too. After that refit, the rope has no flag and is `good`, and the 6 points are at 302 m to 332 m.
 
 ## Measurements
-- Lengths are in metres, to 0.1 m, and wear is kept for each 0.1 m. `paid_out_m` and tensions may have three places.
+- Lengths are in metres, to 0.1 m, and wear is kept for each 0.1 m. A table's `from_kn` may have three places.
+- A reading's `paid_out_m` and `tension_kn` may have any number of places, or an exponent. Each is rounded to the nearest thousandth, and a tie may go either way. A length from -1 m to 0 is then taken as 0, and one below that gets 400. Repeats are compared after that.
 - `from_m` and `to_m` are measured from the **working end**, the one away from the drum, as the rope is now.
 - `marks` are measured from end `a` of the new rope, which began as the working end. A piece's mark never changes.
 - `paid_out_m` is the rope between the drum and the working end. A pulley's `from_drum_m` is measured along the rope. To count bending at the drum itself, list it as a pulley at 0.
@@ -186,6 +187,7 @@ What-ifs and trim plans:
 
 **Only tested:**
 - That each route hands those functions what was sent, and replies with what they return. Which code a refusal has.
+- That a reading is rounded to the nearest thousandth, and a length just below 0 is taken as 0.
 - The time and the count that `out_of_order` gives, and that following its steps flags each failed stretch.
 - That reports go by the rope's latest pulleys and table, so that the list and a rope's own reply give the same three fields. That what-ifs and trim plans replay its latest hauls.
 - A what-if's `busiest` list, the order of sections that tie, the list of offcuts, the pages of a list, and that the wear map joins neighbours of equal wear.

@@ -1,5 +1,4 @@
 // What the winch records of one haul.
-import json { Json }
 import ./rigging { Run }
 import ./units { Tension }
 
@@ -7,7 +6,7 @@ import ./units { Tension }
 pub type FineMetres = Decimal(3)
 pub type PaidOut = FineMetres where 0 <= it <= 10_000
 
-pub data Reading is Json { paid_out_m: PaidOut, tension_kn: Tension }
+pub data Reading { paid_out_m: PaidOut, tension_kn: Tension }
 
 // Rounding each position, and not each movement, means that the errors don't add up.
 fn Reading.pieces_out(self) -> Size {

@@ -302,7 +302,7 @@ test "a haul that can't have happened is refused" {
     expect haul_at(early, 50, 30).text_at("error") == "before_installation"
     expect haul_at(Clock.now() + 6m, 50, 30).text_at("error") == "in_future"
     expect haul_at(quiet_moment(), 101, 30).text_at("error") == "rope_too_short"
-    expect haul_at(quiet_moment(), 50, -1).status() == 400
+    expect haul_at(quiet_moment(), 50, -2).status() == 400
     expect anonymous().post("/ropes/main/hauls", "\{}").status() == 401
     expect wear() == "0-100=0"
     expect haul_at(Clock.now() + 4m, 100, 0).status() == 201
@@ -1568,6 +1568,7 @@ test "a reading is rounded to thousandths, and a foreman's figure isn't" {
     noisy: List<(Text, Text)> = [("50", "150.00000000000003"), ("30.000000000000004", "150")]
     expect post_readings("08:00", noisy).status() == 201
     expect post_lengths("08:00", "50 30").status() == 200
+    expect post_lengths("08:00", "50 29.9996e00000000000000000000").status() == 200
     expect post_lengths("08:00", "50 30.01").text_at("error") == "haul_differs"
     expect wear() == "0-20=0 20-40=6 40-100=0"
 
@@ -1580,7 +1581,9 @@ test "a reading is rounded to thousandths, and a foreman's figure isn't" {
 test "a length from -1 m to 0 is taken as 0" {
   with_past_day(discard_at: 100, () => {
     expect post_lengths("08:00", "30 -0.02").status() == 201
-    for zero in ["-1", "0", "3.5e-15", "-1.0004", "-0.0", "1e-400", "-1e-99999999999999999999"] {
+    for zero in [
+      "-1", "0", "3.5e-15", "-1.0004", "-0.0", "-5e-324", "1e-400", "-1e-99999999999999999999",
+    ] {
       expect post_lengths("08:00", "30 {zero}").status() == 200
     }
 

@@ -4,24 +4,25 @@ import server/http { Request, Response }
 import server/rules
 import server/verbs { Verbs }
 import ./access { Crew }
-import ./haul { Haul, Readings }
+import ./haul { Haul }
 import ./logbook
 import ./query { NoQuery }
 import ./state { database }
+import ./winch_input { SentReadings }
 
 pub fn add_routes(edit router: http.Router<Text>) {
   options = http.Options { max_body: 2_000_000 }
   router.with(options, group => group.write("POST /ropes/:id/hauls", add_haul))
 }
 
-data NewHaul is Json { started_at: Moment, readings: Readings }
+data NewHaul is Json { started_at: Moment, readings: SentReadings }
 data Receipt is Json { started_at: Moment, readings: Int }
 
 fn add_haul(caller: Crew, _: NoQuery, request: Request, id: Str, new: NewHaul) -> Response {
   // A haul is known by its start. Keys are kept for good, so a winch that used one again would have
   // a new haul refused.
   database.write(request, rules.caller(caller).ignore_idempotency_key(), (state, tx) => {
-    haul = Haul { readings: new.readings }
+    haul = Haul { readings: new.readings.map(reading => reading.tidied()) }
     outcome = logbook.add_haul(edit state, id, new.started_at, haul, tx.now)
     status: u16 = if outcome is :added { 201 } else { 200 }
     http.json_of(status, Receipt { started_at: new.started_at, readings: new.readings.size })
