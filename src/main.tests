@@ -1652,6 +1652,85 @@ test "however its numbers are written, a haul is taken as the nearest tidy one" 
   })
 }
 
+fn flicker() -> Text { "30.049 30.051 ".repeat(30) }
+
+test "a winch that's holding still wears nothing, but a sway of 0.1 m counts" {
+  with_past_day(discard_at: 100, () => {
+    expect post_lengths("08:00", flicker()).status() == 201
+    expect wear() == "0-100=0" and prospects("") == "null/0 null/0"
+    expect post_lengths("08:00", flicker()).status() == 200
+
+    changed = flicker().trim_suffix("30.051 ") + "30.052"
+    expect post_lengths("08:00", changed).text_at("error") == "haul_differs"
+    expect post_lengths("09:00", "30 30.1 ".repeat(30)).status() == 201
+    expect wear() == "0-20=0 20-20.1=354 20.1-100=0"
+  })
+}
+
+test "a reading counts if it's 0.1 m from the last one that counted" {
+  (lengths, expected) = each(
+    ("50 30.049 30.051 30.049 30.051", "0-20=0 20-40=6 40-100=0"),
+    ("30 30.04 30.08 30.12 30.16", "0-20=0 20-20.1=6 20.1-100=0"),
+  )
+
+  with_past_day(discard_at: 100, () => {
+    expect post_lengths("08:00", lengths).status() == 201
+    expect wear() == expected
+  })
+}
+
+test "a reading that doesn't count still has its own tension" {
+  with_past_day(discard_at: 100, () => {
+    expect post_readings("08:00", [("30", "50"), ("30.05", "150"), ("40", "50")]).status() == 201
+    expect wear() == "0-20=0 20-30=6 30-100=0"
+  })
+}
+
+test "a sway doesn't make a rope too short for a haul" {
+  with_past_day(() => {
+    expect post_lengths("08:00", "50 100 100.099").status() == 201
+    expect post_lengths("09:00", "50 100 100.1").text_at("error") == "rope_too_short"
+    entered("07:00", "reversals")
+    expect prospects("trim_drum_m=0.1") == "165/0 0/1"
+    expect plans("unreversed") == "0,0,165 0,0,165"
+  })
+}
+
+// The release before sway was ignored saved this. It has the past day's rope, with `discard_at`
+// 100, and `flicker` as a haul that started at 08:00.
+const old_flicker = embed "../test/old_flicker/"
+
+fn with_old_flicker(scene: fn()) {
+  run_scene(autostart: false, () => {
+    for (name, bytes) in old_flicker { scenarios.write_file("data/{name}", bytes) }
+    start([])
+    scene()
+  })
+}
+
+test "a haul that was saved before sway was ignored keeps its wear, and counts once" {
+  with_old_flicker(() => {
+    expect wear() == "0-20=0 20-20.1=354 20.1-100=0"
+    expect post_lengths("08:00", flicker()).status() == 200
+    expect listed(what_if(""), "as_is.busiest", ["added_wear"]) == "20-30=354"
+    entered("07:00", "reversals")
+    expect wear() == "0-20=0 20-20.1=354 20.1-79.9=0 79.9-80=354 80-100=0"
+    expect next_inspections() == "20-30=354"
+  })
+}
+
+test "an old haul and a new one are each counted again by their own rule, after a restart" {
+  with_old_flicker(() => {
+    expect post_lengths("09:00", flicker()).status() == 201
+    power_loss()
+    start([])
+    entered("07:00", "reversals")
+    expect wear() == "0-20=0 20-20.1=354 20.1-79.9=0 79.9-80=354 80-100=0"
+    expect next_inspections() == "20-30=354"
+    expect listed(what_if(""), "as_is.busiest", ["added_wear"]) == "20-30=354"
+  })
+}
+
 // A release that didn't keep true wear saved this. test/upgrade.py lists what was posted to it.
 const old_data = embed "../test/old_data/"
 

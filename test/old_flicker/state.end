@@ -1,0 +1,2 @@
+
+319926224 13500 12 2 4512
