@@ -17,6 +17,11 @@ fn Reading.pieces_out(self) -> Size {
 
 pub type Readings = List<Reading> where 2 <= it.size <= 10_000
 
+// Whether every reading is less than 0.1 m from the first.
+pub spec fn stays_put(readings: Readings) -> Bool {
+  every reading in readings { -100 < reading.paid_out_m.units - readings[0].paid_out_m.units < 100 }
+}
+
 pub data Haul { readings: Readings }
 
 // What `runs` returns, for a claim that adds up many hauls.

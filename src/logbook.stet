@@ -2,7 +2,7 @@
 import error
 import ./agreement
 import ./entries { Entry, Event, Inspection, Setup }
-import ./haul { Haul }
+import ./haul { Haul, stays_put }
 import ./history { EntryKey, HaulKey, has_entry, is_in_force, is_last, setup_in_force }
 import ./lay { Lay, Span, covered_by }
 import ./rigging { Rigging, Run }
@@ -399,6 +399,13 @@ pub fn add_haul(edit state: State, id: Str, started: Moment, haul: Haul, now: Mo
 
   claim if succeeds and result is :added { history.adds_haul(old state, state, id, started, haul) }
   claim agreement.is_kept(old state, state)
+
+  // A winch that's holding still wears nothing, however long its counter flickers.
+  claim if succeeds and stays_put(haul.readings) {
+    (old state).ropes.row(id) is some(was)
+      and state.ropes.row(id) is some(worn)
+      and worn.pieces == was.pieces
+  }
 
   var rope = find_rope(state, id)
   if state.hauls.get((id, started)) is some(earlier) {

@@ -20,8 +20,16 @@ table Load | kn: Int | cost: Int {
   heavy    | 150     | 4
 }
 
+// How far the winch's counter is from a whole piece.
+table Sway   | millimetres: Int {
+  still      | 0
+  under_half | 49
+  over_half  | 51
+  most       | 99
+}
+
 data Block { out: Spot, is_small: Bool }
-data Sample { out: Spot, load: Load }
+data Sample { out: Spot, sway: Sway, load: Load }
 data Trims { working: Trim, drum: Trim, reverses: Bool } where working > 0 or drum > 0 or reverses
 
 type Step =
@@ -43,9 +51,27 @@ type Model {
   factor: Int = 1,
 }
 
-fn Model.wind(edit self, from: Sample, to: Sample) {
+fn Sample.millimetres(self) -> Int { @out * 100 + @sway.millimetres }
+
+// Where the rope is taken to be at a reading, in pieces.
+data Stop { out: Int, load: Load }
+
+fn stops(samples: [Sample]) -> List<Stop> {
+  var found = List<Stop>(), counted = samples[0].millimetres()
+  for sample in samples {
+    if (sample.millimetres() - counted).abs() >= 100 { counted = sample.millimetres() }
+    found.push(Stop {
+      out: counted / 100 + if counted % 100 > 50 { 1 } else { 0 },
+      load: sample.load,
+    })
+  }
+
+  found
+}
+
+fn Model.wind(edit self, from: Stop, to: Stop) {
   cost = max(from.load.cost, to.load.cost) * @factor
-  var out: Int = from.out
+  var out = from.out
   while out != to.out {
     next = if out < to.out { out + 1 } else { out - 1 }
     for index, edit strand in @strands {
@@ -65,9 +91,10 @@ fn Model.wind(edit self, from: Sample, to: Sample) {
 fn Model.take_step(edit self, step: Step) -> Bool {
   match step {
     :haul(a, b, c) => {
-      if [a, b, c].any(sample => sample.out > @strands.size) { return false }
-      @wind(a, b)
-      @wind(b, c)
+      path = stops([a, b, c])
+      if path.any(stop => stop.out > @strands.size) { return false }
+      @wind(path[0], path[1])
+      @wind(path[1], path[2])
     }
     :cut(side, length) => {
       if length >= @strands.size { return false }
@@ -112,7 +139,7 @@ fn wear_table(factor: Factor) -> WearTable {
 
 fn reading(sample: Sample) -> Reading {
   Reading {
-    paid_out_m: FineMetres.units(sample.out * 100),
+    paid_out_m: FineMetres.units(sample.millimetres()),
     tension_kn: Kilonewtons(sample.load.kn),
   }
 }
