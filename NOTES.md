@@ -9,7 +9,7 @@
 3. The rope that's left and the lengths that were cut off add up exactly to the original.
 4. A stretch that failed inspection stays flagged, whatever its wear, and whatever later inspections find.
 5. A haul wears just the pieces that ran over a pulley, by what the crew's table says.
-6. A haul that was acknowledged is never lost, and one that's sent twice counts once.
+6. A haul that was acknowledged is never lost, and one that's sent twice counts once. A saved haul keeps its wear, and is always counted by the rule for sway that it was saved under.
 7. Only a foreman changes the rope or its rigging. Asking "what if", or for trim plans, changes nothing.
 8. The wear since a piece was last inspected doesn't depend on the order in which things were posted. It's the wear from the hauls that started at or after its latest inspection, or from all hauls if it has had none. So a late entry can lower it.
 9. A late entry never raises a piece's wear above its true wear.
@@ -21,6 +21,7 @@
 15. A refit happens whole or not at all, so no haul is counted on a half-refitted rope. One without `at` leaves the rope's length, wear and flags just as what-if showed them.
 16. The list and a rope's own reply give the same `peak_wear`, `used_percent` and `condition`, and `peak_wear` is the highest wear on the wear map.
 17. A rope with a worn-out or failed piece on it always says `stop`.
+18. A new haul that stays less than 0.1 m from its first reading adds no wear. In one whose every step is 0, or at least 0.1 m, no movement is left out.
 
 ## Other rules
 - There's one crew, and all of its tokens reach every rope.
@@ -31,9 +32,9 @@
 - No entry can be taken back, even a cut or a failed inspection with the wrong figures.
 - Reports don't show true wear. So after a late cut, reversal or refit, rope that never bent can be among the worst, be called worn out, make `hauls_left` 0, and set the rope's `peak_wear` and `condition`.
 - Between two readings of a haul, the rope is taken to run straight from one to the other, at the higher of their tensions. Movement between one haul and the next isn't counted.
-- A paid-out length is rounded to the nearest 0.1 m. A foreman's figure with more places than README.md allows is refused.
+- A length that counts is rounded to the nearest 0.1 m, and a tie goes up. A foreman's figure with more places than README.md allows is refused.
 - A reading's range is checked once it's rounded to thousandths. That's up to 10,000 m, and 10,000 kN either side of 0.
-- A haul is known by its rope and `started_at`. A repeat gets 200, and other readings for the same time get 409. Its `idempotency-key` is ignored.
+- A haul is known by its rope and `started_at`. A repeat gets 200, and other readings for the same time get 409, even if they differ only in sway. Its `idempotency-key` is ignored.
 - A haul goes by the rope, pulleys and table in force when it started. An entry with the very same time comes before it.
 - A haul is refused whole if it started before the rope was installed, or pays out more rope than there was.
 - A time that's over 5 minutes ahead of the server's clock is refused.

@@ -11,7 +11,7 @@ Build it with `stet build`. Each token setting is a list of `name:token` pairs, 
 
 It listens on `HOST` and `PORT` (127.0.0.1:8080), and keeps its data in the folder `DATA` (data/). If it's reached by a host name, put that in `HOSTS`.
 
-The first start on data from a release that didn't keep true wear replays each rope's hauls, which takes about 10 seconds for 30,000 on the longest rope. That release can't open the data afterwards, so copy the folder first. Nor can a release from before refits open data that has one.
+The first start on data from a release that didn't keep true wear replays each rope's hauls, which takes about 10 seconds for 30,000 on the longest rope. That release can't open the data afterwards, so copy the folder first. Nor can a release from before refits open data that has one, or a release that counted every sway open data that has a newer haul.
 
 ## An example
 Install a 600 m rope, post a haul, fail a stretch, find the best trim, and enter it.
@@ -42,6 +42,8 @@ The haul puts 6 points on the rope from 268 m to 298 m, and 1 point from 8 m to 
 ## Measurements
 - Lengths are in metres, to 0.1 m, and wear is kept for each 0.1 m. A table's `from_kn` may have three places.
 - A reading's `paid_out_m` and `tension_kn` may have any number of places, or an exponent. Each is rounded to the nearest thousandth, and a tie may go either way. A length from -1 m to 0 is then taken as 0, and one below that gets 400. Repeats are compared after that.
+- A winch that's holding still wears nothing. A haul's first reading counts, and so does each that's 0.1 m or more from the last one that counted. Any other is taken to be at that one's length, with its own tension. Rounding to 0.1 m comes afterwards. Those lengths decide the wear, the forecasts and whether the rope is long enough, but not whether a haul is a repeat. **So a real movement of less than 0.1 m is missed, and a sway of 0.1 m or more counts as wear.**
+- In a haul that was saved by a release without that rule, every reading still counts, even in a forecast or after a late entry.
 - `from_m` and `to_m` are measured from the **working end**, the one away from the drum, as the rope is now.
 - `marks` are measured from end `a` of the new rope, which began as the working end. A piece's mark never changes.
 - `paid_out_m` is the rope between the drum and the working end. A pulley's `from_drum_m` is measured along the rope. To count bending at the drum itself, list it as a pulley at 0.
@@ -163,7 +165,8 @@ The proofs take the posted times and figures as right, and trust the store to ke
 **Proved, of the functions that the routes call.** Hauls and entries:
 - Remaining and removed lengths add up exactly to the original.
 - A cut, a reversal or a refit shifts each piece's distance from the working end by just the right amount.
-- A haul wears just the pieces that passed a pulley, by what the table says, once its readings are rounded to 0.1 m. A heavier load or a smaller pulley never costs less.
+- A haul wears just the pieces that passed a pulley, by what the table says, once its sway is left out and its lengths are rounded to 0.1 m. A heavier load or a smaller pulley never costs less.
+- A new haul that stays less than 0.1 m from its first reading adds no wear. One whose every step is 0, or at least 0.1 m, wears as if every reading counted.
 - A haul adds its full wear to every piece that it bent, and one that's sent again changes nothing.
 - An entry is refused as a repeat just if it gives an `at`, and the log has one with that time and the same contents.
 - An entry without `at` changes no piece's wear. It gets `clock_behind` just if it isn't a failed inspection, and a saved haul of that rope started at or after the time that it would take.
@@ -194,6 +197,6 @@ What-ifs and trim plans:
 - That an acknowledged haul survives crashes and simulated disk faults. That a refused request changes nothing and leaves its key unused, and that a crash never saves part of a refit. Retries by `idempotency-key`, and callers who post at the same time.
 - That unknown query names are refused, which token has which role, who may read, and the largest sizes and their speed (test/largest.py).
 
-**The proofs cover less of an earlier release's data.** They show that each change keeps a rope in step with its log. That old data opens, and starts out in step, is only tested. If a rope was saved without its true wear, the service works that out once from the log, which may raise its wear. Until then, its figures may be too high, but never too low. That it's worked out correctly is only tested, as is a late entry that sets that work off. The tests include faults during the first start, and a rope whose result can't be saved: it's served, takes posts, counts no haul twice, and is put right at the next start.
+**The proofs cover less of an earlier release's data.** They show that each change keeps a rope in step with its log. That old data opens, starts out in step, and has its hauls read as ones in which every reading counts, is only tested. If a rope was saved without its true wear, the service works that out once from the log, which may raise its wear. Until then, its figures may be too high, but never too low. That it's worked out correctly is only tested, as is a late entry that sets that work off. The tests include faults during the first start, and a rope whose result can't be saved: it's served, takes posts, counts no haul twice, and is put right at the next start.
 
 The logbook is also compared, after every post, with a model rope that's wound one piece at a time. That checks the terms in which the claims are written (src/history.stet). The trim search is compared with asking what-if about every plan, on small ropes.

@@ -2,7 +2,7 @@
 import error
 import ./agreement
 import ./entries { Entry, Event, Inspection, Setup }
-import ./haul { Haul, stays_put }
+import ./haul { Haul, Readings, staying_put_wears_nothing, stays_put }
 import ./history { EntryKey, HaulKey, has_entry, is_in_force, is_last, setup_in_force }
 import ./lay { Lay, Span, covered_by }
 import ./rigging { Rigging, Run }
@@ -381,14 +381,20 @@ pub type Outcome = added | already_added
 
 // A haul may arrive long after it was made, so it goes by the setup of its own time, and the
 // inspections since then have already seen its wear.
-pub fn add_haul(edit state: State, id: Str, started: Moment, haul: Haul, now: Moment) -> Outcome {
+pub fn add_haul(
+  edit state: State,
+  id: Str,
+  started: Moment,
+  readings: Readings,
+  now: Moment,
+) -> Outcome {
   // A haul is refused only for these reasons, and one that's sent again changes nothing.
   claim fails
     == ((old state).ropes.row(id) is none or match (old state).hauls.row((id, started)) {
-      some(earlier) => earlier != haul
+      some(earlier) => earlier.readings != readings
       none => started > now + 5m
         or not (setup_in_force((old state).entries, id, started) is some(setup)
-          and haul.fits(setup.lay.length()))
+          and Haul(readings).fits(setup.lay.length()))
     })
 
   claim if succeeds {
@@ -397,11 +403,14 @@ pub fn add_haul(edit state: State, id: Str, started: Moment, haul: Haul, now: Mo
 
   claim if fails or result is :already_added { identical(state, old state) }
 
-  claim if succeeds and result is :added { history.adds_haul(old state, state, id, started, haul) }
+  claim if succeeds and result is :added {
+    history.adds_haul(old state, state, id, started, Haul(readings))
+  }
+
   claim agreement.is_kept(old state, state)
 
   // A winch that's holding still wears nothing, however long its counter flickers.
-  claim if succeeds and stays_put(haul.readings) {
+  claim if succeeds and stays_put(readings) {
     (old state).ropes.row(id) is some(was)
       and state.ropes.row(id) is some(worn)
       and worn.pieces == was.pieces
@@ -409,7 +418,7 @@ pub fn add_haul(edit state: State, id: Str, started: Moment, haul: Haul, now: Mo
 
   var rope = find_rope(state, id)
   if state.hauls.get((id, started)) is some(earlier) {
-    if earlier == haul { return :already_added }
+    if earlier.readings == readings { return :already_added }
     fail error.conflict("Another haul started at that time.", code: "haul_differs")
   }
 
@@ -417,15 +426,17 @@ pub fn add_haul(edit state: State, id: Str, started: Moment, haul: Haul, now: Mo
   setup = setup_at(state, id, started)
     else fail error.conflict("The rope wasn't yet installed.", code: "before_installation")
 
+  haul = Haul(readings)
   if not haul.fits(setup.lay.length()) {
     fail error.conflict("The haul pays out more rope than there was.", code: "rope_too_short")
   }
 
   added = setup.wear_from(haul.runs(), rope.pieces.size)
+  proof staying_put_wears_nothing(readings, setup.rigging)
   rope.add_wear(added, inspected_after(state, id, started, rope.pieces.size))
   state.ropes.put(id, rope)
   state.hauls.insert((id, started), haul)
-  proof agreement.haul_keeps_it(old state, state, id, started, haul)
+  proof agreement.haul_keeps_it(old state, state, id, started, Haul(readings))
   :added
 }
 

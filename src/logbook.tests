@@ -159,7 +159,7 @@ fn post(edit state: State, minute: Int, step: Step) {
   at = Moment.epoch() + 1m * minute
   event: Event = match step {
     :haul(a, b, c) => {
-      _ = add_haul(edit state, "main", at, Haul { readings: [a, b, c].map(reading) }, evening)
+      _ = add_haul(edit state, "main", at, [a, b, c].map(reading), evening)
       return
     }
     :cut(end, length) => :cut(Cut { end, length_m: metres(length) })

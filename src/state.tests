@@ -25,7 +25,7 @@ fn State.add(edit self, id: Str, addition: Addition) {
     }
     :haul => {
       readings = List.filled(2, Reading { paid_out_m: 0, tension_kn: 0 })
-      @hauls.insert((id, Moment.epoch()), Haul { readings })
+      @hauls.insert((id, Moment.epoch()), Haul(readings))
     }
   }
 }

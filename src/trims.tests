@@ -58,9 +58,7 @@ fn Site.rigging(self) -> Rigging {
 fn Pull.haul(self) -> Haul {
   tension_kn = Kilonewtons(if @is_slack { 5 } else { 50 })
   outs = [@from, max(@from - @by, 0)]
-  Haul {
-    readings: outs.map(out => Reading { paid_out_m: FineMetres.units(out * 100), tension_kn }),
-  }
+  Haul(outs.map(out => Reading { paid_out_m: FineMetres.units(out * 100), tension_kn }))
 }
 
 // More than any of these ropes can take.

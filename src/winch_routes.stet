@@ -4,7 +4,6 @@ import server/http { Request, Response }
 import server/rules
 import server/verbs { Verbs }
 import ./access { Crew }
-import ./haul { Haul }
 import ./logbook
 import ./query { NoQuery }
 import ./state { database }
@@ -22,8 +21,8 @@ fn add_haul(caller: Crew, _: NoQuery, request: Request, id: Str, new: NewHaul) -
   // A haul is known by its start. Keys are kept for good, so a winch that used one again would have
   // a new haul refused.
   database.write(request, rules.caller(caller).ignore_idempotency_key(), (state, tx) => {
-    haul = Haul { readings: new.readings.map(reading => reading.tidied()) }
-    outcome = logbook.add_haul(edit state, id, new.started_at, haul, tx.now)
+    readings = new.readings.map(reading => reading.tidied())
+    outcome = logbook.add_haul(edit state, id, new.started_at, readings, tx.now)
     status: u16 = if outcome is :added { 201 } else { 200 }
     http.json_of(status, Receipt { started_at: new.started_at, readings: new.readings.size })
   })
