@@ -1257,6 +1257,49 @@ test "with no hauls, any sound rope will do, and a tie goes to the smaller worki
   })
 }
 
+fn least_cut(query: Str = "") -> Text { plans("unreversed", query).cut(' ').0 }
+
+fn has_nothing_to_go_by(query: Str) -> Bool {
+  reply = trim_plans(query)
+  reply.status() == 409
+    and reply.text_at("error") == "nothing_to_go_by"
+    and reply.contains("Try more `hauls`, or leave out `want_hauls`.")
+}
+
+test "trim plans can't promise hauls if every replayed one is out of reach" {
+  with_past_day(discard_at: 100, () => {
+    for _ in 0..16 { haul(95, 30, tension: 150) }
+    expect cut("drum", "6").status() == 201
+    expect has_nothing_to_go_by("want_hauls=1000000") and has_nothing_to_go_by("want_hauls=2")
+    expect least_cut("want_hauls=1") == "0,0,null" and least_cut() == "0,0,null"
+    expect prospects("") == "null/16 null/16"
+
+    haul(50, 30, tension: 50)
+    expect least_cut("want_hauls=2") == "0,0,3"
+  })
+}
+
+test "nor can they if the replayed hauls were slack, even on a rope that has failed" {
+  with_past_day(discard_at: 100, () => {
+    haul(50, 30, tension: 150)
+    for _ in 0..20 { haul(50, 30, tension: 5) }
+    expect inspect(0, 5, "failed").status() == 201
+    expect has_nothing_to_go_by("want_hauls=2")
+    expect least_cut() == "5,0,null"
+    expect least_cut("want_hauls=2&hauls=21") == "5,0,329"
+  })
+}
+
+test "nor can they with no hauls at all, though a bad question is refused first" {
+  with_server(() => {
+    expect trim_plans("want_hauls=2").status() == 404
+    expect post_rope("main", "200.1").status() == 201
+    expect trim_plans("want_hauls=2&hauls=51").status() == 400
+    expect trim_plans("want_hauls=2&step_m=0.1").text_at("error") == "step_too_small"
+    expect has_nothing_to_go_by("want_hauls=2") and has_nothing_to_go_by("want_hauls=2&keep_m=300")
+  })
+}
+
 test "trim plans refuse a bad question, and say what step would do" {
   with_server(() => {
     expect trim_plans().status() == 404
