@@ -405,6 +405,14 @@ pub fn trim_plans(rope: Rope, rigging: Rigging, hauls: [Haul], needs: Needs) -> 
     }
   }
 
+  // A foreman who needs more than one haul is only offered a plan with a figure that's enough.
+  claim if succeeds and needs.hauls > 1 {
+    every best in [result.unreversed, result.reversed] {
+      (if best.least_cut is some(plan) { plan.hauls_left is some(left) and left >= needs.hauls })
+        and (if best.most_hauls is some(plan) { plan.hauls_left is not none })
+    }
+  }
+
   advice = trims.advise(rope, rigging, hauls, needs)
   proof is_safe_if_it_counts(advice.unreversed.least_cut, rope, rigging, hauls, needs)
   proof is_safe_if_it_counts(advice.unreversed.most_hauls, rope, rigging, hauls, needs)
