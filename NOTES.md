@@ -22,6 +22,7 @@
 16. The list and a rope's own reply give the same `peak_wear`, `used_percent` and `condition`, and `peak_wear` is the highest wear on the wear map.
 17. A rope with a worn-out or failed piece on it always says `stop`.
 18. A new haul that stays less than 0.1 m from its first reading adds no wear. In one whose every step is 0, or at least 0.1 m, no movement is left out.
+19. Trim plans never promise more than one haul with no wear to go by.
 
 ## Other rules
 - There's one crew, and all of its tokens reach every rope.
@@ -59,7 +60,7 @@
 - Sections are counted from the working end. Those that tie in a ranking go by peak wear, and then the nearer comes first.
 - A what-if trims the ends as they are now, and then reverses. Its `hauls_left` is null if the replayed hauls wear nothing. A failed or worn-out piece makes it 0, even one that would stay on the drum, and so does a trim that puts a haul out of reach, even a slack one.
 - A what-if's `hauls_replayed` includes those that are out of reach.
-- Trim plans go by the wear that reports show, as a what-if does. A `hauls_left` of null is more than any number, so it meets any `want_hauls`.
+- Trim plans go by the wear that reports show, as a what-if does. A `hauls_left` of null meets only a `want_hauls` of 1. Above that, `nothing_to_go_by` is given even if the rope has failed, or no plan would count.
 - Trim plans are refused with 409 `step_too_small` if the remaining rope is over 2,000 steps long, whatever `keep_m` is.
 - `used_percent` and `condition` go by the rope's last table, even if its `at` is still a few minutes ahead of the server's clock.
 - An unknown query name is refused after the token and its role are checked, and before the query's values, the body or the rope's id.

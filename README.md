@@ -114,13 +114,15 @@ The word is only advice. A haul on a rope that says `stop` is still recorded.
 | `keep_m` | 0 | The least rope that must remain, up to 10,000 |
 | `want_hauls` | 1 | How many more hauls are needed, up to 1,000,000,000 |
 
-A *plan* is a `trim_working_m`, a `trim_drum_m` and `reversed`, and doing nothing is a plan too. Its `hauls_left` is what-if's `changed.hauls_left`, and null ranks above every number. It *counts* if that isn't 0, and it leaves some rope and at least `keep_m`.
+A *plan* is a `trim_working_m`, a `trim_drum_m` and `reversed`, and doing nothing is a plan too. Its `hauls_left` is what-if's `changed.hauls_left`. It *counts* if that isn't 0, and it leaves some rope and at least `keep_m`.
 
 The reply has `hauls_replayed`, and the rope's `hauls_left`, `hauls_out_of_reach` and `flagged` as it is. `unreversed` and `reversed` each hold two plans that count, with their `remaining_m` and `hauls_left`. Where there's no such plan, it's null.
 - `least_cut` removes the least rope among those that give at least `want_hauls`. Ties go to more hauls.
 - `most_hauls` gives the most hauls, whatever `want_hauls` is. Ties go to less rope removed.
 
 Any tie that's left goes to the smaller `trim_working_m`. If the remaining rope is over 2,000 steps long, the reply is 409 `step_too_small`, with the smallest step that would do. The largest request takes about 0.3 seconds.
+
+If `want_hauls` is over 1, and the replayed hauls that the rope can reach wear nothing, or there are none, the reply is 409 `nothing_to_go_by`. Try more `hauls`, or leave out `want_hauls`. Any other refusal comes first. **A `hauls_left` of null means that there's no telling,** and not that the rope will last.
 
 **`most_hauls` will give up any length of rope for one more haul,** down to `keep_m` or the longest replayed haul. So set `keep_m` to what the drum's wraps and the next setting need.
 
@@ -186,7 +188,8 @@ What-ifs and trim plans:
 - Otherwise it's the most hauls that would take no piece past `discard_at`, if each did the average wear of the replayed hauls that are in reach. **So it's a forecast, and real hauls can wear the rope out sooner.** It's null if those hauls wear nothing, or none is in reach, even on a rope that's nearly worn out.
 - A suggested plan keeps no failed or worn-out rope. It leaves enough for `keep_m`, and for each replayed haul that the rope can reach now.
 - A suggested plan has the `hauls_left` that a what-if gives it. No plan that counts beats it, ties included, and a null plan means that there's none.
-- Trim plans are refused for their step just if the rope is over 2,000 steps long.
+- Trim plans are refused for their step just if the rope is over 2,000 steps long. Otherwise they're refused just if `want_hauls` is over 1 and no replayed haul in reach wears the rope.
+- If `want_hauls` is over 1, no suggested plan has a `hauls_left` of null, and each `least_cut` gives at least that many.
 
 **Only tested:**
 - That each route hands those functions what was sent, and replies with what they return. Which code a refusal has.

@@ -66,6 +66,8 @@ pub spec fn added_by(hauls: [Haul], rigging: Rigging, length: Int) -> [Int] {
 pub spec fn fewest_hauls(pieces: [Piece], added: [Int], hauls: Int, limit: Int) -> Int? {
   require added.size == pieces.size
 
+  claim (result is none) == every wear in added { wear <= 0 }
+
   if pieces.size == 0 { return none }
   last = pieces.size - 1
   others = fewest_hauls(pieces[..last], added[..last], hauls, limit)

@@ -664,6 +664,7 @@ test "each route under /ropes refuses the first query name that it doesn't take"
   pairs = Set.of(picks).keys().map(pick => query_pairs[pick])
   with_server(() => {
     register()
+    haul(50, 30)
     routes = scenarios.served_routes().filter(((_, pattern)) => pattern.starts_with("/ropes"))
     expect routes.size >= 16
     for (method, pattern) in routes {
@@ -1253,7 +1254,7 @@ test "with no hauls, any sound rope will do, and a tie goes to the smaller worki
   with_past_day(discard_at: 100, () => {
     expect trim_plans().json_at("hauls_left") == "null"
     expect inspect(49, 51, "failed").status() == 201
-    expect all_four_plans_are("0,51,null", "want_hauls=500")
+    expect all_four_plans_are("0,51,null") and has_nothing_to_go_by("want_hauls=500")
   })
 }
 
@@ -1310,6 +1311,7 @@ test "trim plans refuse a bad question, and say what step would do" {
     expect cut("drum", "0.1").status() == 201
     expect trim_plans("step_m=0.1").status() == 200
 
+    haul(50, 30)
     expect trim_plans("hauls=50&step_m=10000&keep_m=10000&want_hauls=1000000000").status() == 200
     for query in [
       "step_m=0", "step_m=0.15", "step_m=10000.1", "keep_m=-1", "keep_m=10000.1", "want_hauls=0",

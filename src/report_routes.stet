@@ -11,7 +11,7 @@ import ./query { NoQuery, Only }
 import ./rope { NothingLeft }
 import ./state { database }
 import ./survey { Section }
-import ./trims { Needs, StepTooSmall }
+import ./trims { Needs, NothingToGoBy, StepTooSmall }
 import ./units { Distance, Length, metres, pieces_in }
 import ./views { Details, Overview, Ranking, Scope, TrimPlans, WearMap, WhatIf }
 
@@ -163,11 +163,17 @@ fn show_trim_plans(
     rope = find_rope(state, id)
     rigging = current_setup(state, id).rigging
     hauls = latest_hauls(state, id, question.hauls)
-    views.trim_plans(rope, rigging, hauls, needs) catch StepTooSmall { smallest } {
-      fail error.conflict(
-        "That step is too small for this rope. The smallest that will do is {metres(smallest)} m.",
-        code: "step_too_small",
-      )
+    views.trim_plans(rope, rigging, hauls, needs) catch e {
+      fail match e {
+        StepTooSmall(step) => error.conflict(
+          "That step is too small for this rope. The smallest that will do is {metres(step.smallest)} m.",
+          code: "step_too_small",
+        )
+        NothingToGoBy(_) => error.conflict(
+          "No replayed haul wears this rope, so there's no telling how many it can take. Try more `hauls`, or leave out `want_hauls`.",
+          code: "nothing_to_go_by",
+        )
+      }
     }
   })
 }

@@ -13,7 +13,7 @@ import ./rope { Piece, Rope }
 // Each trim is a multiple of `step`, at least `keep` has to remain, and the foreman needs `hauls`.
 pub data Needs { step: Int, keep: Size, hauls: Int } where step > 0
 
-// `hauls_left` is none if the hauls wear nothing, which is better than any number.
+// `hauls_left` is none if the hauls wear nothing. That's only offered if one haul is needed.
 pub data Offer { plan: Plan, hauls_left: Int? }
 
 pub data Choice { least_cut: Offer?, most_hauls: Offer? }
@@ -56,6 +56,11 @@ spec fn Choice.matches(self, offer: Offer, wanted: Int) -> Bool {
     and not offer.beats_on_hauls(most)
     and (is_more(wanted, offer.hauls_left)
       or @least_cut is some(least) and not offer.beats_on_cut(least))
+}
+
+spec fn Choice.has_figures(self) -> Bool {
+  (if @least_cut is some(least) { least.hauls_left is not none })
+    and (if @most_hauls is some(most) { most.hauls_left is not none })
 }
 
 // Whether these are the best of all the plans of their kind, and are none only if there are none.
@@ -102,9 +107,18 @@ fn work_for(rope: Rope, rigging: Rigging, hauls: [Haul]) -> Work {
 const max_steps = 2_000
 
 pub data StepTooSmall { smallest: Int }
+pub data NothingToGoBy {}
+
+// Whether the hauls that a rope of this length can reach wear any of it.
+pub spec fn shows_wear(hauls: [Haul], rigging: Rigging, length: Int) -> Bool {
+  any wear in added_by(within_reach(hauls, length), rigging, length) { wear > 0 }
+}
 
 pub fn advise(rope: Rope, rigging: Rigging, hauls: [Haul], needs: Needs) -> Advice {
-  claim fails == (rope.lay.length() > 2_000 * needs.step)
+  spec is_too_long = rope.lay.length() > 2_000 * needs.step
+  claim (fails StepTooSmall) == is_too_long
+  claim fails
+    == (is_too_long or needs.hauls > 1 and not shows_wear(hauls, rigging, rope.lay.length()))
   claim if fails StepTooSmall { smallest } {
     2_000 * (smallest - 1) < rope.lay.length() <= 2_000 * smallest
   }
@@ -114,10 +128,16 @@ pub fn advise(rope: Rope, rigging: Rigging, hauls: [Haul], needs: Needs) -> Advi
       and result.reversed.is_best(true, rope.laid_out(), rigging, hauls, needs)
   }
 
+  claim if succeeds and needs.hauls > 1 {
+    result.unreversed.has_figures() and result.reversed.has_figures()
+  }
+
   smallest = rope.lay.length().ceil_div(max_steps)
   if needs.step < smallest { fail StepTooSmall { smallest } }
 
   (pieces, work) = (rope.laid_out(), work_for(rope, rigging, hauls))
+  if needs.hauls > 1 and not work.added.any(wear => wear > 0) { fail NothingToGoBy {} }
+
   straight = offers(pieces, reverses: false, work, needs)
   turned = offers(pieces.reversed(), reverses: true, work, needs)
   (unreversed, reversed) = (choose(straight, needs.hauls), choose(turned, needs.hauls))

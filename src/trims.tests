@@ -96,7 +96,19 @@ test "the search finds what asking about every plan would" (
   wanted: Wanted,
 ) {
   hauls = site.pulls.map(pull => pull.haul())
-  for needs in [Needs { step, keep, hauls: wanted }, Needs { step: 1, keep: 0, hauls: wanted }] {
+
+  // With no wear to go by, the foreman is refused, and then asks for just one haul.
+  nothing = Plan { trim_working: 0, trim_drum: 0, reverses: false }
+  scope = Scope { section_length: 1, count: 1 }
+  is_blind =
+    views.what_if(site.rope(), nothing, site.rigging(), hauls, scope).as_is.busiest.is_empty()
+  if is_blind and wanted > 1 {
+    needs = Needs { step, keep, hauls: wanted }
+    expect advise(site.rope(), site.rigging(), hauls, needs) fails NothingToGoBy {}
+  }
+
+  asked = if is_blind { 1 } else { wanted }
+  for needs in [Needs { step, keep, hauls: asked }, Needs { step: 1, keep: 0, hauls: asked }] {
     advice = advise(site.rope(), site.rigging(), hauls, needs)
     expect advice.unreversed == try_every_plan(site, needs, reverses: false)
     expect advice.reversed == try_every_plan(site, needs, reverses: true)

@@ -383,7 +383,11 @@ pub data TrimPlans {
 pub TrimPlans is Json { writes_null = true }
 
 pub fn trim_plans(rope: Rope, rigging: Rigging, hauls: [Haul], needs: Needs) -> TrimPlans {
-  claim fails == (rope.lay.length() > 2_000 * needs.step)
+  spec is_too_long = rope.lay.length() > 2_000 * needs.step
+  claim (fails trims.StepTooSmall) == is_too_long
+  claim fails
+    == (is_too_long or needs.hauls > 1 and not trims.shows_wear(hauls, rigging, rope.lay.length()))
+
   claim if succeeds {
     as_is = forecast.replay(rope, rigging, hauls)
     result.hauls_left == as_is.hauls_left
