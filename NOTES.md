@@ -28,7 +28,6 @@
 - There's one crew, and all of its tokens reach every rope.
 - The direction and angle of a bend aren't counted. A heavier load or a smaller pulley never costs less, even if the table says so.
 - A pulley stays at one distance from the drum until the next layout. A carriage's own sheaves aren't modelled.
-- Paid-out length goes to the working end as it is now, so the winch's counter has to be set again after a cut at that end.
 - A rope can only be cut from an end, and is never spliced.
 - No entry can be taken back, even a cut or a failed inspection with the wrong figures.
 - Reports don't show true wear. So after a late cut, reversal or refit, rope that never bent can be among the worst, be called worn out, make `hauls_left` 0, and set the rope's `peak_wear` and `condition`.

@@ -35,9 +35,10 @@ Install a 600 m rope, post a haul, fail a stretch, find the best trim, and enter
     foreman '/ropes/main/trim-plans?keep_m=400&want_hauls=3000'
     foreman '/ropes/main/what-if?trim_working_m=6&reversed=true&count=1'
     foreman /ropes/main/refits --json '{"trim_working_m": 6, "reversed": true}'
+    # Now set the winch's counter again, before the next haul.
     foreman /ropes/main/wear
 
-The haul puts 6 points on the rope from 268 m to 298 m, and 1 point from 8 m to 268 m. The failed stretch makes the rope's `condition` `stop`, and `hauls_left` 0. The least cut is 6 m from the working end, which gives 3,332 hauls, or 3,333 if the rope is reversed too. After that refit, the rope has no flag and is `good`, and the 6 points are at 302 m to 332 m.
+The haul puts 6 points on the rope from 268 m to 298 m, and 1 point from 8 m to 268 m. The failed stretch makes the rope's `condition` `stop`, and `hauls_left` 0. The least cut is 6 m from the working end, which gives 3,332 hauls, or 3,333 if the rope is reversed too. After that refit, the rope has no flag and is `good`, and the 6 points are at 302 m to 332 m. The winch's counter has to be set again then, since it doesn't know that the rope has changed, and new wear is placed by what it reads.
 
 ## Measurements
 - Lengths are in metres, to 0.1 m, and wear is kept for each 0.1 m. A table's `from_kn` may have three places.
@@ -66,6 +67,8 @@ Every route but `GET /healthz` needs a token. A winch may read, and post hauls. 
 | `/ropes/ID/inspections` | `from_m`, `to_m`, `verdict` (`passed` or `failed`), and a `note` if wanted |
 
 A refit trims the ends as they are, and then reverses. It's one entry, and each trim above 0 makes an offcut, the working end's first. **Enter work that was done together as one refit.** If separate cuts and a reversal are posted late, the later hauls are counted again after each, and the rope keeps wear for a way that it never lay. A refit that does nothing gets 400, and one that leaves no rope gets 409 `nothing_left`.
+
+**Set the winch's counter again after any cut, reversal or refit,** so that it reads the rope between the drum and the working end as it is now. The service places new wear by that reading, and can't tell if it's wrong. After a 10 m cut of the working end, a counter that's left alone reads 10 m too much, so all new wear is 10 m out, for good. A reversal, or a cut at the drum, loses the counter's zero too, since the rope is taken off and wound on again.
 
 **A rope takes no haul from before its `at`,** which is the time of the post if it's left out. So register one that's already at work with the time that it was installed.
 
