@@ -1,7 +1,7 @@
 # Notes
 
 ## Open questions
-- Should a failed inspection make a rope's `condition` `stop`? The ticket only says what wear does to it. But `good` tells the driver to haul on, and a failed stretch stays flagged whatever its wear (rule 4). So a rope says `stop` while it has one, even at 0 percent, just as its `hauls_left` is 0.
+None.
 
 ## Rules that must always hold
 1. Wear stays with the same physical piece of rope through every cut, reversal and refit.

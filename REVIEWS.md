@@ -1,4 +1,5 @@
 # Reviews
+These say what the service did at the time. The owner has since settled cases 1, 2, 3, 6 and 15, and that a failed stretch makes a rope say `stop`. README.md has the rules as they are now, by which slack hauls no longer meet `want_hauls` either (case 13). The other cases stay as they are.
 
 ## 2027-01-09, at bc243d0
 **No bug was found.** The cases under "For the owner to decide" do what README.md or NOTES.md says, but could hurt a user.
