@@ -68,6 +68,7 @@ def fill():
     call("/ropes/main/wear-tables", table | {"rows": rows[::-1]} | at)
     call("/ropes/main/inspections", {"from_m": 0, "to_m": 9999.9, "verdict": "passed", "note": "n" * 4000} | at)
     call("/ropes/main/inspections", failed)
+    assert "1 failed inspection" in call("/ropes/main/reversals", {"at": minute(1)}, 409)["message"]
 
     # This one comes before every other haul, entry and inspection.
     unseen = call("/ropes/main/next-inspections")["stretches"][0]["since_inspection"]
@@ -118,6 +119,16 @@ def plan():
         assert all(each.result() == plans for each in asked)
 
 
+def hold_still():
+    """Posts the longest hauls of a swaying winch, in which every number has to be rounded."""
+    readings = [{"paid_out_m": 9000.01 + i % 97 / 1001, "tension_kn": 150 + i / 7} for i in range(10_000)]
+    for number in range(50):
+        call("/ropes/stock-099/hauls", {"started_at": minute(number + 1), "readings": readings}, token=WINCH)
+    assert call("/ropes/stock-099")["peak_wear"] == 0
+    question = "/ropes/stock-099/trim-plans?step_m=5&hauls=50&want_hauls=2"
+    assert call(question, status=409)["error"] == "nothing_to_go_by"
+
+
 def glance():
     began = time.monotonic()
     page = call("/ropes")
@@ -149,6 +160,7 @@ server = start()
 try:
     fill()
     plan()
+    hold_still()
     glance()
     wear = read()
     server.kill()
