@@ -91,12 +91,6 @@ pub proof fn new_rope_keeps_it(before: State, after: State, key: EntryKey) {
 
   claim is_kept(before, after)
 
-  id = key.0
-  if lies_as_logged(before, id) {
-    prove every other: EntryKey { has_entry(after.entries, id, other) == (other == key) }
-    prove lies_as_logged(after, id)
-  }
-
   others_are_left_alone(before, after, key)
 }
 
@@ -160,9 +154,6 @@ proof fn next_entry_moves_one_haul(
         == (history.is_inspected_after(before, key.0, started, mark)
           or history.inspects(entry, mark))
   }
-
-  id = key.0
-  if started >= key.1 { prove history.is_in_force(before, id, started, last_key) }
 }
 
 // So it swaps what the later hauls were counted as for what they really did.

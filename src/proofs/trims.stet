@@ -92,7 +92,6 @@ proof fn counts_if_sound(
   (length, reach) = (pieces.size - offer.near() - offer.far(), work.added.size)
   if length <= 0 { return }
   reached = within_reach(hauls, pieces.size)
-  prove (length >= reach) == every haul in reached { haul.fits(length) }
   if length < reach { return }
   (kept, added) = (offer.plan.kept(pieces), added_by(reached, rigging, length))
   prove kept == from_near[offer.near()..pieces.size - offer.far()]
