@@ -150,7 +150,7 @@ An inspection that's posted again without `at` counts as made now, so `next-insp
 ## Clocks
 An entry without `at` takes the server's time, or the last entry's if that's later. If the rope already has a haul that started at or after then, some clock is wrong, and the entry gets 409 `clock_behind` with the latest haul's start. Check the winch's clock and the server's. Then send the entry again once the server's has passed that start, or give it an `at` that's after the hauls that came before the work. A failed inspection is never refused for this.
 
-**Clocks are otherwise trusted,** up to 5 minutes ahead of the server's. A wrong `at` or `started_at`, or a wrong server clock when the hauls are posted later, can put a haul on the wrong side of an entry, with no warning. The haul then wears the wrong pieces, or goes by the wrong pulleys or table, for good. Or it counts as inspected when it wasn't, and `next-inspections` misses it.
+**Clocks are otherwise trusted,** though a time that's over 5 minutes ahead of the server's gets 409 `in_future`. A wrong `at` or `started_at`, or a wrong server clock when the hauls are posted later, can put a haul on the wrong side of an entry, with no warning. The haul then wears the wrong pieces, or goes by the wrong pulleys or table, for good. Or it counts as inspected when it wasn't, and `next-inspections` misses it.
 
 ## What's proved, and what's tested
 The proofs take the posted times and figures as right, and trust the store to keep what it's given. They don't rule out a panic, which fails its request and saves nothing. An *entry* is one of the foreman's posts, and a *piece* is 0.1 m of rope.
@@ -176,7 +176,7 @@ The proofs take the posted times and figures as right, and trust the store to ke
 - An entry is refused as a repeat just if it gives an `at`, and the log has one with that time and the same contents.
 - An entry without `at` changes no piece's wear. It gets `clock_behind` just if it isn't a failed inspection, and a saved haul of that rope started at or after the time that it would take.
 - A refit that's accepted makes one entry, and its offcuts in order. Each piece is left with the greater of the wear that it showed and its true wear under the whole refit. One without `at` leaves the length, wear and flags that a what-if describes.
-- A well-formed rope, entry or haul is refused just for the reasons in NOTES.md, apart from the server's limits on time, memory and disk.
+- A well-formed rope, entry or haul is refused just for the reasons on this page and in NOTES.md, apart from the server's limits on time, memory and disk.
 
 Reports:
 - Each `flagged` list covers just the flagged pieces that are still on the rope, and the wear map gives every piece its own wear.
