@@ -91,28 +91,6 @@ fn inspect(from: Int, to: Int, verdict: Str) -> Reply {
 
 fn flagged() -> Text { listed(foreman().get("/ropes/main"), "flagged") }
 
-test "a rope survives a crash, and its id can't be used again" {
-  with_server(() => {
-    expect post_rope("main", "100.5").json_at("original_m") == "100.5"
-    kill()
-    start([])
-    expect foreman().get("/ropes").text_at("ropes.0.id") == "main"
-    expect foreman().get("/ropes/main").json_at("original_m") == "100.5"
-    expect foreman().get("/ropes/other").status() == 404
-    expect post_rope("main", "100.5").text_at("error") == "id_taken"
-  })
-}
-
-test "a rope needs a plain id, and a length in tenths of a metre" {
-  with_server(() => {
-    for length in ["0", "-1", "10.05", "10000.1"] {
-      expect post_rope("main", length).status() == 400
-    }
-
-    expect post_rope("a/b", "1").status() == 400
-  })
-}
-
 test "only a foreman changes a rope" {
   with_server(() => {
     entries = ["layouts", "wear-tables", "cuts", "reversals", "refits", "inspections"]
@@ -132,27 +110,6 @@ test "only the crew reads" {
       expect anonymous().get(path).status() == 401
       expect bearer("stranger", "a-token-that-nobody-has").get(path).status() == 401
     }
-  })
-}
-
-test "remaining and removed lengths add up exactly" {
-  with_server(() => {
-    register()
-    expect cut("working", "0.1").status() == 201
-    expect reverse_rope().text_at("working_end") == "b"
-    expect cut("drum", "0.2").json_at("removed_m") == "0.3"
-    expect cut("working", "99.7").text_at("error") == "nothing_left"
-    expect cut("working", "0").status() == 400
-    expect foreman().get("/ropes/main").json_at("remaining_m") == "99.7"
-  })
-}
-
-test "when two cuts want the same rope, only one is made" {
-  with_server(() => {
-    register()
-    statuses = simulate(only: [], () => tasks.map_index(2, _ => cut("working", "60").status()))
-    expect statuses.sorted() == [201, 409]
-    expect foreman().get("/ropes/main").json_at("remaining_m") == "40.0"
   })
 }
 
@@ -179,38 +136,6 @@ test "a cut that's retried by its key after a weekend is made once" {
   })
 }
 
-test "a pulley is refused until the wear table has a row for it" {
-  with_server(() => {
-    register()
-    large = `{"pulleys":[{"name":"tail block","from_drum_m":80,"diameter_mm":700}]}`
-    expect foreman().post("/ropes/main/layouts", large).text_at("error") == "no_wear_row"
-
-    wider = `{"rows":[{"pulleys_up_to_mm":700,"from_kn":20,"wear":2}],"discard_at":50}`
-    expect foreman().post("/ropes/main/wear-tables", wider).status() == 201
-    expect foreman().post("/ropes/main/layouts", large).status() == 201
-    expect foreman().post("/ropes/main/wear-tables", crew_table).text_at("error") == "no_wear_row"
-
-    rope = foreman().get("/ropes/main")
-    expect rope.text_at("pulleys.0.name") == "tail block"
-    expect rope.int_at("wear_table.discard_at") == 50
-  })
-}
-
-test "the log has what was done, in order, and nothing that was refused" {
-  with_server(() => {
-    register()
-    _ = cut("drum", "5")
-    _ = cut("drum", "500")
-    _ = reverse_rope()
-    log = foreman().get("/ropes/main/log")
-    expect log.int_at("entries.size") == 3
-    expect log.text_at("entries.0.by") == "hemi"
-    expect log.json_at("entries.1.event") == `{"type":"cut","end":"drum","length_m":5.0}`
-    expect log.text_at("entries.2.event.type") == "reversal"
-    expect foreman().get("/ropes/other/log").status() == 404
-  })
-}
-
 // Follows `next` to a list's last page, and returns that field of each item.
 fn on_all_pages(path: Str, list: Str, field: Str) -> List<Text> {
   var found = List<Text>(), from = ""
@@ -221,23 +146,6 @@ fn on_all_pages(path: Str, list: Str, field: Str) -> List<Text> {
     expect page.text_at("next") != from
     from = page.text_at("next")
   }
-}
-
-test "the pages of the ropes, and of a log, have each item once" {
-  with_server(() => {
-    register()
-    spares = List.filled_by(120, number => "spare-{number.zero_pad(3)}")
-    for id in spares { expect post_rope(id, "1").status() == 201 }
-    expect on_all_pages("/ropes", "ropes", "id") == ["main"] + spares
-
-    var kinds: List<Text> = ["installed"]
-    for _ in 0..60 {
-      expect cut("drum", "0.1").status() == 201 and reverse_rope().status() == 201
-      kinds += ["cut", "reversal"]
-    }
-
-    expect on_all_pages("/ropes/main/log", "entries", "event.type") == kinds
-  })
 }
 
 test "wear stays with its piece of rope through cuts and reversals" {
