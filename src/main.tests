@@ -1,8 +1,6 @@
 // These tests run the real server on a simulated network, disk and clock.
 import json
 import tasks
-import server/access_test { Customer }
-import server/request_search
 import server/scenarios {
   Reply, TestClient, anonymous, as_user, kill, power_loss, set_disk_fault, start, wait,
 }
@@ -90,51 +88,6 @@ fn inspect(from: Int, to: Int, verdict: Str) -> Reply {
 }
 
 fn flagged() -> Text { listed(foreman().get("/ropes/main"), "flagged") }
-
-test "only a foreman changes a rope" {
-  with_server(() => {
-    entries = ["layouts", "wear-tables", "cuts", "reversals", "refits", "inspections"]
-    for path in ["/ropes"] + entries.map(kind => "/ropes/main/{kind}") {
-      expect winch().post(path, "\{}").status() == 403
-      expect anonymous().post(path, "\{}").status() == 401
-    }
-  })
-}
-
-test "only the crew reads" {
-  with_server(() => {
-    register()
-    reports = ["log", "wear", "worst", "next-inspections", "what-if", "trim-plans"]
-    for path in ["/ropes", "/ropes/main"] + reports.map(report => "/ropes/main/{report}") {
-      expect winch().get(path).status() == 200
-      expect anonymous().get(path).status() == 401
-      expect bearer("stranger", "a-token-that-nobody-has").get(path).status() == 401
-    }
-  })
-}
-
-test "whatever fails, a retry doesn't cut the rope twice" {
-  with_server(() => {
-    register()
-    keyed = foreman().with_header("idempotency-key", "cut-1")
-    body = `{"end":"working","length_m":10}`
-    _ = simulate(() => keyed.post("/ropes/main/cuts", body))
-    expect keyed.post("/ropes/main/cuts", body).status() == 201
-    expect foreman().get("/ropes/main").json_at("remaining_m") == "90.0"
-  })
-}
-
-test "a cut that's retried by its key after a weekend is made once" {
-  with_server(() => {
-    register()
-    keyed = foreman().with_header("idempotency-key", "cut-1")
-    body = `{"end":"working","length_m":10}`
-    expect keyed.post("/ropes/main/cuts", body).status() == 201
-    wait(64h)
-    expect keyed.post("/ropes/main/cuts", body).status() == 201
-    expect foreman().get("/ropes/main").json_at("remaining_m") == "90.0"
-  })
-}
 
 // Follows `next` to a list's last page, and returns that field of each item.
 fn on_all_pages(path: Str, list: Str, field: Str) -> List<Text> {
@@ -335,17 +288,6 @@ test "an entry is refused if its time can't be right, or it's a repeat" {
   })
 }
 
-test "a cut that's sent again is known as a repeat, even after a later entry" {
-  with_server(() => {
-    register()
-    (at, trim) = (quiet_moment(), `"end":"working","length_m":10,`)
-    expect enter_at(at, "cuts", trim).status() == 201
-    expect reverse_rope().status() == 201
-    expect enter_at(at, "cuts", trim).text_at("error") == "already_entered"
-    expect foreman().get("/ropes/main").json_at("remaining_m") == "90.0"
-  })
-}
-
 table Work   | path: Str     | fields: Str {
   cut        | "cuts"        | `"end":"working","length_m":10,`
   reversal   | "reversals"   | ""
@@ -356,43 +298,6 @@ table Work   | path: Str     | fields: Str {
 }
 
 const flat_table = `"rows":[{"pulleys_up_to_mm":600,"from_kn":0,"wear":2}],"discard_at":50,`
-
-type Retry = by_time | by_key
-type Days = Int where 0 <= it <= 10_000
-
-test "a retry makes no second entry, however late it comes" (
-  work: Work,
-  retry: Retry,
-  days: Days,
-  restarts: Bool,
-) {
-  with_server(() => {
-    register()
-    (client, at) = match retry {
-      :by_time => (foreman(), json.encode(quiet_moment()))
-      :by_key => (foreman().with_header("idempotency-key", "work-1"), "null")
-    }
-
-    (path, body) = ("/ropes/main/{work.path}", "\{{work.fields}\"at\":{at}}")
-    first = client.post(path, body)
-    expect first.status() == 201
-
-    scenarios.move_clock(24h * days)
-    wait(1m)
-    expect cut("drum", "1").status() == 201
-    if restarts {
-      power_loss()
-      start([])
-    }
-
-    again = client.post(path, body)
-    expect foreman().get("/ropes/main/log").int_at("entries.size") == 3
-    match retry {
-      :by_time => expect again.text_at("error") == "already_entered"
-      :by_key => expect again.status() == 201 and again.body == first.body
-    }
-  })
-}
 
 fn worst(query: Str = "") -> Text {
   listed(foreman().get("/ropes/main/worst?{query}"), "stretches", [
@@ -517,80 +422,6 @@ fn is_unknown_name(reply: Reply, name: Str) -> Bool {
   reply.status() == 400
     and reply.text_at("error") == "unknown_name"
     and reply.text_at("field") == name
-}
-
-test "a misspelt question is refused, once the token has been checked" {
-  with_server(() => {
-    register()
-    for (question, name) in [
-      ("what-if?reverse=true", "reverse"),
-      ("worst?count=2&sections_m=5", "sections_m"),
-      ("wear?count=2", "count"),
-      ("worst?count=0&se%63tion=5", "section"),
-    ] {
-      expect is_unknown_name(foreman().get("/ropes/main/{question}"), name)
-      expect anonymous().get("/ropes/main/{question}").status() == 401
-    }
-
-    expect what_if("reversed=true").status() == 200
-  })
-}
-
-test "a post with a query is refused, and doesn't use up its key" {
-  with_server(() => {
-    register()
-    keyed = foreman().with_header("idempotency-key", "reversal-1")
-    path = "/ropes/main/reversals?at=2027-01-05T06:00:00Z"
-    expect is_unknown_name(keyed.post(path, "\{}"), "at")
-    expect winch().post(path, "\{}").status() == 403
-    expect foreman().get("/ropes/main").text_at("working_end") == "a"
-    expect keyed.post("/ropes/main/reversals", "\{}").text_at("working_end") == "b"
-  })
-}
-
-// The query names that README.md gives each route.
-table names_taken(method: Str, pattern: Str) -> Str {
-  "GET" | "/ropes" or "/ropes/:id/log" => "from"
-  "GET" | "/ropes/:id/worst" or "/ropes/:id/next-inspections" => "section_m count"
-  "GET" | "/ropes/:id/what-if"         => "section_m count hauls trim_working_m trim_drum_m reversed"
-  "GET" | "/ropes/:id/trim-plans"      => "hauls step_m keep_m want_hauls"
-  _     | _                            => ""
-}
-
-// Every route's names, and some that none takes.
-const query_pairs = [
-  "from=", "section_m=5", "count=2", "hauls=3", "trim_working_m=1", "trim_drum_m=1",
-  "reversed=true", "step_m=2", "keep_m=5", "want_hauls=4", "at=2027-01-05T06:00:00Z", "id=main",
-  "Count=2", "reverse",
-]
-
-type Pick = Int where 0 <= it < query_pairs.size
-type Picks = List<Pick> where it.size <= 4
-
-// This asks the server for its routes, so it covers any that are added.
-test "each route under /ropes refuses the first query name that it doesn't take" (picks: Picks) {
-  pairs = Set.of(picks).keys().map(pick => query_pairs[pick])
-  with_server(() => {
-    register()
-    haul(50, 30)
-    routes = scenarios.served_routes().filter(((_, pattern)) => pattern.starts_with("/ropes"))
-    expect routes.size >= 16
-    for (method, pattern) in routes {
-      target = "{pattern.replace(":id", "main")}?{pairs.join("&")}"
-      body = if method == "GET" { "" } else { "\{}" }
-      names = pairs.map(pair => pair.cut('=').0)
-      if names.first_where(name => not names_taken(method, pattern).words().has(name))
-          is some(name) {
-        expect is_unknown_name(foreman().call(method, target, body), name)
-        expect anonymous().call(method, target, body).status() == 401
-      } else if method == "GET" {
-        expect foreman().get(target).status() == 200
-      }
-    }
-
-    expect foreman().get("/ropes/main/log").int_at("entries.size") == 1
-    expect anonymous().get("/healthz?{pairs.join("&")}").status() == 200
-  })
 }
 
 // The next scenes post one past day's work out of order. That's 2027-01-05, as in `old_data`.
@@ -951,41 +782,10 @@ test "a failed inspection doesn't wait for the clock, and nor does an entry with
   })
 }
 
-// Each of these is refused by the scene below, with the code that's its name.
-table Refused     | path: Str                           | body: Str {
-  unknown_name    | "reversals?at=2027-01-05T10:00:00Z" | `{}`
-  bad_request     | "cuts"                              | `{"end":"drum"}`
-  clock_behind    | "reversals"                         | `{}`
-  already_entered | "reversals"                         | `{"at":"2027-01-05T08:00:00Z"}`
-  out_of_order    | "reversals"                         | `{"at":"2027-01-05T07:00:00Z"}`
-  in_future       | "reversals"                         | `{"at":"2099-01-01T00:00:00Z"}`
-  nothing_left    | "cuts"                              | `{"end":"drum","length_m":100,"at":"2027-01-05T10:00:00Z"}`
-  rope_too_short  | "cuts"                              | `{"end":"drum","length_m":60,"at":"2027-01-05T10:00:00Z"}`
-  no_wear_row     | "layouts"                           | large_block_at_ten
-}
-
-const large_block_at_ten = `{"pulleys":[{"name":"block","from_drum_m":20,"diameter_mm":700}],`
-  + `"at":"2027-01-05T10:00:00Z"}`
-
 fn all_reports() -> List<Text> {
   ["", "/log", "/wear", "/next-inspections"].map(
     report => foreman().get("/ropes/main{report}").body
   )
-}
-
-test "a refused request changes nothing, and doesn't use up its key" {
-  with_past_day(() => {
-    entered("08:00", "reversals")
-    _ = haul_ahead()
-    (before, keyed) = (all_reports(), foreman().with_header("idempotency-key", "work-1"))
-    for refused in Refused.all {
-      expect keyed.post("/ropes/main/{refused.path}", refused.body).text_at("error") == refused.name
-      expect all_reports() == before
-    }
-
-    wait(5m)
-    expect keyed.post("/ropes/main/cuts", `{"end":"drum","length_m":1}`).status() == 201
-  })
 }
 
 // How far the server's clock is set back, in minutes.
@@ -1797,21 +1597,4 @@ test "whatever fails during the first start on old data, a later one finds the t
     expect wear() == "0-10=0 10-40=6 40-50=0 50-60=1 60-90=0"
     expect next_inspections() == "10-20=6 20-30=6"
   })
-}
-
-// There's one crew, so every customer of the search is the same people.
-fn set_up_crew(_name: Str) -> Customer {
-  _ = post_rope("main", "100")
-  _ = haul_at(quiet_moment(), 50, 30)
-  _ = inspect(10, 20, "failed")
-  _ = cut("working", "15")
-  _ = foreman().post("/ropes/main/layouts", "\{\"pulleys\":{fairlead}}")
-  _ = foreman().post("/ropes/main/wear-tables", crew_table)
-  _ = reverse_rope()
-  _ = refit(`{"trim_working_m":1,"trim_drum_m":1,"reversed":true}`)
-  Customer { people: [foreman(), winch()] }
-}
-
-test "no sequence of requests breaks a rule or causes a panic" (seed: request_search.Seed) {
-  request_search.run(with_server, seed, set_up_crew)
 }

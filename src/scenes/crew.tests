@@ -48,7 +48,7 @@ pub fn quiet_moment() -> Moment {
 
 // A post that hasn't been sent. `kind` ends its path, and each field's value is JSON.
 pub type Post {
-  pub readonly kind: Text,
+  kind: Text,
   fields: Map<Text, Text>,
   rope: Text = "main",
   client: TestClient = foreman(),
@@ -89,6 +89,10 @@ pub fn Post.refusal(self) -> Text { refusal(@send()) }
 
 // Writes a reply's status and `error`, as in "409 nothing_left".
 pub fn refusal(reply: Reply) -> Text { "{reply.status()} {reply.text_at("error")}" }
+
+pub fn is_unknown_name(reply: Reply, name: Str) -> Bool {
+  refusal(reply) == "400 unknown_name" and reply.text_at("field") == name
+}
 
 // With the usual rows, a bend costs nothing when slack, 1 when light, and 6 when heavy.
 pub const slack = 5
@@ -167,6 +171,20 @@ pub fn haul_through(readings: Str) -> Post {
   post("hauls", [("readings", array(items))]).by(winch())
 }
 
+// One entry of each kind, for a scene that tries them all.
+pub type Work = cut | reversal | refit | layout | inspection | wear_table
+
+pub fn Work.post(self) -> Post {
+  match self {
+    :cut => cut("working", 10)
+    :reversal => reversal()
+    :refit => refit(working_m: 10, drum_m: 5, reversed: true)
+    :layout => layout([])
+    :inspection => inspection(0, 5, "passed")
+    :wear_table => wear_table(discard_at: 50, [row(0, 2)])
+  }
+}
+
 // Asks for the usual rope's own reply, or for a report such as "/worst?count=2".
 pub fn report(path: Str = "") -> Reply { foreman().get("/ropes/main{path}") }
 
@@ -188,6 +206,11 @@ pub fn log_size() -> Int { report("/log").int_at("entries.size") }
 
 pub fn next_inspections() -> Text {
   listed(report("/next-inspections"), "stretches", ["since_inspection"])
+}
+
+// For a scene that expects nothing to change.
+pub fn all_reports() -> List<Text> {
+  ["", "/log", "/wear", "/next-inspections"].map(path => report(path).body)
 }
 
 // Follows `next` to a list's last page, and returns that field of each item.
