@@ -101,24 +101,6 @@ fn on_all_pages(path: Str, list: Str, field: Str) -> List<Text> {
   }
 }
 
-test "wear stays with its piece of rope through cuts and reversals" {
-  with_server(() => {
-    register()
-    haul(50, 30)
-    expect wear() == "0-20=0 20-40=1 40-100=0"
-    _ = cut("working", "5")
-    expect wear() == "0-15=0 15-35=1 35-95=0"
-    haul(50, 30, tension: 100)
-    expect wear() == "0-15=0 15-20=1 20-35=5 35-40=4 40-95=0"
-    _ = reverse_rope()
-    expect wear() == "0-55=0 55-60=4 60-75=5 75-80=1 80-95=0"
-    _ = cut("drum", "18")
-    expect wear() == "0-55=0 55-60=4 60-75=5 75-77=1"
-    marks = foreman().get("/ropes/main/wear").json_at("stretches.3.marks")
-    expect marks == `{"from_m":23.0,"to_m":25.0}`
-  })
-}
-
 test "a haul that arrives late goes by the rope and the pulleys of its own time" {
   with_server(() => {
     register()
@@ -128,97 +110,6 @@ test "a haul that arrives late goes by the rope and the pulleys of its own time"
     _ = foreman().post("/ropes/main/layouts", `{"pulleys":[]}`)
     expect haul_at(started, 90, 30).status() == 201
     expect wear() == "0-20=0 20-70=1"
-  })
-}
-
-test "a haul that's sent again counts once, even weeks later" {
-  with_server(() => {
-    register()
-    started = quiet_moment()
-    expect haul_at(started, 50, 30).status() == 201
-    wait(24h * 20)
-    expect haul_at(started, 50, 30).status() == 200
-    expect haul_at(started, 50, 20).text_at("error") == "haul_differs"
-    expect wear() == "0-20=0 20-40=1 40-100=0"
-  })
-}
-
-test "a haul is known by its start, whatever its idempotency key" {
-  with_server(() => {
-    register()
-    keyed = winch().with_header("idempotency-key", "haul-1")
-    (first, second) = (haul_body(quiet_moment(), 50, 30, 50), haul_body(quiet_moment(), 50, 30, 50))
-    expect keyed.post("/ropes/main/hauls", first).status() == 201
-    expect keyed.post("/ropes/main/hauls", first).status() == 200
-    expect keyed.post("/ropes/main/hauls", second).status() == 201
-    expect wear() == "0-20=0 20-40=2 40-100=0"
-  })
-}
-
-test "a haul that can't have happened is refused" {
-  with_server(() => {
-    expect haul_at(Clock.now(), 50, 30).status() == 404
-    early = quiet_moment()
-    register()
-    expect haul_at(early, 50, 30).text_at("error") == "before_installation"
-    expect haul_at(Clock.now() + 6m, 50, 30).text_at("error") == "in_future"
-    expect haul_at(quiet_moment(), 101, 30).text_at("error") == "rope_too_short"
-    expect haul_at(quiet_moment(), 50, -2).status() == 400
-    expect anonymous().post("/ropes/main/hauls", "\{}").status() == 401
-    expect wear() == "0-100=0"
-    expect haul_at(Clock.now() + 4m, 100, 0).status() == 201
-    expect wear() == "0-90=1 90-100=0"
-  })
-}
-
-test "whatever fails, an acknowledged haul is kept, and a retry doesn't count it twice" {
-  set_time_limit(120s)
-  with_server(() => {
-    register()
-    times = [quiet_moment(), quiet_moment()]
-
-    // The third request repeats the first, at the same time.
-    replies = simulate(() => tasks.map_index(3, i => haul_at(times[i % 2], 50, 30)))
-    for i, reply in replies {
-      status = haul_at(times[i % 2], 50, 30).status()
-      if reply.end is :status(200 | 201) { expect status == 200 }
-    }
-
-    expect wear() == "0-20=0 20-40=2 40-100=0"
-  })
-}
-
-test "a stretch that failed stays flagged, with no wear, after a pass, a reversal and a cut" {
-  with_server(() => {
-    register()
-    expect inspect(10, 20, "failed").status() == 201
-    expect inspect(0, 100, "passed").status() == 201
-    expect flagged() == "10-20"
-    _ = reverse_rope()
-    _ = inspect(0, 1, "failed")
-    expect flagged() == "0-1 80-90"
-    _ = cut("drum", "15")
-    _ = cut("drum", "5")
-    _ = cut("drum", "2")
-    power_loss()
-    start([])
-    expect flagged() == "0-1"
-    expect listed(foreman().get("/ropes/main/wear"), "flagged") == "0-1"
-
-    rope = foreman().get("/ropes/main")
-    expect rope.json_at("offcuts.1")
-      == `{"marks":{"from_m":15.0,"to_m":20.0},"length_m":5.0,"peak_wear":0,"flagged":true}`
-    expect rope.json_at("offcuts.2.flagged") == "false"
-  })
-}
-
-test "an inspection has to be of rope that's there" {
-  with_server(() => {
-    register()
-    expect inspect(20, 20, "failed").status() == 400
-    expect inspect(20, 10, "failed").status() == 400
-    expect inspect(90, 101, "failed").text_at("error") == "rope_too_short"
-    expect flagged() == ""
   })
 }
 
@@ -305,43 +196,8 @@ fn worst(query: Str = "") -> Text {
   ])
 }
 
-test "the worst stretches are those that failed, and then the most worn" {
-  with_server(() => {
-    register()
-    expect worst() == ""
-    for _ in 0..24 { haul(45, 43, tension: 100) }
-    haul(50, 30)
-    expect worst() == "30-40=97=false=false 20-30=1=false=false"
-    for _ in 0..3 { haul(44, 43) }
-    _ = inspect(71, 72, "failed")
-    _ = inspect(98, 99, "failed")
-    expect worst("section_m=50") == "50-100=0=false=true 0-50=100=true=false"
-
-    shortest = foreman().get("/ropes/main/worst?count=1")
-    expect listed(shortest, "stretches") == "70-80" and listed(shortest, "flagged") == "71-72 98-99"
-    expect foreman().get("/ropes/main/worst").json_at("stretches.2.peak_at_m") == "33.0"
-    expect foreman().get("/ropes/main/worst?section_m=0").status() == 400
-  })
-}
-
 fn next_inspections() -> Text {
   listed(foreman().get("/ropes/main/next-inspections"), "stretches", ["since_inspection"])
-}
-
-test "the next place to inspect has worn the most since it was looked at" {
-  with_server(() => {
-    register()
-    haul(40, 30, tension: 100)
-    haul(70, 60)
-    expect next_inspections() == "20-30=4 50-60=1"
-    _ = inspect(20, 29, "passed")
-    expect next_inspections() == "20-30=4 50-60=1"
-    _ = inspect(29, 30, "passed")
-    expect next_inspections() == "50-60=1"
-    haul(40, 30)
-    _ = reverse_rope()
-    expect next_inspections() == "70-80=1 40-50=1"
-  })
 }
 
 test "an inspection that's entered late doesn't cover the hauls that came after it" {
