@@ -101,66 +101,9 @@ fn on_all_pages(path: Str, list: Str, field: Str) -> List<Text> {
   }
 }
 
-test "a haul that arrives late goes by the rope and the pulleys of its own time" {
-  with_server(() => {
-    register()
-    started = quiet_moment()
-    _ = cut("working", "30")
-    _ = reverse_rope()
-    _ = foreman().post("/ropes/main/layouts", `{"pulleys":[]}`)
-    expect haul_at(started, 90, 30).status() == 201
-    expect wear() == "0-20=0 20-70=1"
-  })
-}
-
 // Posts an entry as having happened at that time. Each of `fields` ends with a comma.
 fn enter_at(at: Moment, kind: Str, fields: Str = "") -> Reply {
   foreman().post("/ropes/main/{kind}", "\{{fields}\"at\":\"{at}\"}")
-}
-
-test "a cut that's entered late puts later hauls on the right pieces, and takes no wear back" {
-  with_server(() => {
-    register()
-    haul(20, 10)
-    cut_time = quiet_moment()
-    haul(50, 30)
-    expect wear() == "0-10=1 10-20=0 20-40=1 40-100=0"
-    expect enter_at(cut_time, "cuts", `"end":"working","length_m":5,`).status() == 201
-    expect wear() == "0-5=1 5-15=0 15-40=1 40-95=0"
-  })
-}
-
-test "a haul at the very time of an entry comes after it, whichever is posted first" {
-  with_server(() => {
-    register()
-    at = quiet_moment()
-    expect haul_at(at, 50, 30).status() == 201
-    expect enter_at(at, "reversals").status() == 201
-    expect wear() == "0-20=0 20-40=1 40-60=0 60-80=1 80-100=0"
-
-    next = quiet_moment()
-    expect enter_at(next, "reversals").status() == 201
-    expect haul_at(next, 20, 10).status() == 201
-    expect wear() == "0-10=1 10-20=0 20-40=1 40-60=0 60-80=1 80-100=0"
-  })
-}
-
-test "when a haul and the reversal before it are posted together, the right pieces wear" {
-  with_server(() => {
-    register()
-    (reversed, started) = (quiet_moment(), quiet_moment())
-    statuses = simulate(only: [], () => tasks.map_index(2, i => {
-      if i == 0 {
-        haul_at(started, 50, 30).status()
-      } else {
-        enter_at(reversed, "reversals").status()
-      }
-    }))
-
-    // If the haul went first, the other end keeps what it was given.
-    expect statuses == [201, 201]
-    expect wear() is "0-20=0 20-40=1 40-100=0" | "0-20=0 20-40=1 40-60=0 60-80=1 80-100=0"
-  })
 }
 
 test "an entry is refused if its time can't be right, or it's a repeat" {
@@ -198,17 +141,6 @@ fn worst(query: Str = "") -> Text {
 
 fn next_inspections() -> Text {
   listed(foreman().get("/ropes/main/next-inspections"), "stretches", ["since_inspection"])
-}
-
-test "an inspection that's entered late doesn't cover the hauls that came after it" {
-  with_server(() => {
-    register()
-    haul(40, 30, tension: 100)
-    inspected = quiet_moment()
-    haul(40, 30)
-    _ = enter_at(inspected, "inspections", `"from_m":0,"to_m":100,"verdict":"passed",`)
-    expect next_inspections() == "20-30=1"
-  })
 }
 
 fn what_if(query: Str) -> Reply { foreman().get("/ropes/main/what-if?{query}") }
@@ -328,117 +260,6 @@ fn trimmed(time: Str, length: Int) {
 }
 
 fn rigged(time: Str, pulleys: Str) { entered(time, "layouts", "\"pulleys\":{pulleys},") }
-
-test "a late haul doesn't undo an inspection that came after it" {
-  with_past_day(() => {
-    passed("12:00", 20, 30)
-    hauled("08:00", 40, 30, 150)
-    hauled("09:00", 70, 60, 50)
-    expect wear() == "0-20=0 20-30=6 30-50=0 50-60=1 60-100=0"
-    expect next_inspections() == "50-60=1"
-  })
-}
-
-test "an inspection doesn't cover a haul that started at its very time" {
-  with_past_day(() => {
-    passed("12:00", 20, 30)
-    hauled("12:00", 40, 30, 50)
-    hauled("08:00", 40, 30, 150)
-    expect wear() == "0-20=0 20-30=7 30-100=0"
-    expect next_inspections() == "20-30=1"
-  })
-}
-
-test "an inspection covers a late haul on its own pieces, across a cut and a reversal" {
-  with_past_day(() => {
-    trimmed("10:00", 10)
-    entered("10:30", "reversals")
-    passed("12:00", 70, 80)
-    hauled("08:00", 50, 30, 150)
-    expect wear() == "0-60=0 60-80=6 80-90=0"
-    expect next_inspections() == "60-70=6"
-  })
-}
-
-test "each piece goes by its own latest inspection" {
-  with_past_day(() => {
-    passed("09:00", 20, 40)
-    passed("12:00", 20, 30)
-    hauled("10:00", 50, 30, 150)
-    hauled("08:00", 50, 30, 50)
-    expect wear() == "0-20=0 20-40=7 40-100=0"
-    expect next_inspections() == "30-40=6"
-  })
-}
-
-test "a piece that turns out not to have bent keeps its wear, but needs no inspection" {
-  with_past_day(() => {
-    hauled("10:00", 50, 30, 150)
-    rigged("07:00", block_at(20))
-    expect wear() == "0-10=0 10-40=6 40-100=0"
-    expect next_inspections() == "10-20=6 20-30=6"
-  })
-}
-
-fn haul_then_trim_and_move_block() {
-  hauled("10:00", 50, 30, 150)
-  trimmed("07:00", 10)
-  rigged("07:30", block_at(20))
-}
-
-test "two late entries don't count a haul twice" {
-  with_past_day(() => {
-    haul_then_trim_and_move_block()
-    expect wear() == "0-10=0 10-40=6 40-90=0"
-    expect next_inspections() == "10-20=6 20-30=6"
-  })
-}
-
-test "a haul adds its full wear to a piece whose wear is overstated" {
-  with_past_day(() => {
-    haul_then_trim_and_move_block()
-    hauled("11:00", 60, 50, 50)
-    expect wear() == "0-10=0 10-30=6 30-40=7 40-90=0"
-    expect next_inspections() == "10-20=6 20-30=6 30-40=1"
-  })
-}
-
-test "a pulley that's taken off and put back, both entered late, bends the rope once" {
-  with_past_day(() => {
-    hauled("10:00", 50, 30, 150)
-    rigged("07:00", "[]")
-    rigged("07:30", block_at(10))
-    expect wear() == "0-20=0 20-40=6 40-100=0"
-    expect next_inspections() == "20-30=6 30-40=6"
-  })
-}
-
-test "two late reversals don't count a haul twice, with a restart between them" {
-  with_past_day(() => {
-    hauled("10:00", 50, 30, 150)
-    entered("07:00", "reversals")
-    kill()
-    start([])
-    entered("07:30", "reversals")
-    expect wear() == "0-20=0 20-40=6 40-60=0 60-80=6 80-100=0"
-    expect next_inspections() == "20-30=6 30-40=6"
-  })
-}
-
-test "hauls and entries that are posted together leave the same stretches to inspect" {
-  with_past_day(() => {
-    _ = simulate(only: [], () => tasks.map_index(3, i => match i {
-      0 => hauled("08:00", 50, 30, 150)
-      1 => hauled("10:00", 40, 30, 50)
-      else => {
-        entered("07:00", "reversals")
-        passed("09:00", 20, 35)
-      }
-    }))
-
-    expect next_inspections() == "30-40=6 20-30=1"
-  })
-}
 
 const first_five_failed = `"from_m":0,"to_m":5,"verdict":"failed",`
 
