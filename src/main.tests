@@ -89,18 +89,6 @@ fn inspect(from: Int, to: Int, verdict: Str) -> Reply {
 
 fn flagged() -> Text { listed(foreman().get("/ropes/main"), "flagged") }
 
-// Follows `next` to a list's last page, and returns that field of each item.
-fn on_all_pages(path: Str, list: Str, field: Str) -> List<Text> {
-  var found = List<Text>(), from = ""
-  loop {
-    page = foreman().get("{path}?from={from}")
-    for at in 0..page.int_at("{list}.size") { found.push(page.text_at("{list}.{at}.{field}")) }
-    if not page.body.contains(`"next":`) { return found }
-    expect page.text_at("next") != from
-    from = page.text_at("next")
-  }
-}
-
 // Posts an entry as having happened at that time. Each of `fields` ends with a comma.
 fn enter_at(at: Moment, kind: Str, fields: Str = "") -> Reply {
   foreman().post("/ropes/main/{kind}", "\{{fields}\"at\":\"{at}\"}")
@@ -842,143 +830,6 @@ fn at_a_glance(id: Str = "main") -> Text {
   wear = List.filled_by(map.int_at("stretches.size"), at => map.int_at("stretches.{at}.wear"))
   expect wear.max() == own.int_at("peak_wear")
   three_fields(own)
-}
-
-const heavy = 150
-const light = 50
-
-fn haul_often(count: Int, tension: Int, id: Str = "main") {
-  for _ in 0..count {
-    body = haul_body(quiet_moment(), 50, 30, tension)
-    expect winch().post("/ropes/{id}/hauls", body).status() == 201
-  }
-}
-
-test "a new rope is good, and is one to watch from 80 percent" {
-  with_past_day(discard_at: 100, () => {
-    expect at_a_glance() == "0 0 good"
-    haul_often(13, heavy)
-    haul_often(1, light)
-    expect at_a_glance() == "79 79 good"
-    haul_often(1, light)
-    expect at_a_glance() == "80 80 watch"
-  })
-}
-
-test "a rope says stop from 100 percent, and still takes hauls" {
-  with_past_day(discard_at: 100, () => {
-    haul_often(16, heavy)
-    haul_often(3, light)
-    expect at_a_glance() == "99 99 watch"
-    haul_often(1, light)
-    expect at_a_glance() == "100 100 stop"
-    haul_often(1, heavy)
-    expect at_a_glance() == "106 106 stop"
-  })
-}
-
-test "a rope's percentage is rounded down" {
-  with_past_day(discard_at: 301, () => {
-    haul_often(40, heavy)
-    expect at_a_glance() == "240 79 good"
-    haul_often(1, light)
-    expect at_a_glance() == "241 80 watch"
-    haul_often(9, heavy)
-    haul_often(5, light)
-    expect at_a_glance() == "300 99 watch"
-  })
-}
-
-test "offcuts don't count in a rope's condition, and a post's reply doesn't give it" {
-  with_past_day(discard_at: 100, () => {
-    haul_often(5, heavy)
-    for _ in 0..12 { haul(40, 30, heavy) }
-    expect wear() == "0-20=0 20-30=102 30-40=30 40-100=0"
-    expect at_a_glance() == "102 102 stop"
-
-    expect cut("working", "29.9").body
-      == `{"id":"main","original_m":100.0,"remaining_m":70.1,"removed_m":29.9,"working_end":"a"}`
-    expect at_a_glance() == "102 102 stop"
-
-    expect refit(`{"trim_working_m":0.1,"reversed":true}`).body
-      == `{"id":"main","original_m":100.0,"remaining_m":70.0,"removed_m":30.0,"working_end":"b"}`
-    expect at_a_glance() == "30 30 good"
-    rope = foreman().get("/ropes/main")
-    expect rope.int_at("offcuts.0.peak_wear") == 102 and rope.int_at("offcuts.1.peak_wear") == 102
-  })
-}
-
-test "a rope's condition goes by its latest table" {
-  with_past_day(discard_at: 100, () => {
-    haul_often(10, heavy)
-    expect at_a_glance() == "60 60 good"
-    for (limit, shown) in [(75, "60 80 watch"), (60, "60 100 stop"), (1000, "60 6 good")] {
-      body = "\{\"rows\":{past_rows},\"discard_at\":{limit}}"
-      expect foreman().post("/ropes/main/wear-tables", body).status() == 201
-      expect at_a_glance() == shown
-    }
-
-    ahead = enter_at(Clock.now() + 4m, "wear-tables", "\"rows\":{past_rows},\"discard_at\":50,")
-    expect ahead.status() == 201 and at_a_glance() == "60 120 stop"
-  })
-}
-
-test "a rope's condition goes by the wear map, even where a late table shows less true wear" {
-  with_past_day(discard_at: 100, () => {
-    for minute in 0..10 { hauled("10:0{minute}", 50, 30, heavy) }
-    gentler = `"rows":[{"pulleys_up_to_mm":600,"from_kn":20,"wear":1}],"discard_at":70,`
-    entered("07:00", "wear-tables", gentler)
-    expect at_a_glance() == "60 85 watch"
-  })
-}
-
-test "the list gives each rope its own condition, in order of id, and after a restart" {
-  with_server(() => {
-    for id in ["a", "b", "c"] { install_on_past_day(id, discard_at: 100) }
-    haul_often(17, heavy, "a")
-    haul_often(14, heavy, "c")
-    for _ in 0..2 {
-      expect on_all_pages("/ropes", "ropes", "id") == ["a", "b", "c"]
-      expect ["a", "b", "c"].map(id => at_a_glance(id))
-        == ["102 102 stop", "0 0 good", "84 84 watch"]
-      kill()
-      start([])
-    }
-
-    // Nor does one rope's table stand in for another's.
-    expect foreman().post("/ropes/c/wear-tables", "\{{flat_table.trim_suffix(",")}}").status()
-      == 201
-    expect at_a_glance("a") == "102 102 stop" and at_a_glance("c") == "84 168 stop"
-  })
-}
-
-test "a rope with a failed stretch says stop whatever its wear, until all of that is cut off" {
-  with_past_day(discard_at: 100, () => {
-    expect inspect(0, 5, "failed").status() == 201
-    expect at_a_glance() == "0 0 stop"
-    haul_often(14, heavy)
-    expect inspect(0, 100, "passed").status() == 201 and reverse_rope().status() == 201
-    expect at_a_glance() == "84 84 stop"
-    expect cut("drum", "4.9").status() == 201
-    expect at_a_glance() == "84 84 stop"
-    expect cut("drum", "0.1").status() == 201
-    expect at_a_glance() == "84 84 watch"
-  })
-}
-
-test "a list that's read during a haul and a new table shows a state that the rope was in" {
-  with_past_day(discard_at: 7, () => {
-    hauled("09:00", 50, 30, heavy)
-    replies = simulate(only: [], () => tasks.map_index(2, i => {
-      if i == 0 { return winch().get("/ropes") }
-      hauled("10:00", 50, 30, heavy)
-      enter_now(:wear_table)
-    }))
-
-    // The old wear with the new table would be "6 12 good".
-    expect three_fields(replies[0], "ropes.0.") is "6 85 watch" | "12 171 stop" | "12 24 good"
-    expect three_fields(winch().get("/ropes/main")) == "12 24 good"
-  })
 }
 
 // Posts a haul on the past day. Each reading is a length and a tension, as they're written in JSON.

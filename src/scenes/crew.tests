@@ -84,7 +84,10 @@ pub fn Post.send(self) -> Reply {
   @client.post(path, body.finish())
 }
 
-pub fn Post.save(self) { expect @send().status() == 201 }
+pub fn Post.save(self, times: Int = 1) {
+  for _ in 0..times { expect @send().status() == 201 }
+}
+
 pub fn Post.refusal(self) -> Text { refusal(@send()) }
 
 // Writes a reply's status and `error`, as in "409 nothing_left".
@@ -206,6 +209,25 @@ pub fn log_size() -> Int { report("/log").int_at("entries.size") }
 
 pub fn next_inspections() -> Text {
   listed(report("/next-inspections"), "stretches", ["since_inspection"])
+}
+
+// Writes a rope's `peak_wear`, `used_percent` and `condition`. `prefix` is the path to them.
+pub fn condition_in(reply: Reply, prefix: Str = "") -> Text {
+  (peak, used) = (reply.int_at("{prefix}peak_wear"), reply.int_at("{prefix}used_percent"))
+  "{peak} {used} {reply.text_at("{prefix}condition")}"
+}
+
+// Returns those as the winch reads them, having checked them against the list and the wear map.
+pub fn at_a_glance(id: Str = "main") -> Text {
+  (own, list) = (winch().get("/ropes/{id}"), winch().get("/ropes"))
+  ids = List.filled_by(list.int_at("ropes.size"), at => list.text_at("ropes.{at}.id"))
+  place = ids.find(id) else panic("the list has every rope")
+  expect condition_in(list, "ropes.{place}.") == condition_in(own)
+
+  map = winch().get("/ropes/{id}/wear")
+  amounts = List.filled_by(map.int_at("stretches.size"), at => map.int_at("stretches.{at}.wear"))
+  expect amounts.max() == own.int_at("peak_wear")
+  condition_in(own)
 }
 
 // For a scene that expects nothing to change.

@@ -44,10 +44,10 @@ test "an inspection has to be of rope that's there" {
 test "the worst stretches are those that failed, and then the most worn" {
   with_rope(() => {
     expect worst() == ""
-    for _ in 0..16 { haul(45, 43).save() }
+    haul(45, 43).save(times: 16)
     haul(50, 30, light).save()
     expect worst() == "30-40=97=false=false 20-30=1=false=false"
-    for _ in 0..3 { haul(44, 43, light).save() }
+    haul(44, 43, light).save(times: 3)
     inspection(71, 72, "failed").save()
     inspection(98, 99, "failed").save()
     expect worst("section_m=50") == "50-100=0=false=true 0-50=100=true=false"
