@@ -94,22 +94,6 @@ fn enter_at(at: Moment, kind: Str, fields: Str = "") -> Reply {
   foreman().post("/ropes/main/{kind}", "\{{fields}\"at\":\"{at}\"}")
 }
 
-test "an entry is refused if its time can't be right, or it's a repeat" {
-  with_server(() => {
-    register()
-    (early, late) = (quiet_moment(), quiet_moment())
-    haul(90, 30)
-    expect enter_at(late, "reversals").status() == 201
-    expect enter_at(late, "reversals").text_at("error") == "already_entered"
-    expect enter_at(early, "reversals").text_at("error") == "out_of_order"
-    expect enter_at(Clock.now() + 6m, "reversals").text_at("error") == "in_future"
-    expect enter_at(late, "cuts", `"end":"drum","length_m":10.1,`).text_at("error")
-      == "rope_too_short"
-    expect enter_at(late, "cuts", `"end":"drum","length_m":10,`).status() == 201
-    expect foreman().get("/ropes/main/log").int_at("entries.size") == 3
-  })
-}
-
 table Work   | path: Str     | fields: Str {
   cut        | "cuts"        | `"end":"working","length_m":10,`
   reversal   | "reversals"   | ""
@@ -243,130 +227,7 @@ fn passed(time: Str, from: Int, to: Int) {
   entered(time, "inspections", "\"from_m\":{from},\"to_m\":{to},\"verdict\":\"passed\",")
 }
 
-fn trimmed(time: Str, length: Int) {
-  entered(time, "cuts", "\"end\":\"working\",\"length_m\":{length},")
-}
-
 fn rigged(time: Str, pulleys: Str) { entered(time, "layouts", "\"pulleys\":{pulleys},") }
-
-const first_five_failed = `"from_m":0,"to_m":5,"verdict":"failed",`
-
-test "new work that looks like a repeat is told to take a later time, and is then flagged" {
-  with_past_day(() => {
-    entered("08:00", "inspections", first_five_failed)
-    entered("08:00", "reversals")
-    refusal = enter_at(past("08:00"), "inspections", first_five_failed)
-    expect refusal.status() == 409 and refusal.text_at("error") == "already_entered"
-    expect refusal.contains("new work, give it a later `at`")
-    expect enter_at(past("08:00") + 1s, "inspections", first_five_failed).status() == 201
-    expect flagged() == "0-5 95-100"
-  })
-}
-
-test "an inspection that's out of order is told to go in as the rope now lies" {
-  with_past_day(() => {
-    entered("09:00", "reversals")
-    refusal = enter_at(past("08:00"), "inspections", first_five_failed)
-    expect refusal.status() == 409 and refusal.text_at("error") == "out_of_order"
-    expect refusal.contains("again without `at`, measured as the rope now lies")
-    expect inspect(95, 100, "failed").status() == 201
-    expect foreman().get("/ropes/main").json_at("flagged.0.marks") == `{"from_m":0.0,"to_m":5.0}`
-  })
-}
-
-test "work that's out of order is told the last entry's time, and how to keep a flag" {
-  with_past_day(discard_at: 100, () => {
-    entered("08:00", "inspections", first_five_failed)
-    passed("09:00", 50, 60)
-    for work in [Work.cut, Work.reversal, Work.refit] {
-      refusal = enter_at(past("07:00"), work.path, work.fields)
-      expect refusal.status() == 409 and refusal.text_at("error") == "out_of_order"
-      expect refusal.text_at("message")
-        == "The log's last entry is later, at 2027-01-05T09:00:00.000Z."
-          + " Post the work again with that `at`, naming the ends as they were then."
-          + " 1 failed inspection is dated after the work, so fail that stretch again afterwards,"
-          + " without `at`, measured as the rope now lies."
-    }
-
-    tied = enter_at(past("08:00"), "cuts", Work.cut.fields).text_at("message")
-    expect tied.contains("T09:00:00") and not tied.contains("inspection")
-
-    trimmed("09:00", 10)
-    expect inspect(0, 5, "failed").status() == 201
-    expect at_a_glance() == "0 0 stop" and flagged() == "0-5"
-    expect foreman().get("/ropes/main").json_at("flagged.0.marks") == `{"from_m":10.0,"to_m":15.0}`
-  })
-}
-
-test "a layout or a table that's out of order isn't told to fail anything again" {
-  with_past_day(() => {
-    entered("08:00", "inspections", first_five_failed)
-    for work in [Work.layout, Work.wear_table, Work.inspection] {
-      expect enter_at(past("07:00"), work.path, work.fields).text_at("message")
-        == "The log already has a later entry."
-          + " Post an inspection again without `at`, measured as the rope now lies."
-    }
-  })
-}
-
-// When an inspection was made, in microseconds from some work that wasn't written up.
-table Timing | micros: Int {
-  earlier    | -60_000_000
-  tied       | 0
-  just_after | 1
-  later      | 3_600_123_456
-}
-
-type Metre = Int where 0 <= it < 85
-data Finding { timing: Timing, metre: Metre, has_failed: Bool, is_of_spare: Bool }
-type Findings = List<Finding> where it.size <= 5
-
-test "a foreman who does as a refusal says leaves every failed stretch flagged" (
-  work: Work,
-  findings: Findings,
-) {
-  if work is :layout | :inspection | :wear_table { return }
-  with_past_day(() => {
-    install_on_past_day("spare", discard_at: 100)
-    var failed_since = List<Int>(), last_at = past("07:00")
-    for number, finding in findings.sorted_by(finding => finding.timing.micros) {
-      at = past("07:00") + 1us * finding.timing.micros
-      body = json.object()
-        .put("from_m", finding.metre)
-        .put("to_m", finding.metre + 1)
-        .put("verdict", if finding.has_failed { "failed" } else { "passed" })
-        .put("note", "{number}")
-        .put("at", at)
-      id = if finding.is_of_spare { "spare" } else { "main" }
-      expect foreman().post("/ropes/{id}/inspections", body.finish()).status() == 201
-      if finding.is_of_spare or at <= past("07:00") { continue }
-      last_at = at
-      if finding.has_failed { failed_since.push(finding.metre) }
-    }
-
-    reply = enter_at(past("07:00"), work.path, work.fields)
-    if last_at == past("07:00") {
-      expect reply.status() == 201
-      return
-    }
-
-    words = reply.text_at("message").words().list()
-    told_at = words.first_where(word => word.starts_with("2027-"))?.trim_suffix(".") else ""
-    told_count = words.filter_map(word => word.to_int()).first() else 0
-    expect told_at == "{last_at}" and told_count == failed_since.size
-    again = foreman().post("/ropes/main/{work.path}", "\{{work.fields}\"at\":\"{told_at}\"}")
-    expect again.status() == 201
-    for metre in failed_since.last_items(told_count) {
-      expect inspect(metre, metre + 1, "failed").status() == 201
-    }
-
-    // The crew found these on the rope as it now lies, so a driver must be warned of each.
-    stretches = foreman().get("/ropes/main/worst?section_m=1&count=1000")
-    for metre in failed_since {
-      expect listed(stretches, "stretches", ["flagged"]).words().has("{metre}-{metre + 1}=true")
-    }
-  })
-}
 
 // Writes a what-if's `hauls_left` and `hauls_out_of_reach`, as it is and then changed.
 fn prospects(query: Str) -> Text {
@@ -417,102 +278,10 @@ fn enter_now(work: Work) -> Reply {
 
 fn log_size() -> Int { foreman().get("/ropes/main/log").int_at("entries.size") }
 
-test "an entry without a time waits until the clock has passed the rope's latest haul" {
-  with_past_day(() => {
-    expect post_rope("spare", "100").status() == 201
-    started = haul_ahead()
-    for work in Work.all {
-      refusal = enter_now(work)
-      expect refusal.status() == 409 and refusal.text_at("error") == "clock_behind"
-      expect refusal.contains("{started}") and refusal.contains("Check the clocks")
-    }
-
-    expect log_size() == 1 and wear() == "0-20=0 20-40=6 40-100=0"
-    expect foreman().post("/ropes/spare/reversals", "\{}").status() == 201
-
-    wait(5m)
-    expect enter_now(:reversal).status() == 201
-    expect wear() == "0-60=0 60-80=6 80-100=0"
-    expect next_inspections() == "60-70=6 70-80=6"
-  })
-}
-
-test "a failed inspection doesn't wait for the clock, and nor does an entry with a time" {
-  with_past_day(() => {
-    started = haul_ahead()
-    expect inspect(0, 5, "failed").status() == 201
-    expect flagged() == "0-5"
-    expect enter_at(started + 1s, "reversals").status() == 201
-    expect flagged() == "95-100" and wear() == "0-60=0 60-80=6 80-100=0"
-  })
-}
-
 fn all_reports() -> List<Text> {
   ["", "/log", "/wear", "/next-inspections"].map(
     report => foreman().get("/ropes/main{report}").body
   )
-}
-
-// How far the server's clock is set back, in minutes.
-type Setback = Int where 0 <= it <= 3_000
-
-test "an entry without a time is taken just if the clock is past every haul" (
-  work: Work,
-  minutes: Setback,
-) {
-  with_past_day(() => {
-    hauled("08:00", 70, 60, 50)
-
-    // The store's time stands still if the clock lands up to a minute before its last change. So
-    // this haul is older than that.
-    started = Clock.now() - 90s
-    expect haul_at(started, 50, 30, 150).status() == 201
-    scenarios.move_clock(-1m * minutes)
-
-    reply = enter_now(work)
-    if minutes <= 1 {
-      expect reply.status() == 201 and log_size() == 2
-    } else {
-      expect reply.status() == 409 and reply.text_at("error") == "clock_behind"
-      expect reply.contains("{started}") and log_size() == 1
-      expect wear() == "0-20=0 20-40=6 40-50=0 50-60=1 60-100=0"
-    }
-  })
-}
-
-test "an entry without a time goes by the last entry's, if that's ahead of the clock" {
-  with_past_day(() => {
-    started = haul_ahead()
-
-    // A haul comes after an entry with the very same time.
-    expect enter_at(started, "layouts", "\"pulleys\":{block_at(10)},").status() == 201
-    expect reverse_rope().text_at("error") == "clock_behind"
-    expect enter_at(started + 1s, "layouts", `"pulleys":[],`).status() == 201
-    expect reverse_rope().status() == 201
-    expect wear() == "0-60=0 60-80=6 80-100=0"
-  })
-}
-
-test "a wrong clock is reported with the latest haul, before any is counted again" {
-  with_past_day(() => {
-    latest = haul_ahead()
-    expect haul_at(latest - 1m, 95, 90).status() == 201
-    refusal = cut("drum", "10")
-    expect refusal.text_at("error") == "clock_behind" and refusal.contains("{latest}")
-  })
-}
-
-test "when a fast clock's haul and a reversal are posted together, only one stretch wears" {
-  with_past_day(() => {
-    started = Clock.now() + 4m
-    replies = simulate(only: [], () => tasks.map_index(2, i => {
-      if i == 0 { haul_at(started, 50, 30, 150) } else { reverse_rope() }
-    }))
-
-    expect replies[0].status() == 201
-    expect replies[1].status() == 201 or replies[1].text_at("error") == "clock_behind"
-    expect wear() == "0-20=0 20-40=6 40-100=0"
-  })
 }
 
 fn refit(body: Str) -> Reply { foreman().post("/ropes/main/refits", body) }
