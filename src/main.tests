@@ -24,20 +24,6 @@ fn bearer(name: Str, token: Str) -> TestClient {
 fn foreman() -> TestClient { bearer("hemi", foreman_token) }
 fn winch() -> TestClient { bearer("yarder", winch_token) }
 
-// A bend costs 1 from 20 kN, and 4 from 100 kN.
-const crew_table = `{"rows":[{"pulleys_up_to_mm":600,"from_kn":20,"wear":1},`
-  + `{"pulleys_up_to_mm":600,"from_kn":100,"wear":4}],"discard_at":100}`
-
-const fairlead = `[{"name":"fairlead","from_drum_m":10,"diameter_mm":400}]`
-
-fn post_rope(id: Str, length: Str) -> Reply {
-  rigging = "\"pulleys\":{fairlead},\"wear_table\":{crew_table}"
-  foreman().post("/ropes", "\{\"id\":\"{id}\",\"length_m\":{length},{rigging}}")
-}
-
-// Installs a rope of 100 m, with one pulley that's 10 m from the drum.
-fn register() { expect post_rope("main", "100").status() == 201 }
-
 fn cut(end: Str, length: Str) -> Reply {
   foreman().post("/ropes/main/cuts", "\{\"end\":\"{end}\",\"length_m\":{length}}")
 }
@@ -105,78 +91,11 @@ table Work   | path: Str     | fields: Str {
 
 const flat_table = `"rows":[{"pulleys_up_to_mm":600,"from_kn":0,"wear":2}],"discard_at":50,`
 
-fn worst(query: Str = "") -> Text {
-  listed(foreman().get("/ropes/main/worst?{query}"), "stretches", [
-    "peak_wear", "worn_out", "flagged",
-  ])
-}
-
 fn next_inspections() -> Text {
   listed(foreman().get("/ropes/main/next-inspections"), "stretches", ["since_inspection"])
 }
 
 fn what_if(query: Str) -> Reply { foreman().get("/ropes/main/what-if?{query}") }
-
-test "a what-if shows where the wear would lie and fall, and changes nothing" {
-  with_server(() => {
-    register()
-    expect what_if("").json_at("as_is.hauls_left") == "null"
-    for _ in 0..5 { haul(40, 30, tension: 100) }
-
-    reply = what_if("trim_working_m=10&hauls=2")
-    expect reply.int_at("hauls_replayed") == 2
-    expect listed(reply, "as_is.worst", ["peak_wear"]) == "20-30=20"
-    expect listed(reply, "as_is.busiest", ["peak_wear", "added_wear"]) == "20-30=20=8"
-    expect reply.int_at("as_is.hauls_left") == 20
-    expect listed(reply, "changed.worst", ["peak_wear"]) == "10-20=20"
-    expect listed(reply, "changed.busiest", ["peak_wear", "added_wear"]) == "20-30=0=8"
-    expect reply.int_at("changed.hauls_left") == 25
-
-    expect listed(what_if("reversed=true"), "changed.worst") == "70-80"
-    expect what_if("reversed=true&trim_drum_m=50").int_at("changed.hauls_left") == 20
-    expect wear() == "0-20=0 20-30=20 30-100=0"
-    expect foreman().get("/ropes/main/log").int_at("entries.size") == 1
-  })
-}
-
-test "a what-if says when a trim leaves a failed stretch, or too little rope" {
-  with_server(() => {
-    register()
-    haul(90, 80)
-    haul(40, 30)
-    _ = inspect(10, 20, "failed")
-    expect listed(what_if("trim_working_m=19.9"), "changed.flagged") == "0-0.1"
-    expect what_if("trim_working_m=19.9").int_at("changed.hauls_left") == 0
-
-    reply = what_if("trim_working_m=20")
-    expect listed(reply, "changed.flagged") == "" and reply.int_at("changed.hauls_left") == 0
-    expect reply.int_at("as_is.hauls_out_of_reach") == 0
-    expect reply.int_at("changed.hauls_out_of_reach") == 1
-    expect what_if("trim_working_m=19.9&hauls=1").int_at("changed.hauls_left") == 0
-    expect what_if("trim_working_m=20&hauls=1").int_at("changed.hauls_left") == 100
-    expect what_if("trim_working_m=60&trim_drum_m=40").text_at("error") == "nothing_left"
-  })
-}
-
-test "a what-if replays its own rope's latest hauls by time, with the busiest stretch first" {
-  with_server(() => {
-    register()
-    expect post_rope("spare", "100").status() == 201
-    earliest = quiet_moment()
-    haul(70, 60)
-    haul(40, 30)
-    haul(90, 80, tension: 100)
-    haul(70, 60)
-    expect haul_at(earliest, 20, 10).status() == 201
-    expect winch().post("/ropes/spare/hauls", haul_body(quiet_moment(), 60, 50, 50)).status() == 201
-    expect inspect(0, 100, "passed").status() == 201
-
-    reply = what_if("hauls=3")
-    expect listed(reply, "as_is.busiest", ["added_wear"]) == "70-80=4 50-60=1 20-30=1"
-    expect listed(reply, "as_is.worst", ["peak_wear"]) == "70-80=4 50-60=2 0-10=1 20-30=1"
-    expect listed(what_if("hauls=3&count=1"), "as_is.busiest") == "70-80"
-  })
-}
 
 fn is_unknown_name(reply: Reply, name: Str) -> Bool {
   reply.status() == 400
@@ -239,30 +158,6 @@ fn prospects(query: Str) -> Text {
     .join(" ")
 }
 
-fn haul_far_and_near() {
-  hauled("08:00", 90, 70, 150)
-  hauled("09:00", 50, 30, 50)
-}
-
-test "a trim that puts a haul out of reach leaves no hauls" {
-  with_past_day(() => {
-    haul_far_and_near()
-    expect prospects("trim_drum_m=10") == "331/0 331/0"
-    expect prospects("trim_drum_m=10.1") == "331/0 0/1"
-    expect prospects("trim_drum_m=60") == "331/0 0/2"
-    expect prospects("trim_drum_m=10.1&hauls=1") == "999/0 999/0"
-  })
-}
-
-test "a haul that's already out of reach doesn't count against a trim" {
-  with_past_day(() => {
-    haul_far_and_near()
-    expect cut("drum", "15").status() == 201
-    expect prospects("trim_drum_m=35") == "999/1 999/1"
-    expect prospects("trim_drum_m=35.1") == "999/1 0/2"
-  })
-}
-
 // Posts a haul from a winch whose clock is four minutes fast, and returns its start.
 fn haul_ahead() -> Moment {
   started = Clock.now() + 4m
@@ -277,12 +172,6 @@ fn enter_now(work: Work) -> Reply {
 }
 
 fn log_size() -> Int { foreman().get("/ropes/main/log").int_at("entries.size") }
-
-fn all_reports() -> List<Text> {
-  ["", "/log", "/wear", "/next-inspections"].map(
-    report => foreman().get("/ropes/main{report}").body
-  )
-}
 
 fn refit(body: Str) -> Reply { foreman().post("/ropes/main/refits", body) }
 
@@ -314,157 +203,7 @@ fn plans(kind: Str, query: Str = "") -> Text {
     .join(" ")
 }
 
-fn all_four_plans_are(plan: Str, query: Str = "") -> Bool {
-  ["unreversed", "reversed"].all(kind => plans(kind, query) == "{plan} {plan}")
-}
-
-test "trim plans give the least cut for the hauls that are wanted, and the most hauls" {
-  with_past_day(discard_at: 100, () => {
-    ten_hauls()
-    before = all_reports()
-    reply = trim_plans()
-    expect reply.int_at("hauls_replayed") == 10 and reply.int_at("hauls_left") == 6
-    expect reply.json_at("unreversed.most_hauls")
-      == `{"trim_working_m":20.0,"trim_drum_m":0.0,"reversed":false,"remaining_m":80.0,"hauls_left":16}`
-    expect reply.json_at("reversed.least_cut.reversed") == "true"
-    expect plans("unreversed") == "0,0,6 20,0,16" and plans("reversed") == "0,0,16 0,0,16"
-    expect plans("unreversed", "want_hauls=7") == "10,0,11 20,0,16"
-    expect plans("unreversed", "want_hauls=12") == "20,0,16 20,0,16"
-    expect plans("unreversed", "want_hauls=17") == "null 20,0,16"
-    expect plans("reversed", "want_hauls=17") == "null 0,0,16"
-
-    // The last five hauls only wear 20 m to 30 m.
-    expect trim_plans("hauls=5").int_at("hauls_replayed") == 5
-    expect plans("unreversed", "hauls=5&want_hauls=12") == "20,0,16 20,0,16"
-    expect all_reports() == before
-  })
-}
-
-test "trim plans go by the step, and keep the rope that's needed" {
-  with_past_day(discard_at: 100, () => {
-    ten_hauls()
-    expect plans("unreversed", "step_m=7&want_hauls=7") == "14,0,11 21,0,16"
-    expect plans("unreversed", "step_m=10000") == "0,0,6 0,0,6"
-    expect plans("unreversed", "keep_m=90") == "0,0,6 10,0,11"
-    expect plans("unreversed", "keep_m=90.1") == "0,0,6 0,0,6"
-    expect all_four_plans_are("null", "keep_m=100.1")
-  })
-}
-
-test "trim plans cut off the failed stretches at both ends" {
-  with_past_day(discard_at: 100, () => {
-    ten_hauls()
-    fail_near_both_ends()
-    expect trim_plans().int_at("hauls_left") == 0
-    expect listed(trim_plans(), "flagged") == "3.5-4.5 92.3-93"
-    expect plans("unreversed") == "5,8,6 20,8,16" and plans("reversed") == "5,8,16 5,8,16"
-    expect plans("unreversed", "step_m=0.5") == "4.5,8,6 20,8,16"
-    expect plans("reversed", "step_m=0.5") == "4.5,8,16 4.5,8,16"
-  })
-}
-
-test "trim plans keep a sound side only if it's long enough for the work" {
-  with_past_day(discard_at: 100, () => {
-    ten_hauls()
-    expect inspect(45, 46, "failed").status() == 201
-    expect all_four_plans_are("46,0,16")
-    expect inspect(60, 61, "failed").status() == 201
-    expect all_four_plans_are("null")
-  })
-}
-
-test "trim plans cut off rope that's worn out" {
-  with_past_day(discard_at: 100, () => {
-    ten_hauls()
-    for _ in 0..7 { haul(40, 30, tension: 150) }
-    expect all_four_plans_are("30,0,16")
-  })
-}
-
-test "a haul that's already out of reach doesn't rule out a trim plan" {
-  with_past_day(() => {
-    haul_far_and_near()
-    expect cut("drum", "15").status() == 201
-    expect inspect(50, 51, "failed").status() == 201
-    expect trim_plans().int_at("hauls_replayed") == 2
-    expect trim_plans().int_at("hauls_out_of_reach") == 1
-    expect plans("unreversed") == "0,35,999 0,35,999"
-  })
-}
-
-test "with no hauls, any sound rope will do, and a tie goes to the smaller working trim" {
-  with_past_day(discard_at: 100, () => {
-    expect trim_plans().json_at("hauls_left") == "null"
-    expect inspect(49, 51, "failed").status() == 201
-    expect all_four_plans_are("0,51,null") and has_nothing_to_go_by("want_hauls=500")
-  })
-}
-
 fn least_cut(query: Str = "") -> Text { plans("unreversed", query).cut(' ').0 }
-
-fn has_nothing_to_go_by(query: Str) -> Bool {
-  reply = trim_plans(query)
-  reply.status() == 409
-    and reply.text_at("error") == "nothing_to_go_by"
-    and reply.contains("Try more `hauls`, or leave out `want_hauls`.")
-}
-
-test "trim plans can't promise hauls if every replayed one is out of reach" {
-  with_past_day(discard_at: 100, () => {
-    for _ in 0..16 { haul(95, 30, tension: 150) }
-    expect cut("drum", "6").status() == 201
-    expect has_nothing_to_go_by("want_hauls=1000000") and has_nothing_to_go_by("want_hauls=2")
-    expect least_cut("want_hauls=1") == "0,0,null" and least_cut() == "0,0,null"
-    expect prospects("") == "null/16 null/16"
-
-    haul(50, 30, tension: 50)
-    expect least_cut("want_hauls=2") == "0,0,3"
-  })
-}
-
-test "nor can they if the replayed hauls were slack, even on a rope that has failed" {
-  with_past_day(discard_at: 100, () => {
-    haul(50, 30, tension: 150)
-    for _ in 0..20 { haul(50, 30, tension: 5) }
-    expect inspect(0, 5, "failed").status() == 201
-    expect has_nothing_to_go_by("want_hauls=2")
-    expect least_cut() == "5,0,null"
-    expect least_cut("want_hauls=2&hauls=21") == "5,0,329"
-  })
-}
-
-test "nor can they with no hauls at all, though a bad question is refused first" {
-  with_server(() => {
-    expect trim_plans("want_hauls=2").status() == 404
-    expect post_rope("main", "200.1").status() == 201
-    expect trim_plans("want_hauls=2&hauls=51").status() == 400
-    expect trim_plans("want_hauls=2&step_m=0.1").text_at("error") == "step_too_small"
-    expect has_nothing_to_go_by("want_hauls=2") and has_nothing_to_go_by("want_hauls=2&keep_m=300")
-  })
-}
-
-test "trim plans refuse a bad question, and say what step would do" {
-  with_server(() => {
-    expect trim_plans().status() == 404
-    expect post_rope("main", "200.1").status() == 201
-    refusal = trim_plans("step_m=0.1")
-    expect refusal.status() == 409 and refusal.text_at("error") == "step_too_small"
-    expect refusal.contains("0.2 m") and trim_plans("step_m=0.2").status() == 200
-    expect cut("drum", "0.1").status() == 201
-    expect trim_plans("step_m=0.1").status() == 200
-
-    haul(50, 30)
-    expect trim_plans("hauls=50&step_m=10000&keep_m=10000&want_hauls=1000000000").status() == 200
-    for query in [
-      "step_m=0", "step_m=0.15", "step_m=10000.1", "keep_m=-1", "keep_m=10000.1", "want_hauls=0",
-      "want_hauls=1000000001", "hauls=0", "hauls=51",
-    ] {
-      expect trim_plans(query).status() == 400
-    }
-
-    expect is_unknown_name(trim_plans("keep=5"), "keep")
-  })
-}
 
 test "a refit trims both ends and reverses, in one entry that survives a restart" {
   with_past_day(discard_at: 100, () => {

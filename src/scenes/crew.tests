@@ -230,6 +230,30 @@ pub fn at_a_glance(id: Str = "main") -> Text {
   condition_in(own)
 }
 
+// Writes a what-if's "HAULS_LEFT/HAULS_OUT_OF_REACH", as the rope is and then changed.
+pub fn prospects(query: Str = "") -> Text {
+  reply = report("/what-if?{query}")
+  ["as_is", "changed"]
+    .map(rope => {
+      reply.json_at("{rope}.hauls_left") + "/" + reply.json_at("{rope}.hauls_out_of_reach")
+    })
+    .join(" ")
+}
+
+// Writes the `least_cut` and `most_hauls` of the "unreversed" or "reversed" trim plans, each as
+// "WORKING,DRUM,HAULS" or "null".
+pub fn plans(kind: Str, query: Str = "") -> Text {
+  reply = report("/trim-plans?{query}")
+  ["least_cut", "most_hauls"]
+    .map(best => {
+      if reply.json_at("{kind}.{best}") == "null" { return "null" }
+      ["trim_working_m", "trim_drum_m", "hauls_left"]
+        .map(field => "{reply.json_at("{kind}.{best}.{field}").trim_suffix(".0")}")
+        .join(",")
+    })
+    .join(" ")
+}
+
 // For a scene that expects nothing to change.
 pub fn all_reports() -> List<Text> {
   ["", "/log", "/wear", "/next-inspections"].map(path => report(path).body)
