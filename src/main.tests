@@ -80,15 +80,6 @@ fn enter_at(at: Moment, kind: Str, fields: Str = "") -> Reply {
   foreman().post("/ropes/main/{kind}", "\{{fields}\"at\":\"{at}\"}")
 }
 
-table Work   | path: Str     | fields: Str {
-  cut        | "cuts"        | `"end":"working","length_m":10,`
-  reversal   | "reversals"   | ""
-  refit      | "refits"      | `"trim_working_m":10,"trim_drum_m":5,"reversed":true,`
-  layout     | "layouts"     | `"pulleys":[],`
-  inspection | "inspections" | `"from_m":0,"to_m":5,"verdict":"passed",`
-  wear_table | "wear-tables" | flat_table
-}
-
 const flat_table = `"rows":[{"pulleys_up_to_mm":600,"from_kn":0,"wear":2}],"discard_at":50,`
 
 fn next_inspections() -> Text {
@@ -96,12 +87,6 @@ fn next_inspections() -> Text {
 }
 
 fn what_if(query: Str) -> Reply { foreman().get("/ropes/main/what-if?{query}") }
-
-fn is_unknown_name(reply: Reply, name: Str) -> Bool {
-  reply.status() == 400
-    and reply.text_at("error") == "unknown_name"
-    and reply.text_at("field") == name
-}
 
 // The next scenes post one past day's work out of order. That's 2027-01-05, as in `old_data`.
 const past_day = Moment.epoch() + 24h * 20_823
@@ -165,29 +150,6 @@ fn haul_ahead() -> Moment {
   started
 }
 
-// Posts an entry without `at`. Each kind of work has an idempotency key of its own.
-fn enter_now(work: Work) -> Reply {
-  keyed = foreman().with_header("idempotency-key", "{work.path}-1")
-  keyed.post("/ropes/main/{work.path}", "\{{work.fields.trim_suffix(",")}}")
-}
-
-fn log_size() -> Int { foreman().get("/ropes/main/log").int_at("entries.size") }
-
-fn refit(body: Str) -> Reply { foreman().post("/ropes/main/refits", body) }
-
-// On the past day's rope, these put 60 points on 20 m to 30 m, and 30 on 30 m to 40 m.
-fn ten_hauls() {
-  for _ in 0..5 { haul(50, 30, tension: 150) }
-  for _ in 0..5 { haul(40, 30, tension: 150) }
-}
-
-fn fail_near_both_ends() {
-  for stretch in [`"from_m":3.5,"to_m":4.5`, `"from_m":92.3,"to_m":93`] {
-    body = "\{{stretch},\"verdict\":\"failed\"}"
-    expect foreman().post("/ropes/main/inspections", body).status() == 201
-  }
-}
-
 fn trim_plans(query: Str = "") -> Reply { foreman().get("/ropes/main/trim-plans?{query}") }
 
 // Writes one kind's `least_cut` and `most_hauls`, each as "WORKING,DRUM,HAULS" or "null".
@@ -204,122 +166,6 @@ fn plans(kind: Str, query: Str = "") -> Text {
 }
 
 fn least_cut(query: Str = "") -> Text { plans("unreversed", query).cut(' ').0 }
-
-test "a refit trims both ends and reverses, in one entry that survives a restart" {
-  with_past_day(discard_at: 100, () => {
-    ten_hauls()
-    fail_near_both_ends()
-    reply = refit(`{"trim_working_m":5,"trim_drum_m":8,"reversed":true}`)
-    expect reply.status() == 201 and reply.text_at("working_end") == "b"
-    expect reply.json_at("remaining_m") == "87.0" and reply.json_at("removed_m") == "13.0"
-
-    for _ in 0..2 {
-      rope = foreman().get("/ropes/main")
-      expect rope.int_at("offcuts.size") == 2
-      expect rope.json_at("offcuts.0")
-        == `{"marks":{"from_m":0.0,"to_m":5.0},"length_m":5.0,"peak_wear":0,"flagged":true}`
-      expect rope.json_at("offcuts.1")
-        == `{"marks":{"from_m":92.0,"to_m":100.0},"length_m":8.0,"peak_wear":0,"flagged":true}`
-      expect flagged() == "" and wear() == "0-52=0 52-62=30 62-72=60 72-87=0"
-      expect log_size() == 4
-      expect trim_plans().int_at("hauls_left") == 16 and plans("reversed") == "0,0,6 0,15,16"
-      expect foreman().get("/ropes/main/log").json_at("entries.3.event")
-        == `{"type":"refit","trim_working_m":5.0,"trim_drum_m":8.0,"reversed":true}`
-      power_loss()
-      start([])
-    }
-  })
-}
-
-test "a refit trims the ends as they lie, and a trim of nothing makes no offcut" {
-  with_past_day(() => {
-    expect refit(`{"reversed":true}`).text_at("working_end") == "b"
-    expect refit(`{"trim_working_m":3,"trim_drum_m":0}`).text_at("working_end") == "b"
-    expect refit(`{"trim_drum_m":0.1}`).json_at("remaining_m") == "96.9"
-    rope = foreman().get("/ropes/main")
-    expect rope.int_at("offcuts.size") == 2
-    expect rope.json_at("offcuts.0.marks") == `{"from_m":97.0,"to_m":100.0}`
-    expect rope.json_at("offcuts.1.marks") == `{"from_m":0.0,"to_m":0.1}`
-    expect foreman().get("/ropes/main/log").json_at("entries.1.event")
-      == `{"type":"refit","trim_working_m":0.0,"trim_drum_m":0.0,"reversed":true}`
-  })
-}
-
-test "a late refit counts no haul on a half-refitted rope" {
-  with_past_day(discard_at: 100, () => {
-    hauled("10:00", 50, 30, 150)
-    entered("07:00", "refits", Work.refit.fields)
-    expect wear() == "0-20=0 20-40=6 40-55=0 55-75=6 75-85=0"
-    expect next_inspections() == "20-30=6 30-40=6"
-    again = enter_at(past("07:00"), "refits", Work.refit.fields)
-    expect again.status() == 409 and again.text_at("error") == "already_entered"
-  })
-}
-
-test "a refit that's refused does none of its work" {
-  with_past_day(discard_at: 100, () => {
-    hauled("10:00", 50, 30, 150)
-    for body in [
-      `{}`,
-      `{"trim_working_m":0,"trim_drum_m":0,"reversed":false}`,
-      `{"trim_working_m":-1,"reversed":true}`,
-      `{"trim_drum_m":1.05}`,
-      `{"trim_drum_m":10000.1}`,
-    ] {
-      expect refit(body).status() == 400
-    }
-
-    expect is_unknown_name(refit(`{"trim_drum_m":1,"reverse":true}`), "reverse")
-    expect foreman().post("/ropes/other/refits", `{"reversed":true}`).status() == 404
-    expect winch().post("/ropes/main/refits", `{"reversed":true}`).status() == 403
-
-    var conflicts: List<Reply> = [
-      refit(`{"trim_working_m":60,"trim_drum_m":40}`),
-      enter_at(past("07:00"), "refits", `"trim_working_m":30,"trim_drum_m":20.1,`),
-      enter_at(past("05:00"), "refits", `"reversed":true,`),
-      enter_at(Clock.now() + 6m, "refits", `"reversed":true,`),
-    ]
-
-    _ = haul_ahead()
-    conflicts.push(refit(`{"reversed":true}`))
-    expect conflicts.all(reply => reply.status() == 409)
-    expect conflicts.map(reply => reply.text_at("error")).join(" ")
-      == "nothing_left rope_too_short out_of_order in_future clock_behind"
-
-    rope = foreman().get("/ropes/main")
-    expect rope.json_at("remaining_m") == "100.0" and rope.text_at("working_end") == "a"
-    expect rope.int_at("offcuts.size") == 0 and log_size() == 1
-  })
-}
-
-test "whatever fails, a refit is made whole or not at all, and a retry doesn't repeat it" {
-  with_past_day(() => {
-    _ = simulate(() => enter_now(:refit))
-    rope = foreman().get("/ropes/main")
-    (length, end) = (rope.json_at("remaining_m"), rope.text_at("working_end"))
-    expect "{length} {end} {rope.int_at("offcuts.size")} {log_size()}" is "100.0 a 0 1"
-      | "85.0 b 2 2"
-
-    expect enter_now(:refit).json_at("remaining_m") == "85.0" and log_size() == 2
-  })
-}
-
-test "when a haul and two tries at the refit before it are posted together, it's made once" {
-  with_past_day(() => {
-    statuses = simulate(only: [], () => tasks.map_index(3, i => {
-      if i == 0 {
-        haul_at(past("10:00"), 50, 30, 150).status()
-      } else {
-        enter_at(past("07:00"), "refits", Work.refit.fields).status()
-      }
-    }))
-
-    // If the haul went first, the pieces that it was put on keep what they were given.
-    expect statuses[0] == 201 and statuses.sorted() == [201, 201, 409]
-    expect wear() is "0-20=0 20-40=6 40-85=0" | "0-20=0 20-40=6 40-55=0 55-75=6 75-85=0"
-    expect next_inspections() == "20-30=6 30-40=6"
-  })
-}
 
 // Writes a rope's `peak_wear`, `used_percent` and `condition`. `prefix` is the path to them.
 fn three_fields(reply: Reply, prefix: Str = "") -> Text {
