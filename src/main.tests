@@ -15,8 +15,6 @@ fn run_scene(autostart: Bool, scene: fn()) {
   scenarios.run(main, autostart, settings: tokens, scene)
 }
 
-fn with_server(scene: fn()) { run_scene(autostart: true, scene) }
-
 fn bearer(name: Str, token: Str) -> TestClient {
   as_user(name).with_header("authorization", "Bearer {token}")
 }
@@ -80,8 +78,6 @@ fn enter_at(at: Moment, kind: Str, fields: Str = "") -> Reply {
   foreman().post("/ropes/main/{kind}", "\{{fields}\"at\":\"{at}\"}")
 }
 
-const flat_table = `"rows":[{"pulleys_up_to_mm":600,"from_kn":0,"wear":2}],"discard_at":50,`
-
 fn next_inspections() -> Text {
   listed(foreman().get("/ropes/main/next-inspections"), "stretches", ["since_inspection"])
 }
@@ -94,25 +90,6 @@ const past_day = Moment.epoch() + 24h * 20_823
 fn past(time: Str) -> Moment {
   (hour, minute) = (time[..2].to_int(), time[3..].to_int())
   past_day + 1h * (hour else panic("a bad hour")) + 1m * (minute else panic("a bad minute"))
-}
-
-// A bend costs 1 from 20 kN, and 6 from 120 kN.
-const past_rows = `[{"pulleys_up_to_mm":600,"from_kn":20,"wear":1},`
-  + `{"pulleys_up_to_mm":600,"from_kn":120,"wear":6}]`
-
-// Installs a rope of 100 m at 06:00.
-fn install_on_past_day(id: Str, discard_at: Int) {
-  wear_table = "\{\"rows\":{past_rows},\"discard_at\":{discard_at}}"
-  rigging = "\"pulleys\":{block_at(10)},\"wear_table\":{wear_table}"
-  rope = "\{\"id\":\"{id}\",\"length_m\":100,{rigging},\"at\":\"{past("06:00")}\"}"
-  expect foreman().post("/ropes", rope).status() == 201
-}
-
-fn with_past_day(discard_at: Int = 1000, scene: fn()) {
-  with_server(() => {
-    install_on_past_day("main", discard_at)
-    scene()
-  })
 }
 
 fn block_at(out: Int) -> Text {
@@ -132,16 +109,6 @@ fn passed(time: Str, from: Int, to: Int) {
 }
 
 fn rigged(time: Str, pulleys: Str) { entered(time, "layouts", "\"pulleys\":{pulleys},") }
-
-// Writes a what-if's `hauls_left` and `hauls_out_of_reach`, as it is and then changed.
-fn prospects(query: Str) -> Text {
-  reply = what_if(query)
-  ["as_is", "changed"]
-    .map(rope => {
-      reply.json_at("{rope}.hauls_left") + "/" + reply.json_at("{rope}.hauls_out_of_reach")
-    })
-    .join(" ")
-}
 
 // Posts a haul from a winch whose clock is four minutes fast, and returns its start.
 fn haul_ahead() -> Moment {
@@ -198,138 +165,7 @@ fn post_lengths(time: Str, lengths: Str, id: Str = "main") -> Reply {
   post_readings(time, lengths.words().map(out => ("{out}", "150")), id)
 }
 
-test "a reading is rounded to thousandths, and a foreman's figure isn't" {
-  with_past_day(discard_at: 100, () => {
-    noisy: List<(Text, Text)> = [("50", "150.00000000000003"), ("30.000000000000004", "150")]
-    expect post_readings("08:00", noisy).status() == 201
-    expect post_lengths("08:00", "50 30").status() == 200
-    expect post_lengths("08:00", "50 29.9996e00000000000000000000").status() == 200
-    expect post_lengths("08:00", "50 30.01").text_at("error") == "haul_differs"
-    expect wear() == "0-20=0 20-40=6 40-100=0"
-
-    expect cut("working", "5.05").status() == 400
-    fine_table = flat_table.replace(`"from_kn":0`, `"from_kn":0.0001`)
-    expect enter_at(past("09:00"), "wear-tables", fine_table).status() == 400
-  })
-}
-
-test "a length from -1 m to 0 is taken as 0" {
-  with_past_day(discard_at: 100, () => {
-    expect post_lengths("08:00", "30 -0.02").status() == 201
-    for zero in [
-      "-1", "0", "3.5e-15", "-1.0004", "-0.0", "-5e-324", "1e-400", "-1e-99999999999999999999",
-    ] {
-      expect post_lengths("08:00", "30 {zero}").status() == 200
-    }
-
-    expect post_lengths("08:00", "30 -1.001").status() == 400
-    expect post_lengths("09:00", "50 100.05").text_at("error") == "rope_too_short"
-    expect wear() == "0-20=6 20-100=0"
-  })
-}
-
-test "a reading has to be a number that's in range once it's rounded" {
-  with_past_day(() => {
-    for bad in ["10000.0006", "-10000.0006", "9.2e15", "1e999", "null", "true", `"NaN"`, `""`] {
-      (length, tension) =
-        (post_lengths("08:00", "30 {bad}"), post_readings("08:00", [("30", "{bad}"), ("0", "0")]))
-      expect length.status() == 400 and length.text_at("field") == "readings[1].paid_out_m"
-      expect tension.status() == 400 and tension.text_at("field") == "readings[0].tension_kn"
-    }
-
-    expect post_lengths("08:00", "30").status() == 400
-    expect post_lengths("08:00", "30 10000.0004").text_at("error") == "rope_too_short"
-    expect post_readings("08:00", [("30", "10000.0004"), ("0", "-10000.0004")]).status() == 201
-  })
-}
-
-// Digits that follow a number's thousandths, and whether they take it to the next one from zero.
-table Noise   | digits: Str                | rounds_away: Bool {
-  clean       | ""                         | false
-  trace       | "000000000004"             | false
-  nearly_half | "499999999999999999999999" | false
-  over_half   | "500000000000000000000001" | true
-  nearly_one  | "999999999996"             | true
-}
-
-type Style = plain | quoted | small_exponent | large_exponent
-type Thousandths = Int where -999 <= it <= 99_000
-data Noisy { thousandths: Thousandths, noise: Noise, style: Style }
-
-fn Noisy.as_sent(self) -> Text {
-  (sign, size) = (if @thousandths < 0 { "-" } else { "" }, @thousandths.abs())
-  plain = "{sign}{size / 1000}.{(size % 1000).zero_pad(3)}{@noise.digits}"
-  match @style {
-    :plain => plain
-    :quoted => "\"{plain}\""
-    :small_exponent => "{sign}{size}.{@noise.digits}0e-3"
-    :large_exponent => "{sign}0.{size.zero_pad(200)}{@noise.digits}E+197"
-  }
-}
-
-fn Noisy.nearest(self) -> Int {
-  if not @noise.rounds_away { return @thousandths }
-  if @thousandths < 0 { @thousandths - 1 } else { @thousandths + 1 }
-}
-
-test "however its numbers are written, a haul is taken as the nearest tidy one" (
-  length: Noisy,
-  tension: Noisy,
-) {
-  with_past_day(() => {
-    expect post_readings("08:00", [(length.as_sent(), tension.as_sent()), ("0", "0")]).status()
-      == 201
-    (millimetres, newtons) = (max(length.nearest(), 0), tension.nearest())
-    for (more_length, more_tension, status) in [(0, 0, 200), (1, 0, 409), (0, 1, 409)] {
-      tidy = ("{millimetres + more_length}e-3", "{newtons + more_tension}e-3")
-      expect post_readings("08:00", [tidy, ("0", "0")]).status() == status
-    }
-  })
-}
-
 fn flicker() -> Text { "30.049 30.051 ".repeat(30) }
-
-test "a winch that's holding still wears nothing, but a sway of 0.1 m counts" {
-  with_past_day(discard_at: 100, () => {
-    expect post_lengths("08:00", flicker()).status() == 201
-    expect wear() == "0-100=0" and prospects("") == "null/0 null/0"
-    expect post_lengths("08:00", flicker()).status() == 200
-
-    changed = flicker().trim_suffix("30.051 ") + "30.052"
-    expect post_lengths("08:00", changed).text_at("error") == "haul_differs"
-    expect post_lengths("09:00", "30 30.1 ".repeat(30)).status() == 201
-    expect wear() == "0-20=0 20-20.1=354 20.1-100=0"
-  })
-}
-
-test "a reading counts if it's 0.1 m from the last one that counted" {
-  (lengths, expected) = each(
-    ("50 30.049 30.051 30.049 30.051", "0-20=0 20-40=6 40-100=0"),
-    ("30 30.04 30.08 30.12 30.16", "0-20=0 20-20.1=6 20.1-100=0"),
-  )
-
-  with_past_day(discard_at: 100, () => {
-    expect post_lengths("08:00", lengths).status() == 201
-    expect wear() == expected
-  })
-}
-
-test "a reading that doesn't count still has its own tension" {
-  with_past_day(discard_at: 100, () => {
-    expect post_readings("08:00", [("30", "50"), ("30.05", "150"), ("40", "50")]).status() == 201
-    expect wear() == "0-20=0 20-30=6 30-100=0"
-  })
-}
-
-test "a sway doesn't make a rope too short for a haul" {
-  with_past_day(() => {
-    expect post_lengths("08:00", "50 100 100.099").status() == 201
-    expect post_lengths("09:00", "50 100 100.1").text_at("error") == "rope_too_short"
-    entered("07:00", "reversals")
-    expect prospects("trim_drum_m=0.1") == "165/0 0/1"
-    expect plans("unreversed") == "0,0,165 0,0,165"
-  })
-}
 
 // The release before sway was ignored saved this. It has the past day's rope, with `discard_at`
 // 100, and `flicker` as a haul that started at 08:00.

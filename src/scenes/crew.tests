@@ -174,6 +174,9 @@ pub fn haul_through(readings: Str) -> Post {
   post("hauls", [("readings", array(items))]).by(winch())
 }
 
+// The readings of a winch that's holding still, with its counter either side of 30.05 m.
+pub fn flicker() -> Text { "30.049 30.051 ".repeat(30) }
+
 // One entry of each kind, for a scene that tries them all.
 pub type Work = cut | reversal | refit | layout | inspection | wear_table
 

@@ -2,7 +2,7 @@
 import tasks
 import server/scenarios { power_loss, start }
 import ./crew {
-  Work, flagged, haul, inspection, is_unknown_name, log_size, next_inspections, past, plans, refit,
+  flagged, haul, inspection, is_unknown_name, log_size, next_inspections, past, plans, refit,
   report, wear, winch, with_rope,
 }
 
