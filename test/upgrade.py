@@ -1,8 +1,8 @@
 #!/usr/bin/env python3
 """Starts the built server on data from the release that didn't keep each piece's true wear.
 
-That release wrote old_data/, for the rope of `with_past_day` in src/main.tests. It was posted,
-in this order:
+That release wrote old_data/, for the rope of `with_rope` in src/scenes/crew.tests, with
+`discard_at` 1000. It was posted, in this order:
     10:00  a haul from 50 m to 30 m at 150 kN
     06:45  a passed inspection of 60 m to 80 m
     06:30  a haul from 80 m to 70 m at 50 kN
