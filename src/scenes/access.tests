@@ -1,4 +1,4 @@
-// Who may do what.
+// Who may do what. test/shared_tokens.py has the settings that the server refuses.
 import server/scenarios { anonymous }
 import ./crew { signed_in, winch, with_rope, with_server }
 

@@ -2,7 +2,8 @@
 import tasks
 import server/scenarios { anonymous, wait }
 import ./crew {
-  cut, haul, light, new_rope, quiet_moment, report, reversal, wear, with_rope, with_server,
+  cut, haul, haul_through, layout, light, new_rope, past, pulley, quiet_moment, report, reversal,
+  wear, with_rope, with_server,
 }
 
 with scenarios
@@ -20,6 +21,14 @@ test "wear stays with its piece of rope through cuts and reversals" {
     cut("drum", 18).save()
     expect wear() == "0-55=0 55-60=6 60-75=7 75-77=1"
     expect report("/wear").json_at("stretches.3.marks") == `{"from_m":23.0,"to_m":25.0}`
+  })
+}
+
+test "each pulley wears the rope on the way out and on the way back, even one at the drum" {
+  with_rope(() => {
+    layout([pulley(0), pulley(10)]).at(past("07:00")).save()
+    haul_through("30 50 30").at(past("08:00")).save()
+    expect wear() == "0-20=0 20-30=12 30-40=24 40-50=12 50-100=0"
   })
 }
 
@@ -58,6 +67,16 @@ test "a haul is known by its start, whatever its idempotency key" {
     expect keyed.at(first).send().status() == 200
     keyed.at(second).save()
     expect wear() == "0-20=0 20-40=12 40-100=0"
+  })
+}
+
+test "a haul is known by the moment of its start, in whatever zone that's written" {
+  with_rope(() => {
+    (in_utc, in_new_zealand) = (`"2027-01-05T08:00:00Z"`, `"2027-01-05T21:00:00+13:00"`)
+    haul(50, 30).set("started_at", in_utc).save()
+    expect haul(50, 30).set("started_at", in_new_zealand).send().status() == 200
+    expect haul(50, 20).set("started_at", in_new_zealand).refusal() == "409 haul_differs"
+    expect wear() == "0-20=0 20-40=6 40-100=0"
   })
 }
 

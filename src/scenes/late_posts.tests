@@ -2,8 +2,8 @@
 import tasks
 import server/scenarios { kill, start }
 import ./crew {
-  cut, haul, inspection, layout, light, next_inspections, past, pulley, quiet_moment, reversal,
-  wear, with_rope,
+  cut, haul, inspection, layout, light, next_inspections, past, pulley, quiet_moment, report,
+  reversal, wear, with_rope,
 }
 
 with scenarios
@@ -22,6 +22,16 @@ test "a haul that arrives late goes by the rope and the pulleys of its own time"
     layout([]).save()
     haul(90, 30, light).at(started).save()
     expect wear() == "0-20=0 20-70=1"
+  })
+}
+
+test "a late haul wears the offcut of a cut that came after it" {
+  with_rope(() => {
+    cut("working", 30).at(past("09:00")).save()
+    expect report().int_at("offcuts.0.peak_wear") == 0
+    haul(50, 30).at(past("08:00")).save()
+    expect report().int_at("offcuts.0.peak_wear") == 6
+    expect wear() == "0-10=6 10-70=0"
   })
 }
 

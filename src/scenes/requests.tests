@@ -1,10 +1,12 @@
 // What holds for a request to any route: which are refused, and that a refusal does no harm.
+import json
 import server/access_test { Customer }
 import server/request_search
 import server/scenarios { anonymous, wait }
 import ./crew {
-  all_reports, cut, foreman, haul, inspection, is_unknown_name, layout, light, log_size, new_rope,
-  past, pulley, refit, refusal, report, reversal, wear_table, winch, with_rope, with_server,
+  all_reports, cut, foreman, haul, haul_through, inspection, is_unknown_name, layout, light,
+  log_size, new_rope, past, pulley, refit, refusal, report, reversal, row, wear_table, winch,
+  with_rope, with_server,
 }
 
 with scenarios
@@ -126,6 +128,23 @@ test "a refused request changes nothing, and doesn't use up its key" {
 
     wait(5m)
     cut("drum", 1).by(keyed).save()
+  })
+}
+
+test "each of the largest sizes is taken, and one more is refused" {
+  (more, of_post, of_report) = each((0, 201, 200), (1, 400, 400))
+  with_rope(() => {
+    for post in [
+      layout(List.filled_by(16 + more, out => pulley(out))),
+      layout([pulley(10, name: "n".repeat(100 + more))]),
+      wear_table(discard_at: 100, List.filled_by(64 + more, kn => row(F64(kn), 1))),
+      inspection(0, 5, "passed").set("note", json.quote("n".repeat(4_000 + more))),
+      haul_through("50 " + "30 ".repeat(9_999 + more)),
+    ] {
+      expect post.send().status() == of_post
+    }
+
+    expect report("/worst?count={1_000 + more}").status() == of_report
   })
 }
 

@@ -1,8 +1,8 @@
 // What a what-if says of a rope, as it is and after a trim or a reversal.
 import server/scenarios { Reply }
 import ./crew {
-  cut, haul, inspection, light, listed, log_size, new_rope, past, prospects, refusal, report, wear,
-  with_rope,
+  cut, haul, inspection, light, listed, log_size, new_rope, past, plans, prospects, refusal, report,
+  slack, wear, with_rope,
 }
 
 with scenarios
@@ -74,6 +74,18 @@ test "a trim that puts a haul out of reach leaves no hauls" {
     expect prospects("trim_drum_m=10.1") == "331/0 0/1"
     expect prospects("trim_drum_m=60") == "331/0 0/2"
     expect prospects("trim_drum_m=10.1&hauls=1") == "999/0 999/0"
+  })
+}
+
+test "a slack haul needs its rope too, in a what-if and in trim plans" {
+  with_rope(() => {
+    haul(90, 70, slack).save()
+    haul(50, 30).save()
+    expect prospects("trim_drum_m=10") == "31/0 31/0"
+    expect prospects("trim_drum_m=10.1") == "31/0 0/1"
+
+    inspection(89, 90, "failed").save()
+    expect plans("unreversed") == "null null" and plans("reversed") == "null null"
   })
 }
 
