@@ -46,7 +46,7 @@ spec fn are_neighbours(entries: Entries, id: Str, earlier: EntryKey, later: Entr
 }
 
 // Each piece has the true wear, and the wear since an inspection, that the log gives it. A rope
-// that's still to be replayed may have more.
+// that's still to be rebuilt may have more.
 pub spec fn is_worn_as_logged(state: State, id: Str) -> Bool {
   opaque
 
@@ -63,15 +63,15 @@ pub spec fn is_worn_as_logged(state: State, id: Str) -> Bool {
   }
 }
 
-// What a replay finds is only tested. At startup it's worked out before its change begins, so a
+// What a rebuild finds is only tested. At startup it's worked out before its change begins, so a
 // proof couldn't tell that it's of the same log.
-spec fn is_replayed(before: State, after: State, id: Str) -> Bool {
+spec fn is_rebuilt(before: State, after: State, id: Str) -> Bool {
   before.ropes.row(id)?.knows_true_wear == false and after.ropes.row(id)?.knows_true_wear == true
 }
 
 spec fn is_kept_for(before: State, after: State, id: Str) -> Bool {
   (if lies_as_logged(before, id) { lies_as_logged(after, id) })
-    and (if is_worn_as_logged(before, id) and not is_replayed(before, after, id) {
+    and (if is_worn_as_logged(before, id) and not is_rebuilt(before, after, id) {
       is_worn_as_logged(after, id)
     })
 }

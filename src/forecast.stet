@@ -63,16 +63,16 @@ pub spec fn added_by(hauls: [Haul], rigging: Rigging, length: Int) -> [Int] {
 }
 
 // How many hauls the piece that reaches the limit soonest can take. That's none if none is worn.
-pub spec fn fewest_hauls(pieces: [Piece], added: [Int], hauls: Int, limit: Int) -> Int? {
+pub spec fn fewest_hauls(pieces: [Piece], added: [Int], haul_count: Int, limit: Int) -> Int? {
   require added.size == pieces.size
 
   claim (result is none) == every wear in added { wear <= 0 }
 
   if pieces.size == 0 { return none }
   last = pieces.size - 1
-  others = fewest_hauls(pieces[..last], added[..last], hauls, limit)
+  others = fewest_hauls(pieces[..last], added[..last], haul_count, limit)
   if added[last] <= 0 { return others }
-  left = (limit - pieces[last].wear) * hauls / added[last]
+  left = (limit - pieces[last].wear) * haul_count / added[last]
   min(others else left, left)
 }
 
@@ -120,9 +120,9 @@ pub proof fn replay_agrees(plan: Plan, rope: Rope, rigging: Rigging, hauls: [Hau
   prove replay(planned, rigging, hauls).added == added_by(reached, rigging, length)
 }
 
-// Returns how many more hauls the rope can take, if every `hauls` of them wear it by `added`.
+// Returns how many more hauls the rope can take, if every `haul_count` of them wear it by `added`.
 // That's none if they don't wear it at all.
-fn hauls_left(pieces: [Piece], added: [Int], hauls: Size, limit: WearLimit) -> Int? {
+fn hauls_left(pieces: [Piece], added: [Int], haul_count: Size, limit: WearLimit) -> Int? {
   require added.size == pieces.size
 
   // The crew is never told to go on with a rope that has failed or is worn out.
@@ -133,37 +133,37 @@ fn hauls_left(pieces: [Piece], added: [Int], hauls: Size, limit: WearLimit) -> I
 
   // Nor is it promised a haul that would take some piece past the limit.
   claim if result is some(left) and left > 0 {
-    every at, piece in pieces { left * added[at] <= (limit - piece.wear) * hauls }
+    every at, piece in pieces { left * added[at] <= (limit - piece.wear) * haul_count }
   }
 
   // Nor is it told to give up on a sound rope that could take one more.
   claim if result is some(left)
       and pieces.all(piece => not piece.has_failed and piece.wear < limit) {
     left >= 0 and any at, piece in pieces {
-      added[at] > 0 and (left + 1) * added[at] > (limit - piece.wear) * hauls
+      added[at] > 0 and (left + 1) * added[at] > (limit - piece.wear) * haul_count
     }
   }
 
   claim if not pieces.any(piece => is_spent(piece, limit)) {
-    result == fewest_hauls(pieces, added, hauls, limit)
+    result == fewest_hauls(pieces, added, haul_count, limit)
   }
 
   if pieces.any(piece => is_spent(piece, limit)) { return 0 }
-  hauls_to_limit(pieces, added, hauls, limit)
+  hauls_to_limit(pieces, added, haul_count, limit)
 }
 
 // Like `hauls_left`, for pieces of which none is spent.
-pub fn hauls_to_limit(pieces: [Piece], added: [Int], hauls: Size, limit: WearLimit) -> Int? {
+pub fn hauls_to_limit(pieces: [Piece], added: [Int], haul_count: Size, limit: WearLimit) -> Int? {
   require added.size == pieces.size
 
-  claim result == fewest_hauls(pieces, added, hauls, limit)
+  claim result == fewest_hauls(pieces, added, haul_count, limit)
 
   var fewest: Int? = none
   for at, piece in pieces {
-    invariant fewest == fewest_hauls(pieces[..at], added[..at], hauls, limit)
+    invariant fewest == fewest_hauls(pieces[..at], added[..at], haul_count, limit)
 
     if added[at] <= 0 { continue }
-    left = (limit - piece.wear) * hauls / added[at]
+    left = (limit - piece.wear) * haul_count / added[at]
     fewest = min(fewest else left, left)
   }
 

@@ -45,7 +45,7 @@ fn install(caller: Foreman, _: NoQuery, request: Request, new: NewRope) -> Respo
 fn enter(caller: Foreman, request: Request, id: Str, at: Moment?, event: Event) -> Response {
   database.write(request, caller, (state, tx) => {
     stamp = Stamp { by: tx.user_id, at, now: tx.now }
-    logbook.replay_and_enter(edit state, id, stamp, event) catch e {
+    logbook.rebuild_and_enter(edit state, id, stamp, event) catch e {
       fail match e {
         AlreadyEntered(_) => error.conflict(
           "That was already entered for that time. If it really is new work, give it a later `at`.",

@@ -442,44 +442,40 @@ pub fn add_haul(
 
 // Returns a rope's pieces, by mark, as they'd be if its entries and hauls had come in order of
 // time.
-pub fn replay(state: State, id: Str) -> List<Piece> {
+pub fn rebuild(state: State, id: Str) -> List<Piece> {
   original = find_rope(state, id).pieces.size
   (no_wear, unseen) = (List.filled(original, Wear(0)), List.filled(original, false))
-  var replayed = Rope(original)
+  var rebuilt = Rope(original)
   log = state.entries.all().under(id).to_list()
   for number, ((_, at, _), entry) in log {
     if entry.event is :inspection(inspection) {
-      replayed.inspect(
-        entry.setup.lay.marks_of(inspection.distances()),
-        inspection.verdict,
-        no_wear,
-      )
+      rebuilt.inspect(entry.setup.lay.marks_of(inspection.distances()), inspection.verdict, no_wear)
     }
 
     var hauls = state.hauls.all().under(id).from((id, at))
     if log.get(number + 1) is some(((_, until, _), _)) { hauls = hauls.before((id, until)) }
     for row in take hauls {
-      replayed.add_wear(entry.setup.wear_from(row.value().runs(), original), unseen)
+      rebuilt.add_wear(entry.setup.wear_from(row.value().runs(), original), unseen)
     }
   }
 
-  replayed.pieces
+  rebuilt.pieces
 }
 
-// Gives a rope the true wear that `replay` found, unless it already has it.
-pub fn take_replay(edit state: State, id: Str, replayed: [Piece]) {
+// Gives a rope the true wear that `rebuild` found, unless it already has it.
+pub fn take_rebuilt(edit state: State, id: Str, rebuilt: [Piece]) {
   claim agreement.is_kept(old state, state)
   claim if succeeds { state.ropes.row(id)?.knows_true_wear == true }
 
   var rope = find_rope(state, id)
   if rope.knows_true_wear { return }
-  rope.take_true_wear(replayed)
+  rope.take_true_wear(rebuilt)
   state.ropes.put(id, rope)
 }
 
-// Like `enter`, even if the rope's replay couldn't be saved at startup. Such a rope doesn't know
+// Like `enter`, even if the rope's rebuild couldn't be saved at startup. Such a rope doesn't know
 // which wear is overstated, so a late entry could count a haul twice, and wear never goes down.
-pub fn replay_and_enter(edit state: State, id: Str, stamp: Stamp, event: Event) {
+pub fn rebuild_and_enter(edit state: State, id: Str, stamp: Stamp, event: Event) {
   require event is not :installed
 
   claim (fails AlreadyEntered) == was_entered(old state, id, stamp, event)
@@ -521,11 +517,11 @@ pub fn replay_and_enter(edit state: State, id: Str, stamp: Stamp, event: Event) 
       and state.entries.differs_only_at((old state).entries, key)
   }
 
-  replay_if_late(edit state, id, stamp, event)
+  rebuild_if_late(edit state, id, stamp, event)
   enter(edit state, id, stamp, event)
 }
 
-fn replay_if_late(edit state: State, id: Str, stamp: Stamp, event: Event) {
+fn rebuild_if_late(edit state: State, id: Str, stamp: Stamp, event: Event) {
   claim agreement.is_kept(old state, state)
   claim identical(state.entries, (old state).entries) and identical(state.hauls, (old state).hauls)
   claim state.ropes.differs_only_at((old state).ropes, id)
@@ -552,12 +548,12 @@ fn replay_if_late(edit state: State, id: Str, stamp: Stamp, event: Event) {
   if rope.knows_true_wear or event is :inspection(_) { return }
   at = stamp.at else return
   if latest_haul_since(state, id, at) is none { return }
-  replayed = replay(state, id)
+  rebuilt = rebuild(state, id)
   for mark, piece in rope.pieces {
-    if replayed[mark].wear > piece.wear { panic("no release has missed any wear") }
+    if rebuilt[mark].wear > piece.wear { panic("no release has missed any wear") }
   }
 
-  take_replay(edit state, id, replayed)
+  take_rebuilt(edit state, id, rebuilt)
 }
 
 // Returns the start of a rope's latest haul, if that's at or after this time.

@@ -303,9 +303,9 @@ test "a haul adds its full wear, and an entry raises wear just to what's true" (
   })
 }
 
-test "a replay of the log finds each piece's true wear" (posts: Posts) {
+test "a rebuild of the log finds each piece's true wear" (posts: Posts) {
   post_each(posts, (state, _, real) => {
-    pieces = replay(state, "main")
+    pieces = rebuild(state, "main")
     expect pieces.map(piece => piece.wear) == real.map(strand => strand.wear)
     expect pieces.map(piece => piece.since_inspection) == real.map(strand => strand.unseen)
   })

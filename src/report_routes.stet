@@ -71,40 +71,46 @@ type Count = Int where 1 <= it <= 1_000
 const usual_section: Length = 10
 const usual_count = 5
 
-data Wanted is http.Query { section_m: Length = usual_section, count: Count = usual_count }
+data RankingQuestion is http.Query { section_m: Length = usual_section, count: Count = usual_count }
 
 fn show_ranking(
   request: Request,
   id: Str,
-  wanted: Wanted,
+  question: RankingQuestion,
   rank: fn([Section]) -> List<Section>,
 ) -> Ranking {
-  scope = Scope { section_length: pieces_in(wanted.section_m), count: wanted.count }
+  scope = Scope { section_length: pieces_in(question.section_m), count: question.count }
   database.read(request, state => {
     rope = find_rope(state, id)
     views.ranking(rope, current_setup(state, id).rigging.wear_table, scope, rank)
   })
 }
 
-fn show_worst(_: Crew, _: Only<Wanted>, request: Request, id: Str, wanted: Wanted) -> Ranking {
-  show_ranking(request, id, wanted, survey.worst)
+fn show_worst(
+  _: Crew,
+  _: Only<RankingQuestion>,
+  request: Request,
+  id: Str,
+  question: RankingQuestion,
+) -> Ranking {
+  show_ranking(request, id, question, survey.worst)
 }
 
 fn show_next_inspections(
   _: Crew,
-  _: Only<Wanted>,
+  _: Only<RankingQuestion>,
   request: Request,
   id: Str,
-  wanted: Wanted,
+  question: RankingQuestion,
 ) -> Ranking {
-  show_ranking(request, id, wanted, survey.to_inspect)
+  show_ranking(request, id, question, survey.to_inspect)
 }
 
 type HaulCount = Int where 1 <= it <= 50
 
 const usual_hauls = 20
 
-data Question is http.Query {
+data WhatIfQuestion is http.Query {
   trim_working_m: Distance = 0,
   trim_drum_m: Distance = 0,
   reversed: Bool = false,
@@ -115,10 +121,10 @@ data Question is http.Query {
 
 fn show_what_if(
   _: Crew,
-  _: Only<Question>,
+  _: Only<WhatIfQuestion>,
   request: Request,
   id: Str,
-  question: Question,
+  question: WhatIfQuestion,
 ) -> WhatIf {
   scope = Scope { section_length: pieces_in(question.section_m), count: question.count }
   plan = Plan {
@@ -156,7 +162,7 @@ fn show_trim_plans(
   needs = Needs {
     step: pieces_in(question.step_m),
     keep: pieces_in(question.keep_m),
-    hauls: question.want_hauls,
+    wanted_hauls: question.want_hauls,
   }
 
   database.read(request, state => {

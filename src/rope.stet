@@ -112,21 +112,21 @@ pub fn Rope.count_again(edit self, counted: [Wear], due: [Wear]) {
   }
 }
 
-// `replayed` has this rope's pieces, by mark, as they'd be if nothing had been posted late.
-pub fn Rope.take_true_wear(edit self, replayed: [Piece]) {
-  require replayed.size == @pieces.size
+// `rebuilt` has this rope's pieces, by mark, as they'd be if nothing had been posted late.
+pub fn Rope.take_true_wear(edit self, rebuilt: [Piece]) {
+  require rebuilt.size == @pieces.size
 
   claim @lay == old @lay and @offcuts == old @offcuts and @pieces.size == old @pieces.size
   claim @knows_true_wear
   claim every mark, was in old @pieces {
     now = @pieces[mark]
-    now.true_wear() == replayed[mark].wear
+    now.true_wear() == rebuilt[mark].wear
       and now.wear == max(was.wear, now.true_wear())
-      and now.since_inspection == replayed[mark].since_inspection
+      and now.since_inspection == rebuilt[mark].since_inspection
       and now.has_failed == was.has_failed
   }
 
-  for mark, real in replayed {
+  for mark, real in rebuilt {
     @pieces[mark] = @pieces[mark].corrected(real.wear, real.since_inspection)
   }
 

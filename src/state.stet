@@ -99,11 +99,11 @@ fn is_unused(rope: Rope) -> Bool {
 }
 
 // Whether a rope changed only in ways that a new entry or a new haul can explain. The one other
-// cause is the replay of a rope that was saved without its true wear. Until that, nothing says how
+// cause is the rebuild of a rope that was saved without its true wear. Until that, nothing says how
 // far an entry may raise its wear.
 pub fn has_cause(was: Rope, now: Rope, has_entry: Bool, has_haul: Bool) -> Bool {
-  is_replayed = now.knows_true_wear and not was.knows_true_wear
-  may_recount = has_entry or is_replayed
+  is_rebuilt = now.knows_true_wear and not was.knows_true_wear
+  may_recount = has_entry or is_rebuilt
   now.pieces.size == was.pieces.size
     and (has_entry or now.lay == was.lay)
     and every mark, before in was.pieces {

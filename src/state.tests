@@ -139,7 +139,7 @@ test "an entry doesn't raise wear above the true wear" {
   expect may_become(overstated, doubled, [:haul]) and not may_become(overstated, doubled, [:entry])
 }
 
-test "an entry raises no wear until the rope's been replayed, and that happens only once" {
+test "an entry raises no wear until the rope's been rebuilt, and that happens only once" {
   (sound, worn) = (as_saved_of_old(Rope(1)), as_saved_of_old(worn_by(6)))
   expect may_become(sound, worn, [:haul]) and not may_become(sound, worn, [:entry])
   expect may_become(sound, worn_by(6), []) and not may_become(Rope(1), sound)

@@ -10,8 +10,9 @@ import ./haul { Haul }
 import ./rigging { Rigging, WearLimit }
 import ./rope { Piece, Rope }
 
-// Each trim is a multiple of `step`, at least `keep` has to remain, and the foreman needs `hauls`.
-pub data Needs { step: Int, keep: Size, hauls: Int } where step > 0
+// Each trim is a multiple of `step`, at least `keep` has to remain, and the foreman needs
+// `wanted_hauls` more hauls.
+pub data Needs { step: Int, keep: Size, wanted_hauls: Int } where step > 0
 
 // `hauls_left` is none if the hauls wear nothing. That's only offered if one haul is needed.
 pub data Offer { plan: Plan, hauls_left: Int? }
@@ -78,17 +79,17 @@ pub spec fn Choice.is_best(
     and (if @least_cut is some(least) {
       least.plan.reverses == reverses
         and least.counts(pieces, rigging, hauls, needs)
-        and not is_more(needs.hauls, least.hauls_left)
+        and not is_more(needs.wanted_hauls, least.hauls_left)
     })
     and every offer: Offer {
       if offer.plan.reverses == reverses and offer.counts(pieces, rigging, hauls, needs) {
-        @matches(offer, needs.hauls)
+        @matches(offer, needs.wanted_hauls)
       }
     }
 }
 
 // The hauls that the rope can reach now. They need `added.size` of rope, and wear it by `added`.
-data Work { added: List<Int>, hauls: Size, limit: WearLimit }
+data Work { added: List<Int>, haul_count: Size, limit: WearLimit }
 
 fn work_for(rope: Rope, rigging: Rigging, hauls: [Haul]) -> Work {
   claim result.is_for(rope.lay.length(), rigging, hauls)
@@ -98,7 +99,7 @@ fn work_for(rope: Rope, rigging: Rigging, hauls: [Haul]) -> Work {
   reach = runs.map(run => run.longer).max() else 0
   Work {
     added: rigging.wear_along(runs, reach),
-    hauls: in_reach.size,
+    haul_count: in_reach.size,
     limit: rigging.wear_table.discard_at,
   }
 }
@@ -118,7 +119,7 @@ pub fn advise(rope: Rope, rigging: Rigging, hauls: [Haul], needs: Needs) -> Advi
   spec is_too_long = rope.lay.length() > 2_000 * needs.step
   claim (fails StepTooSmall) == is_too_long
   claim fails
-    == (is_too_long or needs.hauls > 1 and not shows_wear(hauls, rigging, rope.lay.length()))
+    == (is_too_long or needs.wanted_hauls > 1 and not shows_wear(hauls, rigging, rope.lay.length()))
   claim if fails StepTooSmall { smallest } {
     2_000 * (smallest - 1) < rope.lay.length() <= 2_000 * smallest
   }
@@ -128,7 +129,7 @@ pub fn advise(rope: Rope, rigging: Rigging, hauls: [Haul], needs: Needs) -> Advi
       and result.reversed.is_best(true, rope.laid_out(), rigging, hauls, needs)
   }
 
-  claim if succeeds and needs.hauls > 1 {
+  claim if succeeds and needs.wanted_hauls > 1 {
     result.unreversed.has_figures() and result.reversed.has_figures()
   }
 
@@ -136,11 +137,12 @@ pub fn advise(rope: Rope, rigging: Rigging, hauls: [Haul], needs: Needs) -> Advi
   if needs.step < smallest { fail StepTooSmall { smallest } }
 
   (pieces, work) = (rope.laid_out(), work_for(rope, rigging, hauls))
-  if needs.hauls > 1 and not work.added.any(wear => wear > 0) { fail NothingToGoBy {} }
+  if needs.wanted_hauls > 1 and not work.added.any(wear => wear > 0) { fail NothingToGoBy {} }
 
   straight = offers(pieces, reverses: false, work, needs)
   turned = offers(pieces.reversed(), reverses: true, work, needs)
-  (unreversed, reversed) = (choose(straight, needs.hauls), choose(turned, needs.hauls))
+  (unreversed, reversed) =
+    (choose(straight, needs.wanted_hauls), choose(turned, needs.wanted_hauls))
   proof no_plan_is_missed(unreversed, straight, false, pieces, work, rigging, hauls, needs)
   proof no_plan_is_missed(reversed, turned, true, pieces, work, rigging, hauls, needs)
   Advice { unreversed, reversed }
@@ -167,7 +169,7 @@ fn offers(pieces: [Piece], reverses: Bool, work: Work, needs: Needs) -> List<Off
     if remaining <= 0 or remaining < needs.keep or remaining < work.added.size { continue }
 
     worked = pieces[near..near + work.added.size]
-    hauls_left = hauls_to_limit(worked, work.added, work.hauls, work.limit)
+    hauls_left = hauls_to_limit(worked, work.added, work.haul_count, work.limit)
     if hauls_left == 0 { continue }
     (trim_working, trim_drum) = if reverses { (far, near) } else { (near, far) }
     found.push(Offer { plan: Plan { trim_working, trim_drum, reverses }, hauls_left })

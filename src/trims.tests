@@ -18,7 +18,7 @@ table Condition | wear: Int {
 
 type Spot = Int where 0 <= it <= 14
 type Stride = Int where 1 <= it <= 4
-type Wanted = Int where 1 <= it <= 30
+type WantedHauls = Int where 1 <= it <= 30
 type Damage = failed | worn_out
 
 // The rope is lengthened if it has few `conditions`, so that most hauls fit and some don't.
@@ -84,7 +84,7 @@ fn try_every_plan(site: Site, needs: Needs, reverses: Bool) -> Choice {
     .sorted_by(offer => -(offer.hauls_left else endless))
     .sorted_by(offer => offer.plan.trim_working + offer.plan.trim_drum)
   Choice {
-    least_cut: by_cut.first_where(offer => (offer.hauls_left else endless) >= needs.hauls),
+    least_cut: by_cut.first_where(offer => (offer.hauls_left else endless) >= needs.wanted_hauls),
     most_hauls: by_cut.sorted_by(offer => -(offer.hauls_left else endless)).first(),
   }
 }
@@ -93,7 +93,7 @@ test "the search finds what asking about every plan would" (
   site: Site,
   step: Stride,
   keep: Spot,
-  wanted: Wanted,
+  wanted: WantedHauls,
 ) {
   hauls = site.pulls.map(pull => pull.haul())
 
@@ -103,12 +103,15 @@ test "the search finds what asking about every plan would" (
   is_blind =
     views.what_if(site.rope(), nothing, site.rigging(), hauls, scope).as_is.busiest.is_empty()
   if is_blind and wanted > 1 {
-    needs = Needs { step, keep, hauls: wanted }
+    needs = Needs { step, keep, wanted_hauls: wanted }
     expect advise(site.rope(), site.rigging(), hauls, needs) fails NothingToGoBy {}
   }
 
   asked = if is_blind { 1 } else { wanted }
-  for needs in [Needs { step, keep, hauls: asked }, Needs { step: 1, keep: 0, hauls: asked }] {
+  for needs in [
+    Needs { step, keep, wanted_hauls: asked },
+    Needs { step: 1, keep: 0, wanted_hauls: asked },
+  ] {
     advice = advise(site.rope(), site.rigging(), hauls, needs)
     expect advice.unreversed == try_every_plan(site, needs, reverses: false)
     expect advice.reversed == try_every_plan(site, needs, reverses: true)

@@ -386,7 +386,8 @@ pub fn trim_plans(rope: Rope, rigging: Rigging, hauls: [Haul], needs: Needs) -> 
   spec is_too_long = rope.lay.length() > 2_000 * needs.step
   claim (fails trims.StepTooSmall) == is_too_long
   claim fails
-    == (is_too_long or needs.hauls > 1 and not trims.shows_wear(hauls, rigging, rope.lay.length()))
+    == (is_too_long
+      or needs.wanted_hauls > 1 and not trims.shows_wear(hauls, rigging, rope.lay.length()))
 
   claim if succeeds {
     as_is = forecast.replay(rope, rigging, hauls)
@@ -410,10 +411,11 @@ pub fn trim_plans(rope: Rope, rigging: Rigging, hauls: [Haul], needs: Needs) -> 
   }
 
   // A foreman who needs more than one haul is only offered a plan with a figure that's enough.
-  claim if succeeds and needs.hauls > 1 {
+  claim if succeeds and needs.wanted_hauls > 1 {
     every best in [result.unreversed, result.reversed] {
-      (if best.least_cut is some(plan) { plan.hauls_left is some(left) and left >= needs.hauls })
-        and (if best.most_hauls is some(plan) { plan.hauls_left is not none })
+      (if best.least_cut is some(plan) {
+        plan.hauls_left is some(left) and left >= needs.wanted_hauls
+      }) and (if best.most_hauls is some(plan) { plan.hauls_left is not none })
     }
   }
 

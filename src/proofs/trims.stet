@@ -4,7 +4,7 @@ part of trims
 spec fn Work.is_for(self, length: Int, rigging: Rigging, hauls: [Haul]) -> Bool {
   reached = within_reach(hauls, length)
   runs = reached.flat_map(haul => haul.as_runs())
-  @hauls == reached.size
+  @haul_count == reached.size
     and @limit == rigging.wear_table.discard_at
     and @added == added_by(reached, rigging, @added.size)
     and every run in runs { run.longer <= @added.size }
@@ -33,7 +33,8 @@ spec fn Offer.is_sound(self, pieces: [Piece], reverses: Bool, work: Work, needs:
     and far % needs.step == 0
     and pieces.size - near - far >= max(max(needs.keep, 1), reach)
     and every at in near..pieces.size - far { not is_spent(pieces[at], work.limit) }
-    and @hauls_left == fewest_hauls(pieces[near..near + reach], work.added, work.hauls, work.limit)
+    and @hauls_left
+      == fewest_hauls(pieces[near..near + reach], work.added, work.haul_count, work.limit)
     and @hauls_left != 0
 }
 
@@ -67,12 +68,18 @@ spec fn Choice.is_best_of(self, found: [Offer], wanted: Int) -> Bool {
 }
 
 // The rope that the hauls never reach has no say in how many it can take.
-proof fn unworn_end_is_ignored(pieces: [Piece], added: [Int], reach: Int, hauls: Int, limit: Int) {
+proof fn unworn_end_is_ignored(
+  pieces: [Piece],
+  added: [Int],
+  reach: Int,
+  haul_count: Int,
+  limit: Int,
+) {
   require added.size == pieces.size, 0 <= reach <= added.size
   require every at in reach..added.size { added[at] == 0 }
 
-  claim fewest_hauls(pieces, added, hauls, limit)
-    == fewest_hauls(pieces[..reach], added[..reach], hauls, limit)
+  claim fewest_hauls(pieces, added, haul_count, limit)
+    == fewest_hauls(pieces[..reach], added[..reach], haul_count, limit)
 }
 
 proof fn counts_if_sound(
@@ -96,7 +103,7 @@ proof fn counts_if_sound(
   (kept, added) = (offer.plan.kept(pieces), added_by(reached, rigging, length))
   prove kept == from_near[offer.near()..pieces.size - offer.far()]
   prove added[..reach] == work.added
-  unworn_end_is_ignored(kept, added, reach, work.hauls, work.limit)
+  unworn_end_is_ignored(kept, added, reach, work.haul_count, work.limit)
 }
 
 proof fn no_plan_is_missed(
@@ -109,7 +116,7 @@ proof fn no_plan_is_missed(
   hauls: [Haul],
   needs: Needs,
 ) {
-  require work.is_for(pieces.size, rigging, hauls), choice.is_best_of(found, needs.hauls)
+  require work.is_for(pieces.size, rigging, hauls), choice.is_best_of(found, needs.wanted_hauls)
   require are_enough(
     found,
     if reverses { pieces.reversed() } else { pieces },
