@@ -8,6 +8,7 @@ import ./access { Foreman }
 import ./entries { Cut, Event, Inspection, Layout, Note, Refit }
 import ./lay { Side }
 import ./logbook { AlreadyEntered, ClockBehind, OutOfOrder, Stamp }
+import ./lookups { find_rope }
 import ./query { NoQuery }
 import ./rigging { Pulleys, Rigging, WearLimit, WearRows, WearTable }
 import ./rope { Verdict }
@@ -38,7 +39,7 @@ fn install(caller: Foreman, _: NoQuery, request: Request, new: NewRope) -> Respo
     rigging = Rigging { pulleys: new.pulleys, wear_table: new.wear_table }
     stamp = Stamp { by: tx.user_id, at: new.at, now: tx.now }
     logbook.install(edit state, new.id, stamp, new.length_m, rigging)
-    http.json_of(201, views.summary(new.id, logbook.find_rope(state, new.id)))
+    http.json_of(201, views.summary(new.id, find_rope(state, new.id)))
   })
 }
 
@@ -60,7 +61,7 @@ fn enter(caller: Foreman, request: Request, id: Str, at: Moment?, event: Event) 
       }
     }
 
-    http.json_of(201, views.summary(id, logbook.find_rope(state, id)))
+    http.json_of(201, views.summary(id, find_rope(state, id)))
   })
 }
 

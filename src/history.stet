@@ -102,7 +102,7 @@ pub spec fn runs_among(rows: [(HaulKey, Haul)], id: Str, at: Moment) -> [Run] {
   rows.flat_map(((key, haul)) => if key.0 == id and key.1 >= at { haul.as_runs() } else { [] })
 }
 
-// These two lemmas take `logbook.runs_since` through its loop.
+// These two lemmas take `lookups.runs_since` through its loop.
 pub proof fn runs_split(rows: [(HaulKey, Haul)], id: Str, at: Moment, middle: Int) {
   require 0 <= middle <= rows.size
 

@@ -6,7 +6,7 @@ import server/verbs { Verbs }
 import ./access { Crew }
 import ./entries { Event }
 import ./forecast { Plan }
-import ./logbook { current_setup, find_rope, latest_hauls }
+import ./lookups { current_setup, find_rope, latest_hauls }
 import ./query { NoQuery, Only }
 import ./rope { NothingLeft }
 import ./state { database }

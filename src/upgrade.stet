@@ -1,7 +1,8 @@
 // Brings ropes that an earlier release saved up to date.
 import server/rules
 import server/store
-import ./logbook { find_rope, rebuild, take_rebuilt }
+import ./logbook { rebuild, take_rebuilt }
+import ./lookups { find_rope }
 import ./state { database }
 
 // Gives each rope its true wear, if it was saved without. Call this before any request is served,
