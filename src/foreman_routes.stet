@@ -7,9 +7,10 @@ import server/verbs { Verbs }
 import ./access { Foreman }
 import ./entries { Cut, Event, Inspection, Layout, Note, Refit }
 import ./lay { Side }
-import ./logbook { AlreadyEntered, ClockBehind, OutOfOrder, Stamp }
+import ./logbook { Stamp }
 import ./lookups { find_rope }
 import ./query { NoQuery }
+import ./refusals { Refusal }
 import ./rigging { Pulleys, Rigging, WearLimit, WearRows, WearTable }
 import ./rope { Verdict }
 import ./state { database, RopeId }
@@ -38,7 +39,10 @@ fn install(caller: Foreman, _: NoQuery, request: Request, new: NewRope) -> Respo
   database.write(request, caller, (state, tx) => {
     rigging = Rigging { pulleys: new.pulleys, wear_table: new.wear_table }
     stamp = Stamp { by: tx.user_id, at: new.at, now: tx.now }
-    logbook.install(edit state, new.id, stamp, new.length_m, rigging)
+    logbook.install(edit state, new.id, stamp, new.length_m, rigging) catch Refusal(refusal) {
+      fail refusal.explained()
+    }
+
     http.json_of(201, views.summary(new.id, find_rope(state, new.id)))
   })
 }
@@ -46,39 +50,12 @@ fn install(caller: Foreman, _: NoQuery, request: Request, new: NewRope) -> Respo
 fn enter(caller: Foreman, request: Request, id: Str, at: Moment?, event: Event) -> Response {
   database.write(request, caller, (state, tx) => {
     stamp = Stamp { by: tx.user_id, at, now: tx.now }
-    logbook.rebuild_and_enter(edit state, id, stamp, event) catch e {
-      fail match e {
-        AlreadyEntered(_) => error.conflict(
-          "That was already entered for that time. If it really is new work, give it a later `at`.",
-          code: "already_entered",
-        )
-        ClockBehind(behind) => error.conflict(
-          "Check the clocks. The server's hasn't passed the latest haul's start, {behind.latest_haul}.",
-          code: "clock_behind",
-        )
-        OutOfOrder(late) => error.conflict(how_to_post_again(event, late), code: "out_of_order")
-        error.Error(refusal) => refusal
-      }
+    logbook.rebuild_and_enter(edit state, id, stamp, event) catch Refusal(refusal) {
+      fail refusal.explained()
     }
 
     http.json_of(201, views.summary(id, find_rope(state, id)))
   })
-}
-
-// Work that goes in after a failed inspection moves its flag, or cuts it off, though the crew
-// measured that stretch on the rope as the work had left it. So they have to fail it again.
-fn how_to_post_again(event: Event, late: OutOfOrder) -> error.Sentence {
-  if event is not :cut(_) | :reversal | :refit(_) {
-    return "The log already has a later entry. Post an inspection again without `at`, measured as the rope now lies."
-  }
-
-  first_step: error.Sentence = "The log's last entry is later, at {late.last_at}. Post the work again with that `at`, naming the ends as they were then."
-
-  match late.failed_since {
-    0 => first_step
-    1 => "{first_step} 1 failed inspection is dated after the work, so fail that stretch again afterwards, without `at`, measured as the rope now lies."
-    else => "{first_step} {late.failed_since} failed inspections are dated after the work, so fail those stretches again afterwards, without `at`, measured as the rope now lies."
-  }
 }
 
 data NewLayout is Json { pulleys: Pulleys, at: Moment? }

@@ -1,5 +1,4 @@
 // Each change to the stored data. A rope's logbook has the foreman's entries in order of time.
-import error
 import ./agreement
 import ./entries { Entry, Event, Inspection, Setup }
 import ./haul { Haul, Readings, staying_put_wears_nothing, stays_put }
@@ -9,6 +8,7 @@ import ./lookups {
   failed_after, find_rope, inspected_after, is_repeat, last_entry, latest_haul_since, runs_since,
   setup_at,
 }
+import ./refusals { OutOfOrder, Refusal }
 import ./rigging { Rigging, Run }
 import ./rope { NothingLeft, Piece, Rope, Wear }
 import ./state { State, has_cause, may_follow }
@@ -21,15 +21,11 @@ pub data Stamp { by: Text, at: Moment?, now: Moment }
 const clock_allowance = 5m
 
 fn refuse_future(at: Moment, now: Moment) {
-  if at > now + clock_allowance {
-    fail error.conflict("That time is in the future.", code: "in_future")
-  }
+  if at > now + clock_allowance { fail Refusal.in_future }
 }
 
 fn add_entry(edit state: State, key: EntryKey, entry: Entry) {
-  if not entry.setup.rigging.has_row_for_each_pulley() {
-    fail error.conflict("A pulley is larger than every row of the wear table.", code: "no_wear_row")
-  }
+  if not entry.setup.rigging.has_row_for_each_pulley() { fail Refusal.no_wear_row }
 
   state.entries.insert(key, entry)
 }
@@ -51,7 +47,7 @@ pub fn install(edit state: State, id: Str, stamp: Stamp, length: Length, rigging
 
   claim if succeeds { agreement.is_kept(old state, state) }
 
-  if state.ropes.has(id) { fail error.conflict("A rope has that id.", code: "id_taken") }
+  if state.ropes.has(id) { fail Refusal.id_taken }
   at = stamp.at else stamp.now
   refuse_future(at, stamp.now)
   rope = Rope(pieces_in(length))
@@ -78,15 +74,11 @@ spec fn may_enter(state: State, id: Str, stamp: Stamp, event: Event) -> Bool {
     and setup.rigging.has_row_for_each_pulley()
 }
 
-pub data AlreadyEntered {}
-
 spec fn was_entered(state: State, id: Str, stamp: Stamp, event: Event) -> Bool {
   state.ropes.row(id) is not none
     and stamp.at is some(at)
     and history.has_event(state.entries, id, at, event)
 }
-
-pub data ClockBehind { latest_haul: Moment }
 
 spec fn is_clock_behind(state: State, id: Str, stamp: Stamp, event: Event) -> Bool {
   state.ropes.row(id) is not none
@@ -96,17 +88,14 @@ spec fn is_clock_behind(state: State, id: Str, stamp: Stamp, event: Event) -> Bo
     and history.has_haul_since(state.hauls, id, max(stamp.now, last_at))
 }
 
-// `failed_since` counts the failed inspections that are dated after the refused entry.
-pub data OutOfOrder { last_at: Moment, failed_since: Int }
-
 // Enters something that was done to a rope after it was installed.
 fn enter(edit state: State, id: Str, stamp: Stamp, event: Event) {
   require event is not :installed
 
   // A foreman who retries is told whether it's in the log, and so has no cause to enter it twice.
-  claim (fails AlreadyEntered) == was_entered(old state, id, stamp, event)
+  claim (fails Refusal.already_entered) == was_entered(old state, id, stamp, event)
 
-  claim (fails ClockBehind) == is_clock_behind(old state, id, stamp, event)
+  claim (fails Refusal.clock_behind(_)) == is_clock_behind(old state, id, stamp, event)
   claim fails == not may_enter(old state, id, stamp, event)
   claim if succeeds {
     history.last_of((old state).entries, id) is some(((_, last_at, _), _))
@@ -128,14 +117,16 @@ fn enter(edit state: State, id: Str, stamp: Stamp, event: Event) {
   }
 
   var rope = find_rope(state, id)
-  if stamp.at is some(dated) and is_repeat(state, id, dated, event) { fail AlreadyEntered {} }
+  if stamp.at is some(dated) and is_repeat(state, id, dated, event) { fail Refusal.already_entered }
 
   ((_, last_at, last_number), last_setup) = last_entry(state, id)
-  at = time_of_entry(state, id, stamp, last_at)
+  at = time_of_entry(state, id, stamp, event, last_at)
 
   // Nobody can tell which clock is right, so the entry has to wait. A flag mustn't.
   if stamp.at is none and not event.is_failed_inspection() {
-    if latest_haul_since(state, id, at) is some(latest_haul) { fail ClockBehind { latest_haul } }
+    if latest_haul_since(state, id, at) is some(latest_haul) {
+      fail Refusal.clock_behind(latest_haul)
+    }
   }
 
   entry = carry_out(edit rope, last_setup, stamp.by, event, runs_since(state, id, at))
@@ -173,12 +164,12 @@ fn carry_out(
     :layout(layout) => rigging.pulleys = layout.pulleys
     :wear_table(wear_table) => rigging.wear_table = wear_table
     :cut(cut) => rope.cut(cut.end, pieces_in(cut.length_m)) catch NothingLeft {} {
-      fail error.conflict("A cut has to leave some rope.", code: "nothing_left")
+      fail Refusal.cut_leaves_nothing
     }
     :reversal => rope.reverse()
     :inspection(inspection) => inspect(edit rope, inspection, counted)
     :refit(refit) => rope = refit.plan().applied_to(copy rope) catch NothingLeft {} {
-      fail error.conflict("A refit has to leave some rope.", code: "nothing_left")
+      fail Refusal.refit_leaves_nothing
     }
   }
 
@@ -188,13 +179,17 @@ fn carry_out(
 }
 
 // An entry is measured on the rope as the one before left it, so none can go in between two others.
-fn time_of_entry(state: State, id: Str, stamp: Stamp, last_at: Moment) -> Moment {
+fn time_of_entry(state: State, id: Str, stamp: Stamp, event: Event, last_at: Moment) -> Moment {
   claim if succeeds { result >= last_at }
 
   at = stamp.at else return max(stamp.now, last_at)  // The clock may have been set back.
   refuse_future(at, stamp.now)
   if at < last_at {
-    fail OutOfOrder { last_at, failed_since: failed_after(state, id, at) }
+    fail Refusal.out_of_order(OutOfOrder {
+      event,
+      last_at,
+      failed_since: failed_after(state, id, at),
+    })
   }
 
   at
@@ -219,9 +214,7 @@ fn count_again(edit rope: Rope, setup: Setup, runs: [Run], counted: [Wear]) {
     }
   }
 
-  if not runs.all(run => run.longer <= setup.lay.length()) {
-    fail error.conflict("A later haul paid out more than that leaves.", code: "rope_too_short")
-  }
+  if not runs.all(run => run.longer <= setup.lay.length()) { fail Refusal.later_haul_too_long }
 
   rope.count_again(counted, setup.wear_from(runs, rope.pieces.size))
 }
@@ -246,9 +239,7 @@ fn inspect(edit rope: Rope, inspection: Inspection, later_wear: [Wear]) {
   }
 
   distances = inspection.distances()
-  if distances.to > rope.lay.length() {
-    fail error.conflict("The stretch goes past the end of the rope.", code: "rope_too_short")
-  }
+  if distances.to > rope.lay.length() { fail Refusal.stretch_past_end }
 
   rope.inspect(rope.lay.marks_of(distances), inspection.verdict, later_wear)
 }
@@ -295,17 +286,14 @@ pub fn add_haul(
   var rope = find_rope(state, id)
   if state.hauls.get((id, started)) is some(earlier) {
     if earlier.readings == readings { return :already_added }
-    fail error.conflict("Another haul started at that time.", code: "haul_differs")
+    fail Refusal.haul_differs
   }
 
   refuse_future(started, now)
-  setup = setup_at(state, id, started)
-    else fail error.conflict("The rope wasn't yet installed.", code: "before_installation")
+  setup = setup_at(state, id, started) else fail Refusal.before_installation
 
   haul = Haul(readings)
-  if not haul.fits(setup.lay.length()) {
-    fail error.conflict("The haul pays out more rope than there was.", code: "rope_too_short")
-  }
+  if not haul.fits(setup.lay.length()) { fail Refusal.haul_too_long }
 
   added = setup.wear_from(haul.runs(), rope.pieces.size)
   proof staying_put_wears_nothing(readings, setup.rigging)
@@ -354,8 +342,8 @@ pub fn take_rebuilt(edit state: State, id: Str, rebuilt: [Piece]) {
 pub fn rebuild_and_enter(edit state: State, id: Str, stamp: Stamp, event: Event) {
   require event is not :installed
 
-  claim (fails AlreadyEntered) == was_entered(old state, id, stamp, event)
-  claim (fails ClockBehind) == is_clock_behind(old state, id, stamp, event)
+  claim (fails Refusal.already_entered) == was_entered(old state, id, stamp, event)
+  claim (fails Refusal.clock_behind(_)) == is_clock_behind(old state, id, stamp, event)
 
   claim fails == not may_enter(old state, id, stamp, event)
   claim if succeeds { agreement.is_kept(old state, state) }

@@ -199,7 +199,8 @@ test "steps that are posted in order agree with the model" (steps: List<Step>) {
     if model.take_step(step) {
       post(edit state, minute, step)
     } else {
-      expect post(edit state, minute, step) fails error.Error { status: 409, .. }
+      expect post(edit state, minute, step) fails Refusal(refusal)
+        and refusal.explained().status == 409
     }
 
     expect strands(state) == model.strands
@@ -268,7 +269,8 @@ fn post_each(posts: Posts, check: fn(State, Step, [Strand])) {
 
     if is_repeat { continue }
     real = in_order_of_time(accepted + [Dated { minute, step }]) else {
-      expect post(edit state, minute, step) fails error.Error { status: 409, .. }
+      expect post(edit state, minute, step) fails Refusal(refusal)
+        and refusal.explained().status == 409
       continue
     }
 

@@ -4,6 +4,7 @@ import ./entries { Event, Setup }
 import ./haul { Haul }
 import ./history { EntryKey, HaulKey, has_entry, is_in_force, is_last, setup_in_force }
 import ./lay { Span, covered_by }
+import ./refusals { Refusal }
 import ./rigging { Run }
 import ./rope { Rope }
 import ./state { State }
@@ -137,10 +138,7 @@ pub fn runs_since(state: State, id: Str, at: Moment) -> List<Run> {
     prove runs == history.runs_among(all[..done], id, at)
     if runs.size > max_later_runs {
       proof history.runs_split(all, id, at, done)
-      fail error.conflict(
-        "Too many hauls have been posted since that time. Post a failed inspection again without `at`. If it had none, check the clocks.",
-        code: "too_late",
-      )
+      fail Refusal.too_late
     }
   }
 

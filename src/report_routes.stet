@@ -8,11 +8,12 @@ import ./entries { Event }
 import ./forecast { Plan }
 import ./lookups { current_setup, find_rope, latest_hauls }
 import ./query { NoQuery, Only }
+import ./refusals { Refusal }
 import ./rope { NothingLeft }
 import ./state { database }
 import ./survey { Section }
-import ./trims { Needs, NothingToGoBy, StepTooSmall }
-import ./units { Distance, Length, metres, pieces_in }
+import ./trims { Needs }
+import ./units { Distance, Length, pieces_in }
 import ./views { Details, Overview, Ranking, Scope, TrimPlans, WearMap, WhatIf }
 
 pub fn add_routes(edit router: http.Router<Text>) {
@@ -138,7 +139,7 @@ fn show_what_if(
     rigging = current_setup(state, id).rigging
     hauls = latest_hauls(state, id, question.hauls)
     views.what_if(rope, plan, rigging, hauls, scope) catch NothingLeft {} {
-      fail error.conflict("A trim has to leave some rope.", code: "nothing_left")
+      fail Refusal.trim_leaves_nothing.explained()
     }
   })
 }
@@ -169,17 +170,8 @@ fn show_trim_plans(
     rope = find_rope(state, id)
     rigging = current_setup(state, id).rigging
     hauls = latest_hauls(state, id, question.hauls)
-    views.trim_plans(rope, rigging, hauls, needs) catch e {
-      fail match e {
-        StepTooSmall(step) => error.conflict(
-          "That step is too small for this rope. The smallest that will do is {metres(step.smallest)} m.",
-          code: "step_too_small",
-        )
-        NothingToGoBy(_) => error.conflict(
-          "No replayed haul wears this rope, so there's no telling how many it can take. Try more `hauls`, or leave out `want_hauls`.",
-          code: "nothing_to_go_by",
-        )
-      }
+    views.trim_plans(rope, rigging, hauls, needs) catch Refusal(refusal) {
+      fail refusal.explained()
     }
   })
 }

@@ -7,6 +7,7 @@ part proofs/trims
 
 import ./forecast { Plan, added_by, fewest_hauls, hauls_to_limit, is_spent, within_reach }
 import ./haul { Haul }
+import ./refusals { Refusal }
 import ./rigging { Rigging, WearLimit }
 import ./rope { Piece, Rope }
 
@@ -107,9 +108,6 @@ fn work_for(rope: Rope, rigging: Rigging, hauls: [Haul]) -> Work {
 // The search may read the whole rope for each step.
 const max_steps = 2_000
 
-pub data StepTooSmall { smallest: Int }
-pub data NothingToGoBy {}
-
 // Whether the hauls that a rope of this length can reach wear any of it.
 pub spec fn shows_wear(hauls: [Haul], rigging: Rigging, length: Int) -> Bool {
   any wear in added_by(within_reach(hauls, length), rigging, length) { wear > 0 }
@@ -117,10 +115,10 @@ pub spec fn shows_wear(hauls: [Haul], rigging: Rigging, length: Int) -> Bool {
 
 pub fn advise(rope: Rope, rigging: Rigging, hauls: [Haul], needs: Needs) -> Advice {
   spec is_too_long = rope.lay.length() > 2_000 * needs.step
-  claim (fails StepTooSmall) == is_too_long
+  claim (fails Refusal.step_too_small(_)) == is_too_long
   claim fails
     == (is_too_long or needs.wanted_hauls > 1 and not shows_wear(hauls, rigging, rope.lay.length()))
-  claim if fails StepTooSmall { smallest } {
+  claim if fails Refusal.step_too_small(smallest) {
     2_000 * (smallest - 1) < rope.lay.length() <= 2_000 * smallest
   }
 
@@ -134,10 +132,12 @@ pub fn advise(rope: Rope, rigging: Rigging, hauls: [Haul], needs: Needs) -> Advi
   }
 
   smallest = rope.lay.length().ceil_div(max_steps)
-  if needs.step < smallest { fail StepTooSmall { smallest } }
+  if needs.step < smallest { fail Refusal.step_too_small(smallest) }
 
   (pieces, work) = (rope.laid_out(), work_for(rope, rigging, hauls))
-  if needs.wanted_hauls > 1 and not work.added.any(wear => wear > 0) { fail NothingToGoBy {} }
+  if needs.wanted_hauls > 1 and not work.added.any(wear => wear > 0) {
+    fail Refusal.nothing_to_go_by
+  }
 
   straight = offers(pieces, reverses: false, work, needs)
   turned = offers(pieces.reversed(), reverses: true, work, needs)

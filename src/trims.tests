@@ -104,7 +104,7 @@ test "the search finds what asking about every plan would" (
     views.what_if(site.rope(), nothing, site.rigging(), hauls, scope).as_is.busiest.is_empty()
   if is_blind and wanted > 1 {
     needs = Needs { step, keep, wanted_hauls: wanted }
-    expect advise(site.rope(), site.rigging(), hauls, needs) fails NothingToGoBy {}
+    expect advise(site.rope(), site.rigging(), hauls, needs) fails Refusal.nothing_to_go_by
   }
 
   asked = if is_blind { 1 } else { wanted }

@@ -5,6 +5,7 @@ import ./condition { Assessment, assess }
 import ./forecast { Plan }
 import ./haul { Haul }
 import ./lay { End, Lay, Span }
+import ./refusals { Refusal }
 import ./rigging { Pulley, Rigging, WearLimit, WearTable }
 import ./rope { Piece, Rope, Wear }
 import ./survey { Section }
@@ -384,7 +385,7 @@ pub TrimPlans is Json { writes_null = true }
 
 pub fn trim_plans(rope: Rope, rigging: Rigging, hauls: [Haul], needs: Needs) -> TrimPlans {
   spec is_too_long = rope.lay.length() > 2_000 * needs.step
-  claim (fails trims.StepTooSmall) == is_too_long
+  claim (fails Refusal.step_too_small(_)) == is_too_long
   claim fails
     == (is_too_long
       or needs.wanted_hauls > 1 and not trims.shows_wear(hauls, rigging, rope.lay.length()))

@@ -6,6 +6,7 @@ import server/verbs { Verbs }
 import ./access { Crew }
 import ./logbook
 import ./query { NoQuery }
+import ./refusals { Refusal }
 import ./state { database }
 import ./winch_input { SentReadings }
 
@@ -21,9 +22,12 @@ fn add_haul(caller: Crew, _: NoQuery, request: Request, id: Str, new: NewHaul) -
   // A haul is known by its start. Keys are kept for good, so a winch that used one again would have
   // a new haul refused.
   database.write(request, rules.caller(caller).ignore_idempotency_key(), (state, tx) => {
-    readings = new.readings.map(reading => reading.tidied())
-    outcome = logbook.add_haul(edit state, id, new.started_at, readings, tx.now)
+    (started, readings) = (new.started_at, new.readings.map(reading => reading.tidied()))
+    outcome = logbook.add_haul(edit state, id, started, readings, tx.now) catch Refusal(refusal) {
+      fail refusal.explained()
+    }
+
     status: u16 = if outcome is :added { 201 } else { 200 }
-    http.json_of(status, Receipt { started_at: new.started_at, readings: new.readings.size })
+    http.json_of(status, Receipt { started_at: started, readings: readings.size })
   })
 }
