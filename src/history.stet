@@ -1,5 +1,5 @@
 // What a rope's entries and hauls say of it, in order of time. None of this is built. The claims in
-// logbook.stet hold the code to it.
+// logbook.stet and hauling.stet hold the code to it.
 import server/store
 import ./entries { Entry, Event, Setup }
 import ./haul { Haul }

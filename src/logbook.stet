@@ -1,14 +1,10 @@
-// Each change to the stored data. A rope's logbook has the foreman's entries in order of time.
+// Makes the foreman's entries. A rope's logbook has them in order of time, from its installation.
 import ./agreement
 import ./entries { Entry, Event, Inspection, Setup }
-import ./haul { Haul, Readings, staying_put_wears_nothing, stays_put }
-import ./history { EntryKey, setup_in_force }
+import ./history { EntryKey }
 import ./lay { Lay, Span }
-import ./lookups {
-  failed_after, find_rope, inspected_after, is_repeat, last_entry, latest_haul_since, runs_since,
-  setup_at,
-}
-import ./refusals { OutOfOrder, Refusal }
+import ./lookups { failed_after, find_rope, is_repeat, last_entry, latest_haul_since, runs_since }
+import ./refusals { OutOfOrder, Refusal, refuse_future }
 import ./rigging { Rigging, Run }
 import ./rope { NothingLeft, Piece, Rope, Wear }
 import ./state { State, has_cause, may_follow }
@@ -16,13 +12,6 @@ import ./units { Length, pieces_in }
 
 // Who makes an entry, when they say that it happened, and the time by the server's clock.
 pub data Stamp { by: Text, at: Moment?, now: Moment }
-
-// How far a caller's clock may be ahead of the server's.
-const clock_allowance = 5m
-
-fn refuse_future(at: Moment, now: Moment) {
-  if at > now + clock_allowance { fail Refusal.in_future }
-}
 
 fn add_entry(edit state: State, key: EntryKey, entry: Entry) {
   if not entry.setup.rigging.has_row_for_each_pulley() { fail Refusal.no_wear_row }
@@ -242,66 +231,6 @@ fn inspect(edit rope: Rope, inspection: Inspection, later_wear: [Wear]) {
   if distances.to > rope.lay.length() { fail Refusal.stretch_past_end }
 
   rope.inspect(rope.lay.marks_of(distances), inspection.verdict, later_wear)
-}
-
-pub type Outcome = added | already_added
-
-// A haul may arrive long after it was made, so it goes by the setup of its own time, and the
-// inspections since then have already seen its wear.
-pub fn add_haul(
-  edit state: State,
-  id: Str,
-  started: Moment,
-  readings: Readings,
-  now: Moment,
-) -> Outcome {
-  // A haul is refused only for these reasons, and one that's sent again changes nothing.
-  claim fails
-    == ((old state).ropes.row(id) is none or match (old state).hauls.row((id, started)) {
-      some(earlier) => earlier.readings != readings
-      none => started > now + 5m
-        or not (setup_in_force((old state).entries, id, started) is some(setup)
-          and Haul(readings).fits(setup.lay.length()))
-    })
-
-  claim if succeeds {
-    (result is :added) == ((old state).hauls.row((id, started)) is none)
-  }
-
-  claim if fails or result is :already_added { identical(state, old state) }
-
-  claim if succeeds and result is :added {
-    history.adds_haul(old state, state, id, started, Haul(readings))
-  }
-
-  claim agreement.is_kept(old state, state)
-
-  // A winch that's holding still wears nothing, however long its counter flickers.
-  claim if succeeds and stays_put(readings) {
-    (old state).ropes.row(id) is some(was)
-      and state.ropes.row(id) is some(worn)
-      and worn.pieces == was.pieces
-  }
-
-  var rope = find_rope(state, id)
-  if state.hauls.get((id, started)) is some(earlier) {
-    if earlier.readings == readings { return :already_added }
-    fail Refusal.haul_differs
-  }
-
-  refuse_future(started, now)
-  setup = setup_at(state, id, started) else fail Refusal.before_installation
-
-  haul = Haul(readings)
-  if not haul.fits(setup.lay.length()) { fail Refusal.haul_too_long }
-
-  added = setup.wear_from(haul.runs(), rope.pieces.size)
-  proof staying_put_wears_nothing(readings, setup.rigging)
-  rope.add_wear(added, inspected_after(state, id, started, rope.pieces.size))
-  state.ropes.put(id, rope)
-  state.hauls.insert((id, started), haul)
-  proof agreement.haul_keeps_it(old state, state, id, started, Haul(readings))
-  :added
 }
 
 // Returns a rope's pieces, by mark, as they'd be if its entries and hauls had come in order of

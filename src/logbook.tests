@@ -2,6 +2,7 @@
 // really cut and turned round, and is wound past the pulleys one piece at a time.
 import ./entries { Cut, Layout, Refit }
 import ./haul { FineMetres, Reading }
+import ./hauling { add_haul }
 import ./lay { Side }
 import ./rigging { Pulley, WearRow, WearTable }
 import ./rope { Verdict }

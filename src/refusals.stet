@@ -91,3 +91,10 @@ fn how_to_post_again(late: OutOfOrder) -> error.Sentence {
     else => "{first_step} {late.failed_since} failed inspections are dated after the work, so fail those stretches again afterwards, without `at`, measured as the rope now lies."
   }
 }
+
+// How far a caller's clock may be ahead of the server's.
+const clock_allowance = 5m
+
+pub fn refuse_future(at: Moment, now: Moment) {
+  if at > now + clock_allowance { fail Refusal.in_future }
+}

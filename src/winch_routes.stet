@@ -4,7 +4,7 @@ import server/http { Request, Response }
 import server/rules
 import server/verbs { Verbs }
 import ./access { Crew }
-import ./logbook
+import ./hauling
 import ./query { NoQuery }
 import ./refusals { Refusal }
 import ./state { database }
@@ -23,7 +23,7 @@ fn add_haul(caller: Crew, _: NoQuery, request: Request, id: Str, new: NewHaul) -
   // a new haul refused.
   database.write(request, rules.caller(caller).ignore_idempotency_key(), (state, tx) => {
     (started, readings) = (new.started_at, new.readings.map(reading => reading.tidied()))
-    outcome = logbook.add_haul(edit state, id, started, readings, tx.now) catch Refusal(refusal) {
+    outcome = hauling.add_haul(edit state, id, started, readings, tx.now) catch Refusal(refusal) {
       fail refusal.explained()
     }
 
