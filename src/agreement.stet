@@ -6,7 +6,7 @@ import ./entries { Entry, Setup }
 import ./haul { Haul }
 import ./history { Entries, EntryKey, HaulKey, Hauls, has_entry, last_of }
 import ./rigging { Run }
-import ./rope { Piece }
+import ./rope { Piece, Rope }
 import ./state { State }
 
 // The rope lies as its log's cuts and reversals left it, and has just the flags that its
@@ -67,6 +67,18 @@ pub spec fn is_worn_as_logged(state: State, id: Str) -> Bool {
 // proof couldn't tell that it's of the same log.
 spec fn is_rebuilt(before: State, after: State, id: Str) -> Bool {
   before.ropes.row(id)?.knows_true_wear == false and after.ropes.row(id)?.knows_true_wear == true
+}
+
+// Whether `rope` is the saved one, apart from a rebuild that leaves its wear and flags as they
+// were.
+pub spec fn is_same_or_rebuilt(saved: Rope, rope: Rope) -> Bool {
+  (rope == saved or rope.knows_true_wear and not saved.knows_true_wear)
+    and rope.lay == saved.lay
+    and rope.offcuts == saved.offcuts
+    and rope.pieces.size == saved.pieces.size
+    and every mark, piece in saved.pieces {
+      rope.pieces[mark].wear == piece.wear and rope.pieces[mark].has_failed == piece.has_failed
+    }
 }
 
 spec fn is_kept_for(before: State, after: State, id: Str) -> Bool {

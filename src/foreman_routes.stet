@@ -50,9 +50,7 @@ fn install(caller: Foreman, _: NoQuery, request: Request, new: NewRope) -> Respo
 fn enter(caller: Foreman, request: Request, id: Str, at: Moment?, event: Event) -> Response {
   database.write(request, caller, (state, tx) => {
     stamp = Stamp { by: tx.user_id, at, now: tx.now }
-    logbook.rebuild_and_enter(edit state, id, stamp, event) catch Refusal(refusal) {
-      fail refusal.explained()
-    }
+    logbook.enter(edit state, id, stamp, event) catch Refusal(refusal) { fail refusal.explained() }
 
     http.json_of(201, views.summary(id, find_rope(state, id)))
   })

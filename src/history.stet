@@ -171,10 +171,16 @@ pub spec fn adds_haul(before: State, after: State, id: Str, started: Moment, hau
     }
 }
 
-// Whether the only change is that this entry is put at the end of its rope's log, and carried out.
-pub spec fn adds_entry(before: State, after: State, key: EntryKey, entry: Entry) -> Bool {
+// Whether the only change is that this entry is put at the end of its rope's log, and carried out
+// on `was`.
+pub spec fn adds_entry(
+  before: State,
+  after: State,
+  was: Rope,
+  key: EntryKey,
+  entry: Entry,
+) -> Bool {
   (id, at, _) = key
-  was = before.ropes.row(id) else return false
   now = after.ropes.row(id) else return false
   (last_key, last) = last_of(before.entries, id) else return false
   identical(after.hauls, before.hauls)

@@ -3,12 +3,13 @@ import ./agreement
 import ./entries { Entry, Event, Inspection, Setup }
 import ./history { EntryKey }
 import ./lay { Lay, Span }
-import ./lookups { failed_after, find_rope, is_repeat, last_entry, latest_haul_since, runs_since }
+import ./lookups { failed_after, is_repeat, last_entry, latest_haul_since, runs_since }
 import ./refusals { OutOfOrder, Refusal, refuse_future }
 import ./rigging { Rigging, Run }
 import ./rope { NothingLeft, Piece, Rope, Wear }
 import ./state { State, has_cause, may_follow }
 import ./units { Length, pieces_in }
+import ./upgrade
 
 // Who makes an entry, when they say that it happened, and the time by the server's clock.
 pub data Stamp { by: Text, at: Moment?, now: Moment }
@@ -78,7 +79,7 @@ spec fn is_clock_behind(state: State, id: Str, stamp: Stamp, event: Event) -> Bo
 }
 
 // Enters something that was done to a rope after it was installed.
-fn enter(edit state: State, id: Str, stamp: Stamp, event: Event) {
+pub fn enter(edit state: State, id: Str, stamp: Stamp, event: Event) {
   require event is not :installed
 
   // A foreman who retries is told whether it's in the log, and so has no cause to enter it twice.
@@ -86,16 +87,24 @@ fn enter(edit state: State, id: Str, stamp: Stamp, event: Event) {
 
   claim (fails Refusal.clock_behind(_)) == is_clock_behind(old state, id, stamp, event)
   claim fails == not may_enter(old state, id, stamp, event)
+
+  // The entry goes at the end of the log, and is done to the rope.
   claim if succeeds {
     history.last_of((old state).entries, id) is some(((_, last_at, _), _))
       and history.last_of(state.entries, id) is some((key, entry))
       and key.1 == (stamp.at else max(stamp.now, last_at))
       and entry.by == stamp.by
       and entry.event == event
-      and history.adds_entry(old state, state, key, entry)
+      and any was: Rope {
+        upgrade.is_rope_for_entry(was, old state, id, stamp.at, event)
+          and history.adds_entry(old state, state, was, key, entry)
+      }
   }
 
   claim if succeeds { agreement.is_kept(old state, state) }
+
+  // No wear changes unless a haul may move. Work that was done just now came after every saved
+  // haul, whatever the clocks say.
   claim if succeeds
       and not (stamp.at is some(at) and history.may_move_hauls((old state).hauls, id, at, event)) {
     (old state).ropes.row(id) is some(was)
@@ -105,7 +114,32 @@ fn enter(edit state: State, id: Str, stamp: Stamp, event: Event) {
       }
   }
 
-  var rope = find_rope(state, id)
+  // A refit that's made now leaves the very rope that a what-if describes.
+  claim if succeeds and stamp.at is none and event is :refit(refit) {
+    (old state).ropes.row(id) is some(was)
+      and state.ropes.row(id) is some(now)
+      and if refit.plan().applied_to(was) returns planned {
+        now.lay == planned.lay and every mark, piece in planned.pieces {
+          now.pieces[mark].wear == piece.wear and now.pieces[mark].has_failed == piece.has_failed
+        }
+      }
+  }
+
+  // This is what `State.rules` needs.
+  claim if succeeds {
+    (old state).ropes.row(id) is some(was)
+      and state.ropes.row(id) is some(now)
+      and may_follow(was, now)
+      and has_cause(was, now, has_entry: true, has_haul: false)
+      and state.ropes.differs_only_at((old state).ropes, id)
+      and identical(state.hauls, (old state).hauls)
+      and history.last_of(state.entries, id) is some((key, _))
+      and (old state).entries.row(key) is none
+      and state.entries.differs_only_at((old state).entries, key)
+  }
+
+  var rope = upgrade.rope_for_entry(state, id, stamp.at, event)
+  spec rope_before = rope
   if stamp.at is some(dated) and is_repeat(state, id, dated, event) { fail Refusal.already_entered }
 
   ((_, last_at, last_number), last_setup) = last_entry(state, id)
@@ -119,10 +153,22 @@ fn enter(edit state: State, id: Str, stamp: Stamp, event: Event) {
   }
 
   entry = carry_out(edit rope, last_setup, stamp.by, event, runs_since(state, id, at))
+  spec may_move = stamp.at is some(dated) and history.may_move_hauls(state.hauls, id, dated, event)
+  prove if not may_move { state.ropes.row(id) == rope_before }
+  prove if not may_move {
+    event is :inspection(_) or history.runs_since(state.hauls, id, at) == []
+  }
+
+  prove if not may_move {
+    every mark, piece in rope_before.pieces {
+      rope.pieces[mark].wear == piece.wear and rope.pieces[mark].true_wear() == piece.true_wear()
+    }
+  }
+
   key: EntryKey = (id, at, last_number + 1)
   add_entry(edit state, key, entry)
   state.ropes.put(id, rope)
-  proof agreement.entry_keeps_it(old state, state, key, entry)
+  proof agreement.entry_keeps_it(old state, state, rope_before, key, entry)
 }
 
 // Does an event to a rope, and returns its entry. The winch may have posted later hauls first, and
@@ -231,120 +277,4 @@ fn inspect(edit rope: Rope, inspection: Inspection, later_wear: [Wear]) {
   if distances.to > rope.lay.length() { fail Refusal.stretch_past_end }
 
   rope.inspect(rope.lay.marks_of(distances), inspection.verdict, later_wear)
-}
-
-// Returns a rope's pieces, by mark, as they'd be if its entries and hauls had come in order of
-// time.
-pub fn rebuild(state: State, id: Str) -> List<Piece> {
-  original = find_rope(state, id).pieces.size
-  (no_wear, unseen) = (List.filled(original, Wear(0)), List.filled(original, false))
-  var rebuilt = Rope(original)
-  log = state.entries.all().under(id).to_list()
-  for number, ((_, at, _), entry) in log {
-    if entry.event is :inspection(inspection) {
-      rebuilt.inspect(entry.setup.lay.marks_of(inspection.distances()), inspection.verdict, no_wear)
-    }
-
-    var hauls = state.hauls.all().under(id).from((id, at))
-    if log.get(number + 1) is some(((_, until, _), _)) { hauls = hauls.before((id, until)) }
-    for row in take hauls {
-      rebuilt.add_wear(entry.setup.wear_from(row.value().runs(), original), unseen)
-    }
-  }
-
-  rebuilt.pieces
-}
-
-// Gives a rope the true wear that `rebuild` found, unless it already has it.
-pub fn take_rebuilt(edit state: State, id: Str, rebuilt: [Piece]) {
-  claim agreement.is_kept(old state, state)
-  claim if succeeds { state.ropes.row(id)?.knows_true_wear == true }
-
-  var rope = find_rope(state, id)
-  if rope.knows_true_wear { return }
-  rope.take_true_wear(rebuilt)
-  state.ropes.put(id, rope)
-}
-
-// Like `enter`, even if the rope's rebuild couldn't be saved at startup. Such a rope doesn't know
-// which wear is overstated, so a late entry could count a haul twice, and wear never goes down.
-pub fn rebuild_and_enter(edit state: State, id: Str, stamp: Stamp, event: Event) {
-  require event is not :installed
-
-  claim (fails Refusal.already_entered) == was_entered(old state, id, stamp, event)
-  claim (fails Refusal.clock_behind(_)) == is_clock_behind(old state, id, stamp, event)
-
-  claim fails == not may_enter(old state, id, stamp, event)
-  claim if succeeds { agreement.is_kept(old state, state) }
-
-  // Work that was done just now came after every saved haul, whatever the clocks say.
-  claim if succeeds and stamp.at is none {
-    (old state).ropes.row(id) is some(was)
-      and state.ropes.row(id) is some(now)
-      and every mark, piece in was.pieces {
-        now.pieces[mark].wear == piece.wear and now.pieces[mark].true_wear() == piece.true_wear()
-      }
-  }
-
-  // So a refit that's made now leaves the very rope that a what-if describes.
-  claim if succeeds and stamp.at is none and event is :refit(refit) {
-    (old state).ropes.row(id) is some(was)
-      and state.ropes.row(id) is some(now)
-      and if refit.plan().applied_to(was) returns planned {
-        now.lay == planned.lay and every mark, piece in planned.pieces {
-          now.pieces[mark].wear == piece.wear and now.pieces[mark].has_failed == piece.has_failed
-        }
-      }
-  }
-
-  // This is what `State.rules` needs of the two steps together.
-  claim if succeeds {
-    (old state).ropes.row(id) is some(was)
-      and state.ropes.row(id) is some(now)
-      and may_follow(was, now)
-      and has_cause(was, now, has_entry: true, has_haul: false)
-      and state.ropes.differs_only_at((old state).ropes, id)
-      and identical(state.hauls, (old state).hauls)
-      and history.last_of(state.entries, id) is some((key, _))
-      and (old state).entries.row(key) is none
-      and state.entries.differs_only_at((old state).entries, key)
-  }
-
-  rebuild_if_late(edit state, id, stamp, event)
-  enter(edit state, id, stamp, event)
-}
-
-fn rebuild_if_late(edit state: State, id: Str, stamp: Stamp, event: Event) {
-  claim agreement.is_kept(old state, state)
-  claim identical(state.entries, (old state).entries) and identical(state.hauls, (old state).hauls)
-  claim state.ropes.differs_only_at((old state).ropes, id)
-  claim fails == ((old state).ropes.row(id) is none)
-
-  claim if succeeds {
-    (old state).ropes.row(id) is some(was)
-      and state.ropes.row(id) is some(now)
-      and now.lay == was.lay
-      and now.offcuts == was.offcuts
-      and now.pieces.size == was.pieces.size
-      and (now == was or now.knows_true_wear and not was.knows_true_wear)
-      and (if stamp.at is some(at) {
-        now.knows_true_wear or not history.may_move_hauls(state.hauls, id, at, event)
-      } else {
-        now == was
-      })
-      and every mark, piece in was.pieces {
-        now.pieces[mark].wear == piece.wear and now.pieces[mark].has_failed == piece.has_failed
-      }
-  }
-
-  rope = find_rope(state, id)
-  if rope.knows_true_wear or event is :inspection(_) { return }
-  at = stamp.at else return
-  if latest_haul_since(state, id, at) is none { return }
-  rebuilt = rebuild(state, id)
-  for mark, piece in rope.pieces {
-    if rebuilt[mark].wear > piece.wear { panic("no release has missed any wear") }
-  }
-
-  take_rebuilt(edit state, id, rebuilt)
 }

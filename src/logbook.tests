@@ -4,6 +4,7 @@ import ./entries { Cut, Layout, Refit }
 import ./haul { FineMetres, Reading }
 import ./hauling { add_haul }
 import ./lay { Side }
+import ./lookups { find_rope }
 import ./rigging { Pulley, WearRow, WearTable }
 import ./rope { Verdict }
 import ./units { Kilonewtons, metres }
@@ -308,7 +309,7 @@ test "a haul adds its full wear, and an entry raises wear just to what's true" (
 
 test "a rebuild of the log finds each piece's true wear" (posts: Posts) {
   post_each(posts, (state, _, real) => {
-    pieces = rebuild(state, "main")
+    pieces = upgrade.rebuild(state, "main")
     expect pieces.map(piece => piece.wear) == real.map(strand => strand.wear)
     expect pieces.map(piece => piece.since_inspection) == real.map(strand => strand.unseen)
   })

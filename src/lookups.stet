@@ -115,7 +115,11 @@ const max_later_runs = 200_000
 
 pub fn runs_since(state: State, id: Str, at: Moment) -> List<Run> {
   claim fails == (history.runs_since(state.hauls, id, at).size > max_later_runs)
-  claim if succeeds { result == history.runs_since(state.hauls, id, at) }
+  claim if succeeds {
+    result == history.runs_since(state.hauls, id, at)
+  } else {
+    fails Refusal.too_late
+  }
 
   var runs = List<Run>()
 

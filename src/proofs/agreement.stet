@@ -38,8 +38,9 @@ proof fn next_entry(
   }
 }
 
-pub proof fn entry_keeps_it(before: State, after: State, key: EntryKey, entry: Entry) {
-  require history.adds_entry(before, after, key, entry)
+pub proof fn entry_keeps_it(before: State, after: State, was: Rope, key: EntryKey, entry: Entry) {
+  require before.ropes.row(key.0) is some(saved) and is_same_or_rebuilt(saved, was)
+  require history.adds_entry(before, after, was, key, entry)
 
   claim last_of(after.entries, key.0) == (key, entry)
   claim is_kept(before, after)
@@ -47,7 +48,9 @@ pub proof fn entry_keeps_it(before: State, after: State, key: EntryKey, entry: E
   id = key.0
   if last_of(before.entries, id) is some((last_key, last)) {
     next_entry(before.entries, after.entries, id, last_key, last, key, entry)
-    prove if is_worn_as_logged(before, id) { is_worn_as_logged(after, id) } by {
+    prove if is_worn_as_logged(before, id) and not is_rebuilt(before, after, id) {
+      is_worn_as_logged(after, id)
+    } by {
       prove every mark: Int {
         rows = before.hauls.entries()
         later = history.runs_among(rows, id, key.1)
