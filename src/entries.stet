@@ -1,7 +1,7 @@
 // What a rope's logbook holds.
 import json { Json }
-import ./forecast { Plan }
 import ./lay { Lay, Side, Span }
+import ./plan { Plan }
 import ./rigging { Pulleys, Rigging, Run, WearTable }
 import ./rope { Verdict, Wear }
 import ./units { Distance, Length, pieces_in }

@@ -1,56 +1,19 @@
 // What would happen to a rope if the crew went on hauling as it has been.
 import ./haul { Haul }
+import ./plan { Plan }
 import ./rigging { Rigging, WearLimit }
 import ./rope { Piece, Rope }
 
-// Lengths to trim from the ends as they are now, in pieces, and whether to reverse the rope then.
-pub data Plan { trim_working: Size, trim_drum: Size, reverses: Bool }
-
-pub fn Plan.removed(self) -> Int { @trim_working + @trim_drum }
-
-pub fn Plan.applied_to(self, take rope: Rope) -> Rope {
-  claim fails == (@trim_working + @trim_drum >= rope.lay.length())
-  claim if succeeds {
-    result.pieces == rope.pieces
-      and result.lay.length() == rope.lay.length() - @trim_working - @trim_drum
-  }
-
-  // The trims are of the ends as they are now, and the reversal comes after them.
-  claim if succeeds {
-    every distance in 0..result.lay.length() {
-      unreversed = if @reverses { result.lay.length() - 1 - distance } else { distance }
-      result.lay.mark_at(distance) == rope.lay.mark_at(@trim_working + unreversed)
-    }
-  }
-
-  claim if succeeds {
-    (result.lay.working_end != rope.lay.working_end) == @reverses
-  }
-
-  var changed = rope
-  if @trim_working > 0 { changed.cut(:working, @trim_working) }
-  if @trim_drum > 0 { changed.cut(:drum, @trim_drum) }
-  if @reverses { changed.reverse() }
-  changed
-}
-
-// What's left of a rope that's laid out as `pieces`, from its new working end.
-pub spec fn Plan.kept(self, pieces: [Piece]) -> [Piece] {
-  require @trim_working + @trim_drum <= pieces.size
-
-  middle = pieces[@trim_working..pieces.size - @trim_drum]
-  if @reverses { middle.reversed() } else { middle }
-}
-
 // The `changed.hauls_left` of a what-if, or 0 if it's refused.
-pub spec fn Plan.hauls_left(self, pieces: [Piece], rigging: Rigging, hauls: [Haul]) -> Int? {
+pub spec fn hauls_left_after(plan: Plan, pieces: [Piece], rigging: Rigging, hauls: [Haul]) -> Int? {
   opaque
 
-  (length, limit) = (pieces.size - @trim_working - @trim_drum, rigging.wear_table.discard_at)
+  (length, limit) =
+    (pieces.size - plan.trim_working - plan.trim_drum, rigging.wear_table.discard_at)
   reached = within_reach(hauls, pieces.size)
   if length <= 0 or any haul in reached { not haul.fits(length) } { return 0 }
-  if any piece in @kept(pieces) { is_spent(piece, limit) } { return 0 }
-  fewest_hauls(@kept(pieces), added_by(reached, rigging, length), reached.size, limit)
+  if any piece in plan.kept(pieces) { is_spent(piece, limit) } { return 0 }
+  fewest_hauls(plan.kept(pieces), added_by(reached, rigging, length), reached.size, limit)
 }
 
 pub spec fn within_reach(hauls: [Haul], length: Int) -> [Haul] {
@@ -102,7 +65,7 @@ pub fn is_spent(piece: Piece, limit: WearLimit) -> Bool { piece.has_failed or pi
 // A replay on the changed rope gives the plan's figure, so long as it can do the same work.
 pub proof fn replay_agrees(plan: Plan, rope: Rope, rigging: Rigging, hauls: [Haul]) {
   claim if plan.applied_to(rope) returns planned {
-    plan.hauls_left(rope.laid_out(), rigging, hauls)
+    hauls_left_after(plan, rope.laid_out(), rigging, hauls)
       == if hauls.any(
         haul => haul.fits(rope.lay.length()) and not haul.fits(planned.lay.length())
       ) {

@@ -6,8 +6,3 @@ test "the piece that reaches the limit soonest decides how many hauls are left" 
   expect hauls_left(pieces, [0, 0, 0], 2, 99) == 0
   expect hauls_left([Piece { has_failed: true }], [0], 0, 100) == 0
 }
-
-test "a plan trims the ends as they are, and then reverses" {
-  rope = Plan { trim_working: 1, trim_drum: 3, reverses: true }.applied_to(Rope(10))
-  expect rope.lay.length() == 6 and rope.lay.mark_at(0) == 6 and rope.lay.mark_at(5) == 1
-}

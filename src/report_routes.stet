@@ -5,8 +5,8 @@ import server/http { Request }
 import server/verbs { Verbs }
 import ./access { Crew }
 import ./entries { Event }
-import ./forecast { Plan }
 import ./lookups { current_setup, find_rope, latest_hauls }
+import ./plan { Plan }
 import ./query { NoQuery, Only }
 import ./refusals { Refusal }
 import ./rope { NothingLeft }

@@ -5,8 +5,11 @@
 // spent, and more than that gains nothing. So there's only one plan to try for each near trim.
 part proofs/trims
 
-import ./forecast { Plan, added_by, fewest_hauls, hauls_to_limit, is_spent, within_reach }
+import ./forecast {
+  added_by, fewest_hauls, hauls_left_after, hauls_to_limit, is_spent, within_reach,
+}
 import ./haul { Haul }
+import ./plan { Plan }
 import ./refusals { Refusal }
 import ./rigging { Rigging, WearLimit }
 import ./rope { Piece, Rope }
@@ -33,7 +36,7 @@ pub spec fn Offer.counts(
   trim_working % needs.step == 0
     and trim_drum % needs.step == 0
     and pieces.size - trim_working - trim_drum >= max(needs.keep, 1)
-    and @hauls_left == @plan.hauls_left(pieces, rigging, hauls)
+    and @hauls_left == hauls_left_after(@plan, pieces, rigging, hauls)
     and @hauls_left != 0
 }
 

@@ -2,9 +2,10 @@
 import format { Flat }
 import json { Json }
 import ./condition { Assessment, assess }
-import ./forecast { Plan }
+import ./forecast
 import ./haul { Haul }
 import ./lay { End, Lay, Span }
+import ./plan { Plan }
 import ./refusals { Refusal }
 import ./rigging { Pulley, Rigging, WearLimit, WearTable }
 import ./rope { Piece, Rope, Wear }
@@ -288,7 +289,7 @@ pub fn what_if(rope: Rope, plan: Plan, rigging: Rigging, hauls: [Haul], scope: S
 
   // Trim plans are held to the same figure.
   claim if succeeds {
-    result.changed.hauls_left == plan.hauls_left(rope.laid_out(), rigging, hauls)
+    result.changed.hauls_left == forecast.hauls_left_after(plan, rope.laid_out(), rigging, hauls)
   }
 
   planned = plan.applied_to(rope)
