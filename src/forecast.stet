@@ -1,8 +1,9 @@
 // What would happen to a rope if the crew went on hauling as it has been.
 import ./haul { Haul }
 import ./plan { Plan }
+import ./refusals { Refusal }
 import ./rigging { Rigging, WearLimit }
-import ./rope { Piece, Rope }
+import ./rope { NothingLeft, Piece, Rope }
 
 // The `changed.hauls_left` of a what-if, or 0 if it's refused.
 pub spec fn hauls_left_after(plan: Plan, pieces: [Piece], rigging: Rigging, hauls: [Haul]) -> Int? {
@@ -39,6 +40,32 @@ pub spec fn fewest_hauls(pieces: [Piece], added: [Int], haul_count: Int, limit: 
   min(others else left, left)
 }
 
+// The hauls that a rope can reach now. They need `added.size` of it, and wear it by `added`.
+pub data Work { added: List<Int>, haul_count: Size, limit: WearLimit }
+
+pub spec fn Work.is_for(self, length: Int, rigging: Rigging, hauls: [Haul]) -> Bool {
+  reached = within_reach(hauls, length)
+  runs = reached.flat_map(haul => haul.as_runs())
+  @haul_count == reached.size
+    and @limit == rigging.wear_table.discard_at
+    and @added == added_by(reached, rigging, @added.size)
+    and every run in runs { run.longer <= @added.size }
+    and (@added.size == 0 or any run in runs { run.longer == @added.size })
+}
+
+pub fn work_for(rope: Rope, rigging: Rigging, hauls: [Haul]) -> Work {
+  claim result.is_for(rope.lay.length(), rigging, hauls)
+
+  in_reach = hauls.filter(haul => haul.fits(rope.lay.length()))
+  runs = in_reach.flat_map(haul => haul.runs())
+  reach = runs.max_by(run => run.longer)?.longer else 0
+  Work {
+    added: rigging.wear_along(runs, reach),
+    haul_count: in_reach.size,
+    limit: rigging.wear_table.discard_at,
+  }
+}
+
 // `added` is the wear from the hauls that the rope is long enough for, by distance.
 pub data Forecast { added: List<Int>, hauls_out_of_reach: Int, hauls_left: Int? }
 
@@ -53,17 +80,47 @@ pub fn replay(rope: Rope, rigging: Rigging, hauls: [Haul]) -> Forecast {
   claim result.hauls_left
     == hauls_left(rope.laid_out(), result.added, reached.size, rigging.wear_table.discard_at)
 
-  length = rope.lay.length()
-  in_reach = hauls.filter(haul => haul.fits(length))
-  added = rigging.wear_along(in_reach.flat_map(haul => haul.runs()), length)
-  left = hauls_left(rope.laid_out(), added, in_reach.size, rigging.wear_table.discard_at)
-  Forecast { added, hauls_out_of_reach: hauls.size - in_reach.size, hauls_left: left }
+  work = work_for(rope, rigging, hauls)
+  var added = take work.added
+  added.grow_to(rope.lay.length(), 0)
+  left = hauls_left(rope.laid_out(), added, work.haul_count, work.limit)
+  Forecast { added, hauls_out_of_reach: hauls.size - work.haul_count, hauls_left: left }
+}
+
+// `planned` is the rope that a plan would leave, and `changed` is its forecast.
+pub data Comparison { as_is: Forecast, planned: Rope, changed: Forecast }
+
+// A plan that puts a haul out of reach leaves no hauls, since the crew couldn't do the same work.
+pub fn compare(rope: Rope, plan: Plan, rigging: Rigging, hauls: [Haul]) -> Comparison {
+  claim fails == (plan.removed() >= rope.lay.length())
+  claim if succeeds { result.as_is == replay(rope, rigging, hauls) }
+  claim if succeeds and plan.applied_to(rope) returns planned {
+    alone = replay(planned, rigging, hauls)
+    is_too_short = any haul in hauls {
+      haul.fits(rope.lay.length()) and not haul.fits(planned.lay.length())
+    }
+
+    result.planned == planned
+      and result.changed == if is_too_short { Forecast { ..alone, hauls_left: 0 } } else { alone }
+  }
+
+  claim if succeeds {
+    result.changed.hauls_left == hauls_left_after(plan, rope.laid_out(), rigging, hauls)
+  }
+
+  planned = plan.applied_to(rope) catch NothingLeft {} { fail Refusal.trim_leaves_nothing }
+  proof replay_agrees(plan, rope, rigging, hauls)
+  proof lost_haul_shows_in_count(hauls, rope.lay.length(), planned.lay.length())
+  as_is = replay(rope, rigging, hauls)
+  var changed = replay(planned, rigging, hauls)
+  if changed.hauls_out_of_reach > as_is.hauls_out_of_reach { changed.hauls_left = 0 }
+  Comparison { as_is, planned, changed }
 }
 
 pub fn is_spent(piece: Piece, limit: WearLimit) -> Bool { piece.has_failed or piece.wear >= limit }
 
 // A replay on the changed rope gives the plan's figure, so long as it can do the same work.
-pub proof fn replay_agrees(plan: Plan, rope: Rope, rigging: Rigging, hauls: [Haul]) {
+proof fn replay_agrees(plan: Plan, rope: Rope, rigging: Rigging, hauls: [Haul]) {
   claim if plan.applied_to(rope) returns planned {
     hauls_left_after(plan, rope.laid_out(), rigging, hauls)
       == if hauls.any(
@@ -81,6 +138,15 @@ pub proof fn replay_agrees(plan: Plan, rope: Rope, rigging: Rigging, hauls: [Hau
   if hauls.any(haul => haul.fits(rope.lay.length()) and not haul.fits(length)) { return }
   prove planned.laid_out() == plan.kept(rope.laid_out())
   prove replay(planned, rigging, hauls).added == added_by(reached, rigging, length)
+}
+
+// A shorter rope reaches no other hauls, so it has lost one just if it reaches fewer.
+proof fn lost_haul_shows_in_count(hauls: [Haul], length: Int, shorter: Int) {
+  require shorter <= length
+
+  claim within_reach(hauls, shorter).size <= within_reach(hauls, length).size
+  claim (within_reach(hauls, shorter).size < within_reach(hauls, length).size)
+    == any haul in hauls { haul.fits(length) and not haul.fits(shorter) }
 }
 
 // Returns how many more hauls the rope can take, if every `haul_count` of them wear it by `added`.

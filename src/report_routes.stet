@@ -9,7 +9,6 @@ import ./lookups { current_setup, find_rope, latest_hauls }
 import ./plan { Plan }
 import ./query { NoQuery, Only }
 import ./refusals { Refusal }
-import ./rope { NothingLeft }
 import ./state { database }
 import ./survey { Section }
 import ./trims { Needs }
@@ -138,8 +137,8 @@ fn show_what_if(
     rope = find_rope(state, id)
     rigging = current_setup(state, id).rigging
     hauls = latest_hauls(state, id, question.hauls)
-    views.what_if(rope, plan, rigging, hauls, scope) catch NothingLeft {} {
-      fail Refusal.trim_leaves_nothing.explained()
+    views.what_if(rope, plan, rigging, hauls, scope) catch Refusal(refusal) {
+      fail refusal.explained()
     }
   })
 }

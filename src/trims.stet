@@ -6,7 +6,7 @@
 part proofs/trims
 
 import ./forecast {
-  added_by, fewest_hauls, hauls_left_after, hauls_to_limit, is_spent, within_reach,
+  Work, added_by, fewest_hauls, hauls_left_after, hauls_to_limit, is_spent, within_reach, work_for,
 }
 import ./haul { Haul }
 import ./plan { Plan }
@@ -90,22 +90,6 @@ pub spec fn Choice.is_best(
         @matches(offer, needs.wanted_hauls)
       }
     }
-}
-
-// The hauls that the rope can reach now. They need `added.size` of rope, and wear it by `added`.
-data Work { added: List<Int>, haul_count: Size, limit: WearLimit }
-
-fn work_for(rope: Rope, rigging: Rigging, hauls: [Haul]) -> Work {
-  claim result.is_for(rope.lay.length(), rigging, hauls)
-
-  in_reach = hauls.filter(haul => haul.fits(rope.lay.length()))
-  runs = in_reach.flat_map(haul => haul.runs())
-  reach = runs.map(run => run.longer).max() else 0
-  Work {
-    added: rigging.wear_along(runs, reach),
-    haul_count: in_reach.size,
-    limit: rigging.wear_table.discard_at,
-  }
 }
 
 // The search may read the whole rope for each step.

@@ -2,7 +2,7 @@
 import format { Flat }
 import json { Json }
 import ./condition { Assessment, assess }
-import ./forecast
+import ./forecast { Forecast, replay }
 import ./haul { Haul }
 import ./lay { End, Lay, Span }
 import ./plan { Plan }
@@ -246,23 +246,22 @@ pub data Outlook {
 
 pub Outlook is Json { writes_null = true }
 
-// Describes a rope, and how it would wear if these hauls were made again.
-fn outlook(rope: Rope, rigging: Rigging, hauls: [Haul], scope: Scope) -> Outlook {
-  claim result.hauls_left == forecast.replay(rope, rigging, hauls).hauls_left
-  claim result.hauls_out_of_reach == forecast.replay(rope, rigging, hauls).hauls_out_of_reach
-  claim result.worst == ranking(rope, rigging.wear_table, scope, survey.worst).stretches
+// Describes a rope, and how it would wear by this forecast.
+fn outlook(rope: Rope, wear_table: WearTable, expected: Forecast, scope: Scope) -> Outlook {
+  claim result.hauls_left == expected.hauls_left
+  claim result.hauls_out_of_reach == expected.hauls_out_of_reach
+  claim result.worst == ranking(rope, wear_table, scope, survey.worst).stretches
   claim shows_each_flag(result.flagged, rope)
 
-  replayed = forecast.replay(rope, rigging, hauls)
-  worst = ranking(rope, rigging.wear_table, scope, survey.worst)
+  worst = ranking(rope, wear_table, scope, survey.worst)
   Outlook {
     remaining_m: metres(rope.lay.length()),
     working_end: rope.lay.working_end,
-    hauls_left: replayed.hauls_left,
-    hauls_out_of_reach: replayed.hauls_out_of_reach,
+    hauls_left: expected.hauls_left,
+    hauls_out_of_reach: expected.hauls_out_of_reach,
     flagged: worst.flagged,
     worst: worst.stretches,
-    busiest: busiest(rope, replayed.added, scope),
+    busiest: busiest(rope, expected.added, scope),
   }
 }
 
@@ -275,14 +274,16 @@ pub fn what_if(rope: Rope, plan: Plan, rigging: Rigging, hauls: [Haul], scope: S
   }
 
   claim fails == (trimmed_length <= 0)
-  claim if succeeds { result.as_is == outlook(rope, rigging, hauls, scope) }
+  claim if succeeds {
+    result.as_is == outlook(rope, rigging.wear_table, replay(rope, rigging, hauls), scope)
+  }
 
   // No haul is promised to a rope that the trim makes too short for the work.
   claim if succeeds and not does_same_work { result.changed.hauls_left == 0 }
 
   // Apart from that, it's described as any other rope would be.
   claim if succeeds and plan.applied_to(rope) returns trimmed {
-    alone = outlook(trimmed, rigging, hauls, scope)
+    alone = outlook(trimmed, rigging.wear_table, replay(trimmed, rigging, hauls), scope)
     result.changed == Outlook { ..alone, hauls_left: result.changed.hauls_left }
       and (if does_same_work { result.changed.hauls_left == alone.hauls_left })
   }
@@ -292,14 +293,12 @@ pub fn what_if(rope: Rope, plan: Plan, rigging: Rigging, hauls: [Haul], scope: S
     result.changed.hauls_left == forecast.hauls_left_after(plan, rope.laid_out(), rigging, hauls)
   }
 
-  planned = plan.applied_to(rope)
-  proof forecast.replay_agrees(plan, rope, rigging, hauls)
-  var changed = outlook(planned, rigging, hauls, scope)
-  if hauls.any(haul => haul.fits(rope.lay.length()) and not haul.fits(planned.lay.length())) {
-    changed.hauls_left = 0
+  compared = forecast.compare(rope, plan, rigging, hauls)
+  WhatIf {
+    hauls_replayed: hauls.size,
+    as_is: outlook(rope, rigging.wear_table, compared.as_is, scope),
+    changed: outlook(compared.planned, rigging.wear_table, compared.changed, scope),
   }
-
-  WhatIf { hauls_replayed: hauls.size, as_is: outlook(rope, rigging, hauls, scope), changed }
 }
 
 pub data TrimPlan {
@@ -392,7 +391,7 @@ pub fn trim_plans(rope: Rope, rigging: Rigging, hauls: [Haul], needs: Needs) -> 
       or needs.wanted_hauls > 1 and not trims.shows_wear(hauls, rigging, rope.lay.length()))
 
   claim if succeeds {
-    as_is = forecast.replay(rope, rigging, hauls)
+    as_is = replay(rope, rigging, hauls)
     result.hauls_left == as_is.hauls_left
       and result.hauls_out_of_reach == as_is.hauls_out_of_reach
       and shows_each_flag(result.flagged, rope)
@@ -426,7 +425,7 @@ pub fn trim_plans(rope: Rope, rigging: Rigging, hauls: [Haul], needs: Needs) -> 
   proof is_safe_if_it_counts(advice.unreversed.most_hauls, rope, rigging, hauls, needs)
   proof is_safe_if_it_counts(advice.reversed.least_cut, rope, rigging, hauls, needs)
   proof is_safe_if_it_counts(advice.reversed.most_hauls, rope, rigging, hauls, needs)
-  as_is = forecast.replay(rope, rigging, hauls)
+  as_is = replay(rope, rigging, hauls)
   TrimPlans {
     hauls_replayed: hauls.size,
     hauls_left: as_is.hauls_left,

@@ -1,16 +1,6 @@
 // Why trying one plan for each near trim finds the best of all plans.
 part of trims
 
-spec fn Work.is_for(self, length: Int, rigging: Rigging, hauls: [Haul]) -> Bool {
-  reached = within_reach(hauls, length)
-  runs = reached.flat_map(haul => haul.as_runs())
-  @haul_count == reached.size
-    and @limit == rigging.wear_table.discard_at
-    and @added == added_by(reached, rigging, @added.size)
-    and every run in runs { run.longer <= @added.size }
-    and (@added.size == 0 or any run in runs { run.longer == @added.size })
-}
-
 spec fn is_next_spent(pieces: [Piece], limit: WearLimit, from: Int, to: Int) -> Bool {
   0 <= from <= to <= pieces.size
     and (to == pieces.size or is_spent(pieces[to], limit))
