@@ -169,6 +169,21 @@ pub fn to_inspect(sections: [Section]) -> List<Section> {
     .sorted_by(each => (-each.since_inspection, -each.peak_wear))
 }
 
+// `added_wear` is the most that some hauls would add to any piece of the section.
+pub data BusySection { distances: Span, peak_wear: Wear, added_wear: Int }
+
+// Ranks the sections by the wear that would be added, which is by distance, and then by their own.
+pub fn busiest(sections: [Section], added: [Int]) -> List<BusySection> {
+  var busy = List<BusySection>()
+  for Section { distances, peak_wear, .. } in sections {
+    added_wear = added[distances.from..distances.to].max() else panic("a section isn't empty")
+    if added_wear != 0 { busy.push(BusySection { distances, peak_wear, added_wear }) }
+  }
+
+  busy.sort_by(each => (-each.added_wear, -each.peak_wear))
+  busy
+}
+
 // However few sections the crew asks for, the first never looks better than some piece of the rope.
 pub proof fn worst_hides_no_piece(pieces: [Piece], section_length: Int, at: Int) {
   require section_length > 0, 0 <= at < pieces.size, pieces[at].has_failed or pieces[at].wear > 0

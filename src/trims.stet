@@ -92,6 +92,36 @@ pub spec fn Choice.is_best(
     }
 }
 
+// Whether a foreman who makes these trims is left with sound rope, and enough of it.
+pub spec fn is_safe(
+  trim_working: Int,
+  trim_drum: Int,
+  rope: Rope,
+  limit: Int,
+  hauls: [Haul],
+  keep: Int,
+) -> Bool {
+  (from, to) = (trim_working, rope.lay.length() - trim_drum)
+  0 <= from < to <= rope.lay.length()
+    and to - from >= keep
+    and every distance in from..to {
+      piece = rope.pieces[rope.lay.mark_at(distance)]
+      not piece.has_failed and piece.wear < limit
+    }
+    and every haul in hauls {
+      if haul.fits(rope.lay.length()) { haul.fits(to - from) }
+    }
+}
+
+spec fn Choice.is_safe(self, rope: Rope, limit: Int, hauls: [Haul], keep: Int) -> Bool {
+  (if @least_cut is some(least) {
+    is_safe(least.plan.trim_working, least.plan.trim_drum, rope, limit, hauls, keep)
+  })
+    and (if @most_hauls is some(most) {
+      is_safe(most.plan.trim_working, most.plan.trim_drum, rope, limit, hauls, keep)
+    })
+}
+
 // The search may read the whole rope for each step.
 const max_steps = 2_000
 
@@ -114,6 +144,11 @@ pub fn advise(rope: Rope, rigging: Rigging, hauls: [Haul], needs: Needs) -> Advi
       and result.reversed.is_best(true, rope.laid_out(), rigging, hauls, needs)
   }
 
+  claim if succeeds {
+    result.unreversed.is_safe(rope, rigging.wear_table.discard_at, hauls, needs.keep)
+      and result.reversed.is_safe(rope, rigging.wear_table.discard_at, hauls, needs.keep)
+  }
+
   claim if succeeds and needs.wanted_hauls > 1 {
     result.unreversed.has_figures() and result.reversed.has_figures()
   }
@@ -132,6 +167,8 @@ pub fn advise(rope: Rope, rigging: Rigging, hauls: [Haul], needs: Needs) -> Advi
     (choose(straight, needs.wanted_hauls), choose(turned, needs.wanted_hauls))
   proof no_plan_is_missed(unreversed, straight, false, pieces, work, rigging, hauls, needs)
   proof no_plan_is_missed(reversed, turned, true, pieces, work, rigging, hauls, needs)
+  proof is_safe_if_it_counts(unreversed, false, rope, rigging, hauls, needs)
+  proof is_safe_if_it_counts(reversed, true, rope, rigging, hauls, needs)
   Advice { unreversed, reversed }
 }
 

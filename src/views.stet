@@ -219,19 +219,12 @@ pub fn ranking(
 pub data BusyStretch { place: Flat<Place>, peak_wear: Wear, added_wear: Int }
 
 fn busiest(rope: Rope, added: [Int], scope: Scope) -> List<BusyStretch> {
-  var stretches = List<BusyStretch>()
-  for Section { distances, peak_wear, .. } in survey.sections(
-    rope.laid_out(),
-    scope.section_length,
-  ) {
-    added_wear = added[distances.from..distances.to].max() else panic("a section isn't empty")
-    if added_wear == 0 { continue }
-    stretches.push(BusyStretch { place: Flat(place(rope.lay, distances)), peak_wear, added_wear })
-  }
-
-  stretches.sort_by(stretch => (-stretch.added_wear, -stretch.peak_wear))
-  stretches.truncate(scope.count)
-  stretches
+  ranked = survey.busiest(survey.sections(rope.laid_out(), scope.section_length), added)
+  ranked.first_items(scope.count).map(busy => BusyStretch {
+    place: Flat(place(rope.lay, busy.distances)),
+    peak_wear: busy.peak_wear,
+    added_wear: busy.added_wear,
+  })
 }
 
 pub data Outlook {
@@ -331,34 +324,9 @@ spec fn shows_offer(shown: TrimPlan?, found: Offer?, rope: Rope) -> Bool {
     and plan.hauls_left == offer.hauls_left
 }
 
-// Whether a foreman who follows this plan is left with sound rope, and enough of it.
 spec fn is_safe(shown: TrimPlan?, rope: Rope, limit: Int, hauls: [Haul], keep: Int) -> Bool {
   plan = shown else return true
-  (from, to) = (plan.trim_working_m.units, rope.lay.length() - plan.trim_drum_m.units)
-  0 <= from < to <= rope.lay.length()
-    and to - from >= keep
-    and every distance in from..to {
-      not piece_at(rope, distance).has_failed and piece_at(rope, distance).wear < limit
-    }
-    and every haul in hauls {
-      if haul.fits(rope.lay.length()) { haul.fits(to - from) }
-    }
-}
-
-proof fn is_safe_if_it_counts(
-  found: Offer?,
-  rope: Rope,
-  rigging: Rigging,
-  hauls: [Haul],
-  needs: Needs,
-) {
-  require if found is some(offer) { offer.counts(rope.laid_out(), rigging, hauls, needs) }
-
-  claim every shown: TrimPlan? {
-    if shows_offer(shown, found, rope) {
-      is_safe(shown, rope, rigging.wear_table.discard_at, hauls, needs.keep)
-    }
-  }
+  trims.is_safe(plan.trim_working_m.units, plan.trim_drum_m.units, rope, limit, hauls, keep)
 }
 
 pub data BestPlans { least_cut: TrimPlan?, most_hauls: TrimPlan? }
@@ -421,10 +389,6 @@ pub fn trim_plans(rope: Rope, rigging: Rigging, hauls: [Haul], needs: Needs) -> 
   }
 
   advice = trims.advise(rope, rigging, hauls, needs)
-  proof is_safe_if_it_counts(advice.unreversed.least_cut, rope, rigging, hauls, needs)
-  proof is_safe_if_it_counts(advice.unreversed.most_hauls, rope, rigging, hauls, needs)
-  proof is_safe_if_it_counts(advice.reversed.least_cut, rope, rigging, hauls, needs)
-  proof is_safe_if_it_counts(advice.reversed.most_hauls, rope, rigging, hauls, needs)
   as_is = replay(rope, rigging, hauls)
   TrimPlans {
     hauls_replayed: hauls.size,

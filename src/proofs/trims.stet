@@ -1,4 +1,4 @@
-// Why trying one plan for each near trim finds the best of all plans.
+// Why trying one plan for each near trim finds the best of all plans, and why they are safe.
 part of trims
 
 spec fn is_next_spent(pieces: [Piece], limit: WearLimit, from: Int, to: Int) -> Bool {
@@ -126,4 +126,17 @@ proof fn no_plan_is_missed(
   } by {
     counts_if_sound(offer, pieces, work, rigging, hauls, needs)
   }
+}
+
+proof fn is_safe_if_it_counts(
+  choice: Choice,
+  reverses: Bool,
+  rope: Rope,
+  rigging: Rigging,
+  hauls: [Haul],
+  needs: Needs,
+) {
+  require choice.is_best(reverses, rope.laid_out(), rigging, hauls, needs)
+
+  claim choice.is_safe(rope, rigging.wear_table.discard_at, hauls, needs.keep)
 }
