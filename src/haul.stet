@@ -1,14 +1,12 @@
 // What the winch records of one haul.
 import ./rigging { Rigging, Run }
-import ./units { Tension }
-
-// The rope between the drum and the working end. A winch may measure that to the millimetre.
-pub type FineMetres = Decimal(3)
-pub type PaidOut = FineMetres where 0 <= it <= 10_000
+import ./units { FineMetres, PaidOut, Tension }
 
 pub data Reading { paid_out_m: PaidOut, tension_kn: Tension }
 
-pub type Readings = List<Reading> where 2 <= it.size <= 10_000
+pub const min_readings = 2
+pub const max_readings = 10_000
+pub type Readings = List<Reading> where min_readings <= it.size <= max_readings
 
 // Whether every reading is less than 0.1 m from the first.
 pub spec fn stays_put(readings: Readings) -> Bool {

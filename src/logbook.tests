@@ -1,13 +1,13 @@
 // Compares the logbook with a model that handles the rope as the crew does. It's a list that's
 // really cut and turned round, and is wound past the pulleys one piece at a time.
 import ./entries { Cut, Layout, Refit }
-import ./haul { FineMetres, Reading }
+import ./haul { Reading }
 import ./hauling { add_haul }
 import ./lay { Side }
 import ./lookups { find_rope }
 import ./rigging { Pulley, WearRow, WearTable }
 import ./rope { Verdict }
-import ./units { Kilonewtons, metres }
+import ./units { FineMetres, Kilonewtons, metres }
 
 const new_length = 16
 

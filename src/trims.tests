@@ -1,9 +1,9 @@
 // Compares the search with a foreman who asks what-if about every plan.
-import ./haul { FineMetres, Reading }
+import ./haul { Reading }
 import ./lay { Span }
 import ./rigging { Pulley, WearRow, WearTable }
 import ./rope { Wear }
-import ./units { Kilonewtons, metres }
+import ./units { FineMetres, Kilonewtons, metres }
 import ./views { Scope }
 
 const discard_at = 24

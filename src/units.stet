@@ -12,8 +12,14 @@ pub type Length = Metres where 0 < it <= 10_000
 pub fn pieces_in(length: Metres) -> Int { length.units }
 pub fn metres(pieces: Int) -> Metres { Metres.units(pieces) }
 
+// The rope between the drum and the working end. A winch may measure that to the millimetre.
+pub type FineMetres = Decimal(3)
+pub const max_paid_out = 10_000
+pub type PaidOut = FineMetres where 0 <= it <= max_paid_out
+
 // A load cell can read a little below zero when the rope is slack.
 pub type Kilonewtons = Decimal(3)
-pub type Tension = Kilonewtons where -10_000 <= it <= 10_000
+pub const max_tension = 10_000
+pub type Tension = Kilonewtons where -max_tension <= it <= max_tension
 
 pub type Millimetres = Int where 1 <= it <= 10_000

@@ -1,46 +1,66 @@
 // Readings as a winch sends them. Its numbers come from sensors and floats, and refusing one would
 // lose the wear of a whole haul, so they're tidied where a foreman's figures would be refused.
 import json { Json }
-import ./haul { FineMetres, Reading }
-import ./units { Kilonewtons }
+import ./haul { Reading, max_readings, min_readings }
+import ./units { FineMetres, Kilonewtons, PaidOut, Tension, max_paid_out, max_tension }
 
-type Thousandths = Decimal(3)
+// A JSON number with any places or exponent, rounded to a D as it's read.
+pub data Rounded<D: Decimal> { value: D }
 
-// A JSON number with any places or exponent, rounded as it's read.
-pub data Rounded { value: Thousandths }
-
-pub Rounded is StandIn {
+pub Rounded<D: Decimal + Json> is StandIn {
   rejection = "must be a number that's in range"
 
   fn stand_in(self) -> json.RawJson { json.encode_raw(@value) }
 
   // Like any Decimal, it may be in quotes.
-  fn from_stand_in(take sent: json.RawJson) -> Rounded? {
-    Rounded { value: try nearest_thousandth(json.unquote(sent.text()) else sent.text()) }
+  fn from_stand_in(take sent: json.RawJson) -> Rounded<D>? {
+    Rounded { value: try nearest<D>(json.unquote(sent.text()) else sent.text()) }
   }
 }
 
 // Returns none if the text isn't a JSON number, or is far too large.
-fn nearest_thousandth(text: Str) -> Thousandths? {
+fn nearest<D: Decimal>(text: Str) -> D? {
   number = try json.Number.of(text)
-  if Thousandths.read(text) is some(exact) { return exact }
+  if D.read(text) is some(exact) { return exact }
 
   // A float can't tell which side of halfway a long number is on, so that goes by its digits.
-  below = try Thousandths.from_float(try number.float(), :floor)
-  halfway = json.Number.of("{i128(below.units) * 10 + 5}e-4") else panic("that's a JSON number")
-  if number.compare(halfway) == 1 { below.checked_add(0.001) } else { below }
+  below = try D.from_float(try number.float(), :floor)
+  halfway = json.Number.of("{i128(below.units) * 10 + 5}e-{D.places + 1}")
+    else panic("that's a JSON number")
+  if number.compare(halfway) == 1 { below.checked_add(D.units(1)) } else { below }
 }
 
-pub type SentLength = Rounded where -1 <= it.value <= 10_000, "must be -1 to 10000"
-pub type SentTension = Rounded where -10_000 <= it.value <= 10_000, "must be -10000 to 10000"
-
-pub data SentReading is Json { paid_out_m: SentLength, tension_kn: SentTension }
-pub type SentReadings = List<SentReading> where 2 <= it.size <= 10_000
+pub data SentLength { value: PaidOut }
 
 // A counter can run a little past zero as the rope comes home.
-pub fn SentReading.tidied(self) -> Reading {
-  Reading {
-    paid_out_m: FineMetres.units(max(@paid_out_m.value.units, 0)),
-    tension_kn: Kilonewtons.units(@tension_kn.value.units),
+const least_sent = -1
+
+pub SentLength is StandIn {
+  rejection = "must be {least_sent} to {max_paid_out}"
+
+  fn stand_in(self) -> Rounded<FineMetres> { Rounded { value: @value } }
+
+  fn from_stand_in(take sent: Rounded<FineMetres>) -> SentLength? {
+    if sent.value < least_sent { return none }
+    SentLength { value: try PaidOut.of(max(sent.value, 0)) }
   }
+}
+
+pub data SentTension { value: Tension }
+
+pub SentTension is StandIn {
+  rejection = "must be {-max_tension} to {max_tension}"
+
+  fn stand_in(self) -> Rounded<Kilonewtons> { Rounded { value: @value } }
+
+  fn from_stand_in(take sent: Rounded<Kilonewtons>) -> SentTension? {
+    SentTension { value: try Tension.of(sent.value) }
+  }
+}
+
+pub data SentReading is Json { paid_out_m: SentLength, tension_kn: SentTension }
+pub type SentReadings = List<SentReading> where min_readings <= it.size <= max_readings
+
+pub fn SentReading.tidied(self) -> Reading {
+  Reading { paid_out_m: @paid_out_m.value, tension_kn: @tension_kn.value }
 }

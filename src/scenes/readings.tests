@@ -75,6 +75,8 @@ test "a reading has to be a number that's in range once it's rounded" {
       expect tension.status() == 400 and tension.text_at("field") == "readings[0].tension_kn"
     }
 
+    expect at_eight("30 -2").contains("must be -1 to 10000")
+    expect at_eight("30 0@10001").contains("must be -10000 to 10000")
     expect at_eight("30").status() == 400
     expect refusal(at_eight("30 10000.0004")) == "409 rope_too_short"
     expect at_eight("30@10000.0004 0@-10000.0004").status() == 201
