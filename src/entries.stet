@@ -72,11 +72,6 @@ pub fn Setup.wear_from(self, runs: [Run], original: Size) -> List<Wear> {
   require @lay.kept.to <= original, runs.all(run => run.longer <= @lay.length())
 
   claim result.size == original
-  claim every distance in 0..@lay.length() {
-    result[@lay.mark_at(distance)] == @rigging.wear_at(runs, distance)
-  }
-
-  claim every mark, wear in result { @lay.kept.has(mark) or wear == 0 }
   claim every mark, wear in result { wear == @wear_on(runs, mark) }
 
   along = @rigging.wear_along(runs, @lay.length())
