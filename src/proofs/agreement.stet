@@ -78,7 +78,6 @@ pub proof fn entry_keeps_it(before: State, after: State, was: Rope, key: EntryKe
     }
   }
 
-  prove if lies_as_logged(before, id) { lies_as_logged(after, id) }
   others_are_left_alone(before, after, key)
 }
 
