@@ -225,3 +225,22 @@ pub spec fn takes_entry(was: Rope, now: Rope, last: Setup, entry: Entry, later: 
         and after.has_failed == (before.has_failed or flags(entry, mark))
     }
 }
+
+// An entry that can't move a haul leaves each piece's wear as it was.
+pub proof fn no_haul_moves(
+  hauls: Hauls,
+  id: Str,
+  at: Moment,
+  was: Rope,
+  now: Rope,
+  last: Setup,
+  entry: Entry,
+) {
+  require takes_entry(was, now, last, entry, runs_since(hauls, id, at))
+
+  claim if not may_move_hauls(hauls, id, at, entry.event) {
+    every mark, piece in was.pieces {
+      now.pieces[mark].wear == piece.wear and now.pieces[mark].true_wear() == piece.true_wear()
+    }
+  }
+}

@@ -153,18 +153,7 @@ pub fn enter(edit state: State, id: Str, stamp: Stamp, event: Event) {
   }
 
   entry = carry_out(edit rope, last_setup, stamp.by, event, runs_since(state, id, at))
-  spec may_move = stamp.at is some(dated) and history.may_move_hauls(state.hauls, id, dated, event)
-  prove if not may_move { state.ropes.row(id) == rope_before }
-  prove if not may_move {
-    event is :inspection(_) or history.runs_since(state.hauls, id, at) == []
-  }
-
-  prove if not may_move {
-    every mark, piece in rope_before.pieces {
-      rope.pieces[mark].wear == piece.wear and rope.pieces[mark].true_wear() == piece.true_wear()
-    }
-  }
-
+  proof history.no_haul_moves(state.hauls, id, at, rope_before, rope, last_setup, entry)
   key: EntryKey = (id, at, last_number + 1)
   add_entry(edit state, key, entry)
   state.ropes.put(id, rope)
