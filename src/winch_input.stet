@@ -25,9 +25,10 @@ fn nearest<D: Decimal>(text: Str) -> D? {
 
   // A float can't tell which side of halfway a long number is on, so that goes by its digits.
   below = try D.from_float(try number.float(), :floor)
-  halfway = json.Number.of("{i128(below.units) * 10 + 5}e-{D.places + 1}")
-    else panic("that's a JSON number")
-  if number.compare(halfway) == 1 { below.checked_add(D.units(1)) } else { below }
+  above = below.checked_add(D.units(1))
+  digits = if below.units >= 0 { "{below}5" } else { "-{(try above).abs()}5" }
+  halfway = json.Number.of(digits) else panic("that's a JSON number")
+  if number.compare(halfway) == 1 { above } else { below }
 }
 
 pub data SentLength { value: PaidOut }
