@@ -1,7 +1,8 @@
-// Every reason for refusing a well-formed request, and what the crew is told about it.
+// Each 409 that this program gives, and what the crew is told about it.
 //
-// The code that finds the reason fails with a `Refusal`, and the route replies with `explained`.
-// Only a request that's wrong in itself, and so gets 400, is worded where it's read.
+// The code that finds the reason fails with a `Refusal`, and the route replies with `explained`. A
+// request that's wrong in itself gets 400, which is worded where it's read. The server library
+// words the rest, such as a 404 or a key that's used again.
 import error
 import ./entries { Event }
 import ./units { metres }
